@@ -1,0 +1,84 @@
+// A sheet is what has been written on a street so far.
+import json { Json }
+import ./street { Flow, Pipe, Street }
+
+pub type Mark = unmarked | open | shut
+pub Mark is Json
+
+// There's a flow for each pipe, which is none while it's blank, and a mark for each junction. A
+// junction that has no hydrant is always `shut`.
+pub data Sheet { flows: List<Flow?>, marks: List<Mark> }
+pub Sheet is Json
+
+// A fresh sheet has only the meter readings on it.
+pub fn Sheet.new(street: Street) -> Sheet {
+  Sheet {
+    flows: street.pipes.map(pipe => pipe.meter),
+    marks: street.junctions.map(junction => if junction.has_hydrant {
+      Mark.unmarked
+    } else {
+      Mark.shut
+    }),
+  }
+}
+
+// A blank pipe counts as carrying nothing.
+pub fn Sheet.flow(self, pipe: Int) -> Flow { @flows[pipe] else 0 }
+
+pub fn Sheet.is_complete(self) -> Bool {
+  @flows.all(flow => flow is not none) and @marks.all(mark => mark != :unmarked)
+}
+
+pub fn Sheet.is_sized_for(self, street: Street) -> Bool {
+  @flows.size == street.pipes.size and @marks.size == street.junctions.size
+}
+
+fn allows(pipe: Pipe, flow: Flow?) -> Bool {
+  (flow else 0).abs() <= pipe.capacity and (pipe.meter is none or flow == pipe.meter)
+}
+
+// Whether the sheet keeps to the capacities and the meters, and marks only real hydrants.
+pub fn Sheet.fits(self, street: Street) -> Bool {
+  claim result
+    == (@is_sized_for(street)
+      and every i, pipe in street.pipes { allows(pipe, @flows[i]) }
+      and every j, junction in street.junctions { junction.has_hydrant or @marks[j] == :shut })
+
+  if not @is_sized_for(street) { return false }
+  for i, pipe in street.pipes {
+    if not allows(pipe, @flows[i]) { return false }
+  }
+
+  for j, junction in street.junctions {
+    if not junction.has_hydrant and @marks[j] != :shut { return false }
+  }
+
+  true
+}
+
+// Whether this sheet has everything that's written on an earlier one.
+pub spec fn Sheet.extends(self, earlier: Sheet) -> Bool {
+  @flows.size == earlier.flows.size
+    and @marks.size == earlier.marks.size
+    and every i, flow in earlier.flows { flow is none or @flows[i] == flow }
+    and every j, mark in earlier.marks { mark == :unmarked or @marks[j] == mark }
+}
+
+// Writes or erases a flow, unless the pipe is metered or too narrow for it.
+pub fn Sheet.write(edit self, street: Street, pipe: Size, flow: Flow?) {
+  claim if old @fits(street) { @fits(street) }
+
+  if allows(street.pipes[pipe], flow) { @flows[pipe] = flow }
+}
+
+table next_mark(mark: Mark) -> Mark {
+  :unmarked => :open
+  :open     => :shut
+  :shut     => :unmarked
+}
+
+pub fn Sheet.turn_hydrant(edit self, street: Street, junction: Size) {
+  claim if old @fits(street) { @fits(street) }
+
+  if street.junctions[junction].has_hydrant { @marks[junction] = next_mark(@marks[junction]) }
+}
