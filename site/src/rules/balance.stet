@@ -1,0 +1,66 @@
+// The first rule: at every junction, the units arriving equal those leaving or used.
+import ./loops { has_no_loop, runs_downhill }
+import ./sheet { Sheet }
+import ./street { Flow, Street }
+
+// What a pipe brings to a junction, which is negative if it takes water away.
+pub fn delivery(street: Street, sheet: Sheet, pipe: Int, junction: Int) -> Flow {
+  if street.pipes[pipe].to == junction { return sheet.flow(pipe) }
+  if street.pipes[pipe].from == junction { -sheet.flow(pipe) } else { 0 }
+}
+
+// What a junction's house and open hydrant use, less what its tower supplies.
+pub fn need(street: Street, sheet: Sheet, junction: Int) -> Int {
+  drawn = if sheet.marks[junction] == :open { street.draw } else { 0 }
+  street.junctions[junction].demand + drawn - street.junctions[junction].supply
+}
+
+pub spec fn delivered(street: Street, sheet: Sheet, junction: Int) -> Int {
+  range_list(0, street.pipes.size).sum(pipe => delivery(street, sheet, pipe, junction))
+}
+
+// What arrives at a junction and neither leaves nor is used.
+pub fn surplus_at(street: Street, sheet: Sheet, junction: Size) -> Int {
+  claim result == delivered(street, sheet, junction) - need(street, sheet, junction)
+
+  var total = 0
+  for pipe in 0..street.pipes.size { total += delivery(street, sheet, pipe, junction) }
+
+  total - need(street, sheet, junction)
+}
+
+// The rules of the puzzle. Every claim about hints and answers is made in these terms.
+pub spec fn is_solution(street: Street, sheet: Sheet) -> Bool {
+  sheet.fits(street)
+    and sheet.is_complete()
+    and every j in 0..street.junctions.size {
+      delivered(street, sheet, j) == need(street, sheet, j)
+    }
+    and has_no_loop(street, sheet)
+}
+
+pub fn is_solved(street: Street, sheet: Sheet) -> Bool {
+  claim if result { is_solution(street, sheet) }
+
+  if not sheet.fits(street) or not sheet.is_complete() { return false }
+  for junction in 0..street.junctions.size {
+    if surplus_at(street, sheet, junction) != 0 { return false }
+  }
+
+  runs_downhill(street, sheet)
+}
+
+pub type Standing = unfinished | balanced | over(Int) | short(Int)
+
+// A junction is only judged once all of its pipes are written and its hydrant is marked.
+pub fn standing_at(street: Street, sheet: Sheet, junction: Size) -> Standing {
+  if sheet.marks[junction] == :unmarked { return :unfinished }
+  for i, pipe in street.pipes {
+    if (pipe.from == junction or pipe.to == junction) and sheet.flows[i] is none {
+      return :unfinished
+    }
+  }
+
+  surplus = surplus_at(street, sheet, junction)
+  if surplus > 0 { :over(surplus) } else if surplus < 0 { :short(-surplus) } else { :balanced }
+}

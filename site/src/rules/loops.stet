@@ -1,0 +1,152 @@
+// The second rule: water never flows around a closed loop.
+import ./sheet { Sheet }
+import ./street { Street }
+
+// The junction that a pipe's water comes from.
+pub fn upstream(street: Street, sheet: Sheet, pipe: Int) -> Size {
+  if sheet.flow(pipe) > 0 { street.pipes[pipe].from } else { street.pipes[pipe].to }
+}
+
+// The junction that a pipe's water goes to.
+pub fn downstream(street: Street, sheet: Sheet, pipe: Int) -> Size {
+  if sheet.flow(pipe) > 0 { street.pipes[pipe].to } else { street.pipes[pipe].from }
+}
+
+// Whether water runs from `start` to `end` through these pipes, one after another.
+pub fn is_route(street: Street, sheet: Sheet, pipes: [Size], start: Size, end: Size) -> Bool {
+  claim result == leads(street, sheet, pipes, start, end)
+
+  if pipes.is_empty() { return false }
+  if pipes.any(pipe => pipe >= street.pipes.size or sheet.flow(pipe) == 0) { return false }
+  for step in 1..pipes.size {
+    if downstream(street, sheet, pipes[step - 1]) != upstream(street, sheet, pipes[step]) {
+      return false
+    }
+  }
+
+  upstream(street, sheet, pipes[0]) == start
+    and downstream(street, sheet, pipes[pipes.size - 1]) == end
+}
+
+pub spec fn leads(street: Street, sheet: Sheet, pipes: [Size], start: Size, end: Size) -> Bool {
+  pipes.size > 0
+    and every pipe in pipes { pipe < street.pipes.size and sheet.flow(pipe) != 0 }
+    and every step in 1..pipes.size {
+      downstream(street, sheet, pipes[step - 1]) == upstream(street, sheet, pipes[step])
+    }
+    and upstream(street, sheet, pipes[0]) == start
+    and downstream(street, sheet, pipes[pipes.size - 1]) == end
+}
+
+pub spec fn has_no_loop(street: Street, sheet: Sheet) -> Bool {
+  every pipes: List<Size> {
+    every start: Size { not leads(street, sheet, pipes, start, start) }
+  }
+}
+
+// The pipes by which the written water gets from one junction to another, if it does.
+pub fn find_route(street: Street, sheet: Sheet, start: Size, end: Size) -> List<Size>? {
+  claim if result is some(pipes) { leads(street, sheet, pipes, start, end) }
+
+  pipes = try search(street, sheet, start, end)
+  if not is_route(street, sheet, pipes, start, end) { panic("the search left the water's path") }
+  pipes
+}
+
+fn search(street: Street, sheet: Sheet, start: Size, end: Size) -> List<Size>? {
+  var reached_by = List<Size?>.filled(street.junctions.size, none)
+  var waiting: List<Size> = [start]
+  while waiting.pop() is some(junction) {
+    for pipe in 0..street.pipes.size {
+      if sheet.flow(pipe) == 0 or upstream(street, sheet, pipe) != junction { continue }
+      next = downstream(street, sheet, pipe)
+      if reached_by[next] is none {
+        reached_by[next] = pipe
+        waiting.push(next)
+      }
+    }
+  }
+
+  var route: List<Size> = [try reached_by[end]]
+  while upstream(street, sheet, route[0]) != start {
+    route.insert(0, try reached_by[upstream(street, sheet, route[0])])
+  }
+
+  route
+}
+
+// The pipes of one closed loop, to show to the player.
+pub fn find_loop(street: Street, sheet: Sheet) -> List<Size>? {
+  claim if result is some(pipes) {
+    any start: Size { leads(street, sheet, pipes, start, start) }
+  }
+
+  for start in 0..street.junctions.size {
+    if find_route(street, sheet, start, start) is some(pipes) { return pipes }
+  }
+
+  none
+}
+
+// Whether the junctions can be given depths so that all the water runs downhill.
+pub fn runs_downhill(street: Street, sheet: Sheet) -> Bool {
+  claim if result { has_no_loop(street, sheet) }
+
+  depths = settle_depths(street, sheet)
+  for pipe in 0..street.pipes.size {
+    if not descends(street, sheet, depths, pipe) { return false }
+  }
+
+  prove every pipes: List<Size> {
+    every start: Size { not leads(street, sheet, pipes, start, start) }
+  } by {
+    routes_descend(street, sheet, depths, pipes, start, start)
+  }
+
+  true
+}
+
+fn descends(street: Street, sheet: Sheet, depths: [Int], pipe: Int) -> Bool {
+  sheet.flow(pipe) == 0
+    or depths[upstream(street, sheet, pipe)] < depths[downstream(street, sheet, pipe)]
+}
+
+// Sinks each junction below those that feed it. A loop would sink for ever, so this stops after as
+// many rounds as the longest route could need.
+fn settle_depths(street: Street, sheet: Sheet) -> List<Int> {
+  var depths = List.filled(street.junctions.size, 0)
+  for _ in street.junctions {
+    for pipe in 0..street.pipes.size {
+      if not descends(street, sheet, depths, pipe) {
+        depths[downstream(street, sheet, pipe)] = depths[upstream(street, sheet, pipe)] + 1
+      }
+    }
+  }
+
+  depths
+}
+
+proof fn routes_descend(
+  street: Street,
+  sheet: Sheet,
+  depths: [Int],
+  pipes: [Size],
+  start: Size,
+  end: Size,
+) {
+  require depths.size == street.junctions.size
+  require every pipe in 0..street.pipes.size { descends(street, sheet, depths, pipe) }
+  claim if leads(street, sheet, pipes, start, end) { depths[start] < depths[end] }
+
+  if pipes.size > 1 and leads(street, sheet, pipes, start, end) {
+    last = pipes.size - 1
+    routes_descend(
+      street,
+      sheet,
+      depths,
+      pipes[..last],
+      start,
+      upstream(street, sheet, pipes[last]),
+    )
+  }
+}
