@@ -38,10 +38,15 @@ pub spec fn leads(street: Street, sheet: Sheet, pipes: [Size], start: Size, end:
     and downstream(street, sheet, pipes[pipes.size - 1]) == end
 }
 
+// Any list of pipes, however long, and a junction to set out from.
+pub spec data Tour { pipes: List<Size>, start: Size }
+
+pub spec fn is_loop(street: Street, sheet: Sheet, tour: Tour) -> Bool {
+  leads(street, sheet, tour.pipes, tour.start, tour.start)
+}
+
 pub spec fn has_no_loop(street: Street, sheet: Sheet) -> Bool {
-  every pipes: List<Size> {
-    every start: Size { not leads(street, sheet, pipes, start, start) }
-  }
+  every tour: Tour { not is_loop(street, sheet, tour) }
 }
 
 // The pipes by which the written water gets from one junction to another, if it does.
@@ -97,10 +102,8 @@ pub fn runs_downhill(street: Street, sheet: Sheet) -> Bool {
     if not descends(street, sheet, depths, pipe) { return false }
   }
 
-  prove every pipes: List<Size> {
-    every start: Size { not leads(street, sheet, pipes, start, start) }
-  } by {
-    routes_descend(street, sheet, depths, pipes, start, start)
+  prove every tour: Tour { not is_loop(street, sheet, tour) } by {
+    routes_descend(street, sheet, depths, tour.pipes, tour.start, tour.start)
   }
 
   true
