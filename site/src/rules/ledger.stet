@@ -1,9 +1,9 @@
 // Totals what crosses the boundary of a group of junctions. A group is a list that says, for each
 // junction of the street, whether it's inside.
 import ./balance { delivered, delivery, need }
-import ./leeway { Leeway }
+import ./leeway { Leeway, Room }
 import ./sheet { Sheet }
-import ./street { Flow, Street, Units }
+import ./street { Flow, Street }
 
 pub data Ledger {
   // These are the units on the written pipes that cross the boundary.
@@ -44,12 +44,12 @@ pub fn is_unmarked_inside(sheet: Sheet, group: [Bool], junction: Int) -> Bool {
   group[junction] and sheet.marks[junction] == :unmarked
 }
 
-pub fn room_in(street: Street, leeways: [Leeway], group: [Bool], pipe: Int) -> Units {
+pub fn most_in(street: Street, leeways: [Leeway], group: [Bool], pipe: Int) -> Room {
   if not crosses(street, group, pipe) { return 0 }
   if group[street.pipes[pipe].to] { leeways[pipe].forward } else { leeways[pipe].backward }
 }
 
-pub fn room_out(street: Street, leeways: [Leeway], group: [Bool], pipe: Int) -> Units {
+pub fn most_out(street: Street, leeways: [Leeway], group: [Bool], pipe: Int) -> Room {
   if not crosses(street, group, pipe) { return 0 }
   if group[street.pipes[pipe].to] { leeways[pipe].backward } else { leeways[pipe].forward }
 }
@@ -74,8 +74,8 @@ pub spec fn Ledger.describes(
     and @used + @drawn - @supplied == net_need(street, sheet, group)
     and @unmarked == range_list(0, group.size).count(j => is_unmarked_inside(sheet, group, j))
     and @blanks == pipes.count(pipe => is_blank_crossing(street, sheet, group, pipe))
-    and @room_in == pipes.sum(pipe => room_in(street, leeways, group, pipe))
-    and @room_out == pipes.sum(pipe => room_out(street, leeways, group, pipe))
+    and @room_in == pipes.sum(pipe => most_in(street, leeways, group, pipe))
+    and @room_out == pipes.sum(pipe => most_out(street, leeways, group, pipe))
 }
 
 pub fn tally(street: Street, sheet: Sheet, leeways: [Leeway], group: [Bool]) -> Ledger {
@@ -89,8 +89,8 @@ pub fn tally(street: Street, sheet: Sheet, leeways: [Leeway], group: [Bool]) -> 
     amount = inward(street, group, pipe, sheet.flow(pipe))
     if amount > 0 { ledger.piped_in += amount } else { ledger.piped_out -= amount }
     if is_blank_crossing(street, sheet, group, pipe) { ledger.blanks += 1 }
-    ledger.room_in += room_in(street, leeways, group, pipe)
-    ledger.room_out += room_out(street, leeways, group, pipe)
+    ledger.room_in += most_in(street, leeways, group, pipe)
+    ledger.room_out += most_out(street, leeways, group, pipe)
   }
 
   for junction in 0..group.size {

@@ -2,9 +2,11 @@
 import ./balance { is_solution }
 import ./loops { Tour, find_route, is_loop, leads }
 import ./sheet { Sheet }
-import ./street { Street, Units }
+import ./street { Street, max_capacity }
 
-pub data Leeway { forward: Units = 0, backward: Units = 0 }
+pub type Room = Int where 0 <= it <= max_capacity
+
+pub data Leeway { forward: Room = 0, backward: Room = 0 }
 
 // Whether a later sheet differs from this one, on one pipe, by no more than its leeway.
 pub spec fn stays_within(leeway: Leeway, sheet: Sheet, later: Sheet, pipe: Int) -> Bool {

@@ -1,0 +1,114 @@
+// The proof that a verdict is never a guess: every way of finishing the sheet agrees with it.
+//
+// In a solution the group balances, so the ledger's surplus, plus what the blank pipes turn out to
+// bring in, is what the unmarked hydrants turn out to draw. Each verdict is a case where only one
+// choice can meet that sum.
+import ./balance { delivered, need }
+import ./ledger {
+  Ledger, inner_pipes_cancel, inward, is_blank_crossing, is_unmarked_inside, net_inflow, net_need,
+  most_in, most_out,
+}
+import ./leeway { Leeway, are_safe, completes, stays_within }
+import ./sheet { Sheet }
+import ./street { Street }
+import ./verdict { Verdict, judge }
+
+// A group on a sheet, and one solution that the sheet could end in.
+pub spec data Outcome {
+  street: Street,
+  sheet: Sheet,
+  leeways: List<Leeway>,
+  group: List<Bool>,
+  answer: Sheet,
+}
+
+spec fn Outcome.is_in_bounds(self) -> Bool {
+  @sheet.is_sized_for(@street)
+    and @group.size == @street.junctions.size
+    and @leeways.size == @street.pipes.size
+    and @answer.extends(@sheet)
+    and every pipe, leeway in @leeways { stays_within(leeway, @sheet, @answer, pipe) }
+}
+
+// What a pipe brings into the group in the answer, beyond what the sheet has.
+spec fn Outcome.gain(self, pipe: Int) -> Int {
+  inward(@street, @group, pipe, @answer.flow(pipe))
+    - inward(@street, @group, pipe, @sheet.flow(pipe))
+}
+
+spec fn Outcome.opens(self, junction: Int) -> Bool {
+  is_unmarked_inside(@sheet, @group, junction) and @answer.marks[junction] == :open
+}
+
+pub proof fn verdict_holds(o: Outcome, ledger: Ledger, verdict: Verdict) {
+  require o.sheet.is_sized_for(o.street), o.group.size == o.street.junctions.size
+  require are_safe(o.street, o.sheet, o.leeways), completes(o.street, o.sheet, o.answer)
+  require ledger.describes(o.street, o.sheet, o.leeways, o.group)
+  require judge(ledger, o.street.draw) == verdict
+  claim every pipe, flow in o.answer.flows {
+    if verdict.flow_after(o.street, o.sheet, o.leeways, o.group, pipe) is some(forced) {
+      flow == forced
+    }
+  }
+
+  claim every junction, mark in o.answer.marks {
+    verdict.mark_after(o.sheet, o.group, junction) == :unmarked
+      or verdict.mark_after(o.sheet, o.group, junction) == mark
+  }
+
+  prove o.is_in_bounds()
+
+  inner_pipes_cancel(o.street, o.answer, o.group)
+  prove net_inflow(o.street, o.answer, o.group) == net_need(o.street, o.answer, o.group)
+  pipes_add_up(o, o.street.pipes.size)
+  hydrants_add_up(o, o.group.size)
+}
+
+// What the first `count` pipes gain in all. No one pipe is further from full than they all are.
+proof fn pipes_add_up(o: Outcome, count: Int) {
+  require o.is_in_bounds(), 0 <= count <= o.street.pipes.size
+
+  spec pipes = range_list(0, count)
+  spec gained = pipes.sum(pipe => inward(o.street, o.group, pipe, o.answer.flow(pipe)))
+    - pipes.sum(pipe => inward(o.street, o.group, pipe, o.sheet.flow(pipe)))
+  spec spare_in = pipes.sum(pipe => most_in(o.street, o.leeways, o.group, pipe)) - gained
+  spec spare_out = pipes.sum(pipe => most_out(o.street, o.leeways, o.group, pipe)) + gained
+  spec blanks = pipes.count(pipe => is_blank_crossing(o.street, o.sheet, o.group, pipe))
+  claim spare_in >= 0 and spare_out >= 0
+  claim if blanks == 0 { gained == 0 }
+  claim every pipe in 0..count {
+    0 <= most_in(o.street, o.leeways, o.group, pipe) - o.gain(pipe) <= spare_in
+  }
+
+  claim every pipe in 0..count {
+    0 <= most_out(o.street, o.leeways, o.group, pipe) + o.gain(pipe) <= spare_out
+  }
+
+  claim every pipe in 0..count {
+    if is_blank_crossing(o.street, o.sheet, o.group, pipe) {
+      blanks > 1 or (blanks == 1 and o.gain(pipe) == gained)
+    }
+  }
+
+  if count > 0 { pipes_add_up(o, count - 1) }
+}
+
+// The first `count` junctions need more in the answer by just what their opened hydrants draw.
+proof fn hydrants_add_up(o: Outcome, count: Int) {
+  require o.is_in_bounds(), 0 <= count <= o.group.size
+
+  spec junctions = range_list(0, count)
+  spec opened = junctions.count(j => o.opens(j))
+  spec unmarked = junctions.count(j => is_unmarked_inside(o.sheet, o.group, j))
+  claim junctions.sum(j => if o.group[j] { need(o.street, o.answer, j) } else { 0 })
+    == junctions.sum(j => if o.group[j] { need(o.street, o.sheet, j) } else { 0 })
+      + o.street.draw * opened
+  claim opened <= unmarked
+  claim every j in 0..count {
+    if is_unmarked_inside(o.sheet, o.group, j) {
+      if o.opens(j) { opened > 0 } else { opened < unmarked }
+    }
+  }
+
+  if count > 0 { hydrants_add_up(o, count - 1) }
+}
