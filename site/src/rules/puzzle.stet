@@ -1,0 +1,41 @@
+// A puzzle is a street that's known to have exactly one solution, which needs no guessing.
+import ./balance { is_solution, is_solved }
+import ./search { longest_reach, next_step }
+import ./sheet { Sheet }
+import ./street { Street }
+
+pub type Puzzle { pub readonly street: Street, pub readonly answer: Sheet }
+  claim is_solution(@street, @answer)
+  claim every other: Sheet {
+    if is_solution(@street, other) { other == @answer }
+  }
+
+pub fn Puzzle.of(street: Street) -> Puzzle? {
+  answer = work_out(street, longest_reach)
+  if not is_solved(street, answer) { return none }
+  Puzzle { street, answer }
+}
+
+// Writes all that can be deduced by circling up to `reach` junctions at a time.
+pub fn work_out(street: Street, reach: Int) -> Sheet {
+  claim every answer: Sheet {
+    if is_solution(street, answer) { answer.extends(result) }
+  }
+
+  var sheet = Sheet(street)
+  while next_step(street, sheet, reach: reach) is some(step) {
+    invariant every answer: Sheet {
+      if is_solution(street, answer) { answer.extends(sheet) }
+    }
+
+    sheet = step.after
+  }
+
+  sheet
+}
+
+pub fn Puzzle.is_solved_by(self, sheet: Sheet) -> Bool {
+  claim result == is_solution(@street, sheet)
+
+  sheet == @answer
+}
