@@ -1,8 +1,8 @@
-// Looks for the smallest boundary that forces something. This only proposes groups, and `deduce`
+// Looks for the easiest boundary that forces something. This only proposes groups, and `deduce`
 // decides, so a slip here could miss a step but couldn't give a wrong one.
 import ./deduction { Deduction, deduce }
 import ./ledger { is_blank_crossing }
-import ./leeway { find_leeways }
+import ./leeway { Leeway, are_safe, find_leeways }
 import ./sheet { Sheet }
 import ./street { Street }
 
@@ -17,18 +17,31 @@ pub fn next_step(street: Street, sheet: Sheet, reach: Int = longest_reach) -> De
 
   leeways = find_leeways(street, sheet)
   var groups = List.filled_by(street.junctions.size, junction => group_of(street, junction))
-  for size in 1..=reach {
-    for group in groups {
-      if deduce(street, sheet, leeways, group) is some(step) { return step }
-    }
+  if first_to_tell(street, sheet, leeways, groups) is some(step) { return step }
 
-    if size < reach { groups = grown_by_one(street, sheet, groups) }
+  // A whole district comes next, since it's an easy sum however large it is.
+  districts = List.filled_by(groups.size, junction => district_of(street, sheet, junction))
+  if first_to_tell(street, sheet, leeways, districts) is some(step) { return step }
+
+  for _ in 2..=reach {
+    groups = grown_by_one(street, sheet, groups)
+    if first_to_tell(street, sheet, leeways, groups) is some(step) { return step }
   }
 
-  for junction in 0..street.junctions.size {
-    if deduce(street, sheet, leeways, district_of(street, sheet, junction)) is some(step) {
-      return step
-    }
+  none
+}
+
+fn first_to_tell(
+  street: Street,
+  sheet: Sheet,
+  leeways: [Leeway],
+  groups: [List<Bool>],
+) -> Deduction? {
+  proved require are_safe(street, sheet, leeways)
+  claim if result is some(step) { step.is_sound(street, sheet) }
+
+  for group in groups {
+    if deduce(street, sheet, leeways, group) is some(step) { return step }
   }
 
   none

@@ -39,6 +39,9 @@ fn draft(edit rng: Rng, scale: Scale) -> Street? {
   place_houses(edit rng, edit network, scale, homes)
   if network.junctions.count(junction => junction.supply > draw) < scale.towers { return none }
 
+  // A few dry pipes are a nice surprise, but many of them make a dull street.
+  if network.flows.count(flow => flow == 0) > network.flows.size / 8 { return none }
+
   var pipes = network.pipes
   for i, flow in network.flows { pipes[i].capacity = max(flow.abs(), 1) }
   wet = List.filled_by(pipes.size, i => i).filter(i => network.flows[i] != 0)
