@@ -1,0 +1,51 @@
+// What the pieces of the map are called, on the page and by a screen reader.
+import ./rules/balance { Standing }
+import ./rules/street { Flow, Street }
+
+pub table Heading | degrees: Int {
+  east            | 0
+  south           | 90
+  west            | 180
+  north           | 270
+}
+
+pub fn heading_of(street: Street, pipe: Size, flow: Int) -> Heading {
+  if street.runs_east(street.pipes[pipe]) {
+    if flow < 0 { :west } else { :east }
+  } else {
+    if flow < 0 { :north } else { :south }
+  }
+}
+
+pub fn pipe_name(street: Street, pipe: Size) -> Text {
+  "{street.name_of(street.pipes[pipe].from)}–{street.name_of(street.pipes[pipe].to)}"
+}
+
+pub fn flow_words(street: Street, pipe: Size, flow: Flow?) -> Text {
+  amount = flow else return "blank"
+  if amount == 0 { "dry" } else { "{amount.abs()} {heading_of(street, pipe, amount).name}" }
+}
+
+pub fn pipe_label(street: Street, pipe: Size, flow: Flow?) -> Text {
+  kind = if street.pipes[pipe].meter is none { "Pipe" } else { "Meter" }
+  capacity = street.pipes[pipe].capacity
+  "{kind} {pipe_name(street, pipe)}, holds {capacity}, {flow_words(street, pipe, flow)}"
+}
+
+pub fn standing_words(standing: Standing) -> Text {
+  match standing {
+    :unfinished => "unfinished"
+    :balanced => "balanced"
+    :over(units) => "{units} over"
+    :short(units) => "{units} short"
+  }
+}
+
+pub fn junction_label(street: Street, junction: Size, standing: Standing) -> Text {
+  (name, here) = (street.name_of(junction), street.junctions[junction])
+  if here.supply > 0 {
+    return "Tower {name}, supplies {here.supply}, {standing_words(standing)}"
+  }
+
+  "Junction {name}, uses {here.demand}, {standing_words(standing)}"
+}

@@ -1,0 +1,23 @@
+.main { fill: none }
+.casing { stroke: #66727f }
+.hollow { stroke: #dcd8cc }
+.water { stroke: var(--water) }
+.current {
+  stroke: #e4f8ff;
+  stroke-width: 3;
+  stroke-linecap: round;
+  stroke-dasharray: 3 13;
+  animation: run 0.7s linear infinite;
+}
+@keyframes run { to { stroke-dashoffset: -16 } }
+
+.tag { stroke-linejoin: round }
+.blank { fill: #fff; stroke: #66727f; stroke-width: 2; stroke-dasharray: 5 3.5 }
+.room { fill: #5a6673; font-size: 21px; font-weight: 500 }
+.arrow { fill: var(--deep-water); stroke: #fff; stroke-width: 2.5 }
+.dry { fill: #7b7466; stroke: #fff; stroke-width: 2.5 }
+.amount { fill: #fff; font-size: 25px }
+.capacity { fill: #4c5240; font-size: 16px; font-weight: 500 }
+
+.metered .arrow { fill: #f6c445; stroke: #7c5410; stroke-width: 3 }
+.metered .amount { fill: #442c03 }
