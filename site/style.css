@@ -4,6 +4,7 @@
 
 :root {
   --radius: 10px;
+  --font-size: 0.95rem;
   --font-heading: "Iowan Old Style", "Palatino Linotype", Georgia, serif;
 
   --ink: #27323f;
@@ -20,6 +21,27 @@ body {
   min-height: 100dvh;
   background: radial-gradient(60rem 34rem at 92% -6rem, #ffd77a, transparent) no-repeat #fdf1d8;
   color: var(--ink);
+}
+
+/* The notes beside the map. An idle one only has something to read. */
+.note {
+  display: flex;
+  flex-direction: column;
+  gap: 0.45rem;
+  padding: 0.85rem 1rem;
+  border: 1px solid #e6d3a6;
+  border-radius: 14px;
+  background: #fffdf6;
+  box-shadow: 0 3px 12px rgb(140 90 20 / 0.12);
+}
+.note.idle { background: rgb(255 253 246 / 0.55); box-shadow: none }
+.note header, .note footer { display: flex; align-items: center; gap: 0.4rem }
+.note h3 { display: flex; align-items: center; gap: 0.45rem; margin: 0 auto 0 0; font-size: 1.15rem }
+.note p { margin: 0; line-height: 1.4 }
+
+/* On a phone the notes are under the map, so the ones in use come first. */
+@media (width <= 56rem) {
+  .note.idle { order: 1 }
 }
 
 svg text { text-anchor: middle; dominant-baseline: central; font-weight: 700 }

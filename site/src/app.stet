@@ -1,20 +1,25 @@
+import widgets/tooltips
+import ./board { Board }
 import ./game
-import ./map/street_map { StreetMap }
+import ./keyboard
+import ./panel/pad { Pad }
 
 view Page() {
-  <div class="page light">
+  <div class="page light" on.keydown={keyboard.press(event)}>
     <title>"{game.place.name()} · Where the Water Went"</title>
     <header class="masthead">
       <h1>"Where the " <em>"Water"</em> " Went"</h1>
     </header>
     <main>
-      <div class="board">
-        <div class="signpost">
-          <h2>{game.place.name()}</h2>
-          <p>{game.place.caption()}</p>
-        </div>
-        <StreetMap key={game.place.slug()}/>
+      <Board/>
+      <div class="notes" tabindex="-1">
+        <section class="note idle" aria-label="Advice">
+          <h3>{game.place.caption()}</h3>
+          <p>{game.place.advice()}</p>
+        </section>
+        <Pad/>
       </div>
     </main>
+    <tooltips.Tooltips/>
   </div>
 }

@@ -13,7 +13,7 @@ test "the map shows each clue of the street in the address" {
   expect tab.name_of(junction("A1")) == "Tower A1, supplies 12, unfinished"
   expect tab.name_of(pipe("B1–B2")) == "Meter B1–B2, holds 3, 1 south"
   expect tab.attribute(css("#map .arrow"), "transform") == "rotate(90)"
-  expect tab.attribute(css("#map .current"), "d") == "M256 96L256 256"
+  expect tab.attribute(css("#map .current"), "d") == "M272 100L272 272"
 }
 
 test "an address that names no street opens the first" {

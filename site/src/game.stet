@@ -1,7 +1,10 @@
 // The street that's being played, and everything that the player can do to it.
 import router
+import extra/undo as history
 import ./rules/balance { standing_at }
+import ./rules/loops { find_loop }
 import ./rules/sheet { Sheet }
+import ./rules/street { Flow }
 import ./town/places { Place }
 
 live addressed = Place.from_slug(router.query("street") else "") else Place.stop(0)
@@ -9,6 +12,61 @@ live addressed = Place.from_slug(router.query("street") else "") else Place.stop
 pub var place = @addressed
 var puzzle = @place.load()
 pub var sheet = Sheet(@puzzle.street)
+var steps = history.History<Sheet>.new()
+pub var selected: Size? = none
 
 pub live street = @puzzle.street
+pub live is_solved = @puzzle.is_solved_by(@sheet)
 pub live standings = List.filled_by(@street.junctions.size, j => standing_at(@street, @sheet, j))
+pub live looping_pipes = find_loop(@street, @sheet) else []
+pub live is_untouched = @sheet == Sheet(@street)
+pub live can_undo = @steps.can_undo()
+pub live can_redo = @steps.can_redo()
+
+// Every change to the sheet comes through here.
+fn show(take next: Sheet) {
+  @sheet = next
+  if @is_solved { put_away() }
+}
+
+fn change_to(take next: Sheet) {
+  if next == @sheet { return }
+  @steps.record(@sheet)
+  show(next)
+}
+
+pub fn put_away() { @selected = none }
+
+pub fn select(pipe: Size) {
+  if not @is_solved { @selected = pipe }
+}
+
+// A solved street takes no more writing, so that a stray tap can't spoil it.
+pub fn write(pipe: Size, flow: Flow?) {
+  if @is_solved { return }
+  var next = @sheet
+  next.write(@street, pipe, flow)
+  change_to(next)
+}
+
+pub fn turn_hydrant(junction: Size) {
+  if @is_solved { return }
+  var next = @sheet
+  next.turn_hydrant(@street, junction)
+  change_to(next)
+}
+
+pub fn start_over() {
+  change_to(Sheet(@street))
+  put_away()
+}
+
+pub fn undo() {
+  var next = @sheet
+  if @steps.undo(edit next) { show(next) }
+}
+
+pub fn redo() {
+  var next = @sheet
+  if @steps.redo(edit next) { show(next) }
+}

@@ -5,3 +5,16 @@ pub fn pipe(name: Str) -> Text { css("[data-pipe='{name}']") }
 pub fn junction(name: Str) -> Text { css("[data-junction='{name}']") }
 
 pub fn hydrant(name: Str) -> Text { css("[data-hydrant='{name}']") }
+
+// Writes on a pipe with the pad, as in `write(tab, "A1–B1", "3 east")`.
+pub fn write(tab: BrowserTab, name: Str, choice: Str) {
+  tab.click(pipe(name))
+  tab.click(choice)
+}
+
+// What a piece of the map says of itself last, such as "3 east", "open" or "2 short".
+pub fn state_of(tab: BrowserTab, piece: Str) -> Text {
+  (tab.name_of(piece).cut_last(',').1 else "").trim()
+}
+
+pub fn text_of(tab: BrowserTab, selector: Str) -> Text { tab.texts(css(selector)).join(" | ") }

@@ -1,8 +1,8 @@
 // Where things are on the map, in the units of its viewBox.
 import ../rules/street { Street }
 
-pub const block = 160.0
-const margin = 96.0
+pub const block = 172.0
+const margin = 100.0
 
 pub data Point { x: F64, y: F64 }
 

@@ -1,5 +1,5 @@
 // The lawns, roads and trees under the mains. The grass greens round each junction that balances.
-import ./geometry { block, grid_point, junction_point, map_height, map_width, pipe_path }
+import ./geometry { Point, block, grid_point, junction_point, map_height, map_width, pipe_path }
 import ../rules/balance { Standing }
 import ../rules/street { Street }
 
@@ -30,6 +30,15 @@ pub view Ground(street: Street, standings: [Standing]) {
   </g>
 }
 
+// A tree stands in the middle of its block, or as near to that as the map's edge allows.
+fn tree_point(street: Street, column: Int, row: Int) -> Point {
+  middle = grid_point(column, row).moved(-block / 2.0, -block / 2.0)
+  Point {
+    x: middle.x.clamp(22.0, map_width(street) - 30.0),
+    y: middle.y.clamp(34.0, map_height(street) - 28.0),
+  }
+}
+
 view Trees(street: Street) {
   for row in 0..=street.rows() {
     for column in 0..=street.columns {
@@ -39,7 +48,7 @@ view Trees(street: Street) {
         and row < street.rows()
         and street.junctions[row * street.columns + column - 1].has_hydrant
       if variety == 0 or is_by_hydrant { continue }
-      corner = grid_point(column, row).moved(-block / 2.0, -block / 2.0)
+      corner = tree_point(street, column, row)
       <g class="tree" transform="{corner.translation()} scale({0.72 + 0.08 * F64(variety)})">
         <ellipse class="shade" cx="7" cy="21" rx="19" ry="6"/>
         <path class="trunk" d="M0 4V20"/>

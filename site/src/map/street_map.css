@@ -1,7 +1,4 @@
-/* The map is as large as fits the window, whatever the street's shape. */
 .frame {
-  width: min(100%, max(100dvh - 11rem, 22rem) * var(--shape));
-  margin-inline: auto;
   overflow: hidden;
   border-radius: 20px;
   box-shadow: 0 0 0 5px #fffdf6, 0 12px 32px rgb(140 90 20 / 0.28);
@@ -10,3 +7,11 @@
 svg { display: block; width: 100%; user-select: none }
 
 .branch { stroke: #66727f; stroke-width: 5 }
+
+.halo { fill: none; stroke-linecap: round; stroke-width: 52 }
+.halo.selected { stroke: #ffd23f }
+.halo.looping { stroke: #ff8d7e; stroke-width: 40 }
+
+.piece { cursor: pointer; outline: none }
+.piece:hover { filter: drop-shadow(0 0 4px #fff) }
+.piece:focus-visible { filter: drop-shadow(0 0 2px var(--ink)) drop-shadow(0 0 3px var(--ink)) }

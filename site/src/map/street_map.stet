@@ -1,17 +1,17 @@
 // The map of the street that's being played.
 import ./buildings { Building, StandingBadge }
-import ./geometry { hydrant_point, junction_point, map_height, map_width }
+import ./geometry { hydrant_point, junction_point, map_height, map_width, pipe_path }
 import ./ground { Ground }
 import ./hydrant { Hydrant }
 import ./pipes { Main, Tag }
 import ../game
-import ../labels { junction_label, pipe_label }
+import ../labels { junction_label, pipe_label, pipe_name }
 
 pub view StreetMap() {
   live width = map_width(game.street)
   live height = map_height(game.street)
 
-  <div class="frame" style.--shape={@width / @height}>
+  <div class="frame">
     <svg id="map" viewBox="0 0 {@width} {@height}" role="group" aria-label="Map of the mains">
       <Ground street={game.street} standings={game.standings}/>
       <Plumbing/>
@@ -21,6 +21,12 @@ pub view StreetMap() {
 }
 
 view Plumbing() {
+  if game.selected is some(pipe) {
+    <path class="halo selected" d={pipe_path(game.street, pipe)}/>
+  }
+  for pipe in game.looping_pipes {
+    <path class="halo looping" d={pipe_path(game.street, pipe)}/>
+  }
   for junction, here in game.street.junctions key junction {
     if not here.has_hydrant { continue }
     (from, to) = (junction_point(game.street, junction), hydrant_point(game.street, junction))
@@ -49,20 +55,39 @@ view Corner(junction: Size) {
   </g>
   if street.junctions[junction].has_hydrant {
     mark = game.sheet.marks[junction]
-    <g role="img" data-hydrant={name} aria-label="Hydrant {name}, {mark.name}">
+    <Control
+      data-hydrant={name}
+      aria-label="Hydrant {name}, {mark.name}"
+      on.pick={game.turn_hydrant(junction)}
+    >
       <g transform={hydrant_point(street, junction).translation()}>
         <Hydrant mark={mark} draw={street.draw}/>
       </g>
-    </g>
+    </Control>
   }
   for pipe, flow in game.sheet.flows key pipe {
     if street.pipes[pipe].from != junction { continue }
-    <g
-      role="img"
-      data-pipe={labels.pipe_name(street, pipe)}
+    <Control
+      data-pipe={pipe_name(street, pipe)}
       aria-label={pipe_label(street, pipe, flow)}
+      on.pick={game.select(pipe)}
+      on.focus={game.select(pipe)}
     >
       <Tag street={street} pipe={pipe} flow={flow}/>
-    </g>
+    </Control>
   }
+}
+
+view Control(children: view(), on.pick, ...g) {
+  <g
+    class="piece"
+    role="button"
+    tabindex="0"
+    on.click={on.pick()}
+    on.keydown.enter.prevent={on.pick()}
+    on.keydown.space.prevent={on.pick()}
+    ...
+  >
+    children()
+  </g>
 }

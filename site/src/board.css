@@ -1,0 +1,36 @@
+/* The map is as large as fits the window, whatever the street's shape. */
+.board { width: min(100%, max(100dvh - 11.75rem, 22rem) * var(--shape)); margin-inline: auto }
+
+.signpost { display: flex; align-items: center; gap: 0.25rem; margin-bottom: 1rem }
+
+/* The street's name is on an enamel sign. */
+h2 {
+  margin: 0 auto 0 0;
+  padding: 0.45rem 1rem;
+  border-radius: 8px;
+  background: #20674a;
+  outline: 2px solid #fff;
+  outline-offset: -5px;
+  color: #fff;
+  font: 700 1.05rem/1.4 var(--font-sans);
+  letter-spacing: 0.06em;
+}
+
+.gauges { display: flex; flex-wrap: wrap; gap: 0.25rem 1rem; align-items: center; justify-content: space-between; margin-top: 0.9rem }
+.gauges p { margin: 0 }
+.gauges strong {
+  display: inline-block;
+  width: 1.6rem;
+  border-radius: 50%;
+  background: var(--deep-water);
+  color: #fff;
+  line-height: 1.6rem;
+  text-align: center;
+}
+#draw { font-weight: 700 }
+.looping { color: var(--trouble); font-weight: 700 }
+
+@media (width <= 56rem) {
+  .signpost { gap: 0; margin-bottom: 0.75rem }
+  h2 { padding-inline: 0.75rem; font-size: 0.9rem; letter-spacing: 0 }
+}

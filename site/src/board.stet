@@ -1,0 +1,61 @@
+// The map, with the street's sign and tools above it and its progress below.
+import icons { Icon }
+import ./game
+import ./map/street_map { StreetMap }
+import ./map/geometry { map_height, map_width }
+
+pub view Board() {
+  <div class="board" style.--shape={map_width(game.street) / map_height(game.street)}>
+    <div class="signpost">
+      <h2>{game.place.name()}</h2>
+      <Tools/>
+    </div>
+    <StreetMap key={game.place.slug()}/>
+    <Gauges/>
+  </div>
+}
+
+view Tools() {
+  <button
+    class="ghost icon"
+    aria-label="Undo"
+    data-tip="Undo"
+    disabled={not game.can_undo}
+    on.click={game.undo()}
+  >
+    <Icon name={icons.undo_2}/>
+  </button>
+  <button
+    class="ghost icon"
+    aria-label="Redo"
+    data-tip="Redo"
+    disabled={not game.can_redo}
+    on.click={game.redo()}
+  >
+    <Icon name={icons.redo_2}/>
+  </button>
+  <button
+    class="ghost icon"
+    aria-label="Start over"
+    data-tip="Start over"
+    disabled={game.is_untouched}
+    on.click={game.start_over()}
+  >
+    <Icon name={icons.eraser}/>
+  </button>
+}
+
+view Gauges() {
+  live balanced = game.standings.count(standing => standing == :balanced)
+
+  <div class="gauges">
+    <p id="draw">"An open hydrant draws " <strong>"{game.street.draw}"</strong></p>
+    <p id="progress" role="status" class.looping={not game.looping_pipes.is_empty()}>
+      if game.looping_pipes.is_empty() {
+        "{@balanced} of {game.standings.size} balanced"
+      } else {
+        "Water can't flow around a closed loop."
+      }
+    </p>
+  </div>
+}

@@ -1,0 +1,80 @@
+import test_tabs { css, open_tab }
+import ./helpers { hydrant, junction, pipe, state_of, text_of, write }
+
+with test_tabs
+
+test "the pad offers each amount up to the capacity, and the map shows what's written" {
+  tab = open_tab("/?street=tap-lane")
+  write(tab, "A2–B2", "2 west")
+  expect tab.texts(css("#pad .amounts button")) == ["1", "2", "3", "1", "2", "3"]
+  expect tab.attribute("2 west", "aria-pressed") == "true"
+  expect text_of(tab, "[data-pipe='A2–B2'] text") == "2 | ≤3"
+  expect tab.attribute(css("#map .arrow"), "transform") == "rotate(180)"
+  expect tab.attribute(css("#map .current"), "d") == "M272 272L100 272"
+  expect state_of(tab, junction("A2")) == "1 over"
+
+  tab.click("0, dry")
+  expect text_of(tab, "#map .unbalanced") == "1 short" and tab.count(css("#map .current")) == 0
+  expect text_of(tab, "#progress") == "0 of 6 balanced"
+  tab.click("1 west")
+  expect text_of(tab, "#progress") == "1 of 6 balanced" and tab.count(css(".watered")) == 1
+  tab.click("Erase")
+  expect state_of(tab, pipe("A2–B2")) == "blank" and state_of(tab, junction("A2")) == "unfinished"
+}
+
+test "a hydrant shows what it draws once it's marked" {
+  tab = open_tab("/?street=lasso-close")
+  expect text_of(tab, "#draw") == "An open hydrant draws 4"
+  for (mark, bubble) in [("open", "4"), ("shut", "0"), ("unmarked", "?")] {
+    tab.click(hydrant("B1"))
+    expect state_of(tab, hydrant("B1")) == mark and tab.texts(hydrant("B1")) == [bubble]
+  }
+}
+
+test "a meter can't be written over" {
+  tab = open_tab("/?street=meter-row")
+  tab.click(pipe("B1–B2"))
+  expect tab.is_visible("It reads 1 south, and that can't be changed.")
+  for key in ["2", "up", "backspace"] { tab.press(key) }
+  expect state_of(tab, pipe("B1–B2")) == "1 south" and tab.is_disabled("Undo")
+}
+
+test "the keys write on the pipe that has the focus, within its capacity" {
+  tab = open_tab("/?street=tap-lane")
+  tab.focus(pipe("B1–B2"))
+  for (key, written) in [
+    ("up", "1 north"), ("6", "6 north"), ("up", "6 north"), ("7", "6 north"), ("6", "6 south"),
+    ("left", "6 south"), ("ctrl+2", "6 south"), ("0", "dry"), ("backspace", "blank"),
+  ] {
+    tab.press(key)
+    expect state_of(tab, pipe("B1–B2")) == written
+  }
+
+  tab.press_in(hydrant("C1"), "space")
+  expect state_of(tab, hydrant("C1")) == "open"
+}
+
+test "Undo takes back each change once, and Start over too" {
+  tab = open_tab("/?street=tap-lane")
+  write(tab, "A1–B1", "8 east")
+  tab.click("8 east")
+  tab.click("Start over")
+  expect state_of(tab, pipe("A1–B1")) == "blank" and tab.is_disabled("Start over")
+  tab.click("Undo")
+  expect state_of(tab, pipe("A1–B1")) == "8 east"
+  tab.press("ctrl+z")
+  expect state_of(tab, pipe("A1–B1")) == "blank" and tab.is_disabled("Undo")
+  tab.click("Redo")
+  expect state_of(tab, pipe("A1–B1")) == "8 east"
+}
+
+test "a loop is lit up until it's broken" {
+  tab = open_tab("/?street=meter-row")
+  write(tab, "A1–B1", "2 east")
+  write(tab, "A2–B2", "1 west")
+  write(tab, "A1–A2", "3 north")
+  expect text_of(tab, "#progress") == "Water can't flow around a closed loop."
+  expect tab.count(css("#map .looping")) == 4
+  tab.click("3 south")
+  expect tab.count(css("#map .looping")) == 0
+}
