@@ -18,3 +18,12 @@ pub fn state_of(tab: BrowserTab, piece: Str) -> Text {
 }
 
 pub fn text_of(tab: BrowserTab, selector: Str) -> Text { tab.texts(css(selector)).join(" | ") }
+
+// Presses the pointer at the first of these points on the map, and drags it through the rest. The
+// junctions are at 100, 272, 444 and so on, both across and down.
+pub fn drag_through(tab: BrowserTab, points: [(F64, F64)]) {
+  for i, (x, y) in points {
+    tab.point_at(css("#map"), x, y)
+    if i == 0 { tab.pointer_down() }
+  }
+}

@@ -2,6 +2,7 @@
 import widgets/shortcuts { Command }
 import ./game
 import ./labels { Heading, heading_of }
+import ./map/pointer
 import ./rules/street { Flow }
 
 pub type Shortcut = undo | redo | put_away
@@ -18,7 +19,10 @@ pub fn press(event: KeyEvent) {
   match @listener.press(event, commands) {
     some(:undo) => game.undo()
     some(:redo) => game.redo()
-    some(:put_away) => game.put_away()
+    some(:put_away) => {
+      pointer.cancel()
+      game.put_away()
+    }
     none => if game.selected is some(pipe) { write_by_key(pipe, event) }
   }
 }

@@ -12,6 +12,8 @@ pub fn Point.toward(self, other: Point, share: F64) -> Point {
   @moved((other.x - @x) * share, (other.y - @y) * share)
 }
 
+pub fn Point.distance_to(self, other: Point) -> F64 { (other.x - @x).hypot(other.y - @y) }
+
 pub fn Point.translation(self) -> Text { "translate({@x} {@y})" }
 
 pub fn map_width(street: Street) -> F64 { F64(street.columns - 1) * block + 2.0 * margin }

@@ -4,7 +4,7 @@
   box-shadow: 0 0 0 5px #fffdf6, 0 12px 32px rgb(140 90 20 / 0.28);
 }
 
-svg { display: block; width: 100%; user-select: none }
+svg { display: block; width: 100%; user-select: none; touch-action: none; -webkit-tap-highlight-color: transparent }
 
 .branch { stroke: #66727f; stroke-width: 5 }
 
@@ -15,3 +15,6 @@ svg { display: block; width: 100%; user-select: none }
 .piece { cursor: pointer; outline: none }
 .piece:hover { filter: drop-shadow(0 0 4px #fff) }
 .piece:focus-visible { filter: drop-shadow(0 0 2px var(--ink)) drop-shadow(0 0 3px var(--ink)) }
+
+.callout rect { fill: var(--ink); stroke: #fff; stroke-width: 2 }
+.callout text { fill: #fff; font-size: 25px }

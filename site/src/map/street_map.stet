@@ -1,21 +1,37 @@
 // The map of the street that's being played.
 import ./buildings { Building, StandingBadge }
-import ./geometry { hydrant_point, junction_point, map_height, map_width, pipe_path }
+import ./geometry { hydrant_point, junction_point, map_height, map_width, pipe_path, pipe_point }
+import ./gesture { Piece }
 import ./ground { Ground }
 import ./hydrant { Hydrant }
 import ./pipes { Main, Tag }
+import ./pointer
 import ../game
-import ../labels { junction_label, pipe_label, pipe_name }
+import ../labels { flow_words, junction_label, pipe_label, pipe_name }
+import ../rules/street { Flow }
 
 pub view StreetMap() {
   live width = map_width(game.street)
   live height = map_height(game.street)
 
+  // A press that began on another street means nothing on this one.
+  task forget_earlier_press { pointer.cancel() }
+
   <div class="frame">
-    <svg id="map" viewBox="0 0 {@width} {@height}" role="group" aria-label="Map of the mains">
+    <svg
+      id="map"
+      viewBox="0 0 {@width} {@height}"
+      role="group"
+      aria-label="Map of the mains"
+      on.pointerdown={pointer.press(event)}
+      on.pointermove={pointer.drag(event)}
+      on.pointerup={pointer.release(event)}
+      on.pointercancel={pointer.cancel()}
+    >
       <Ground street={game.street} standings={game.standings}/>
       <Plumbing/>
       for junction in 0..game.street.junctions.size { <Corner junction={junction}/> }
+      if pointer.motion is some(:pull(pipe, flow)) { <Callout pipe={pipe} flow={flow}/> }
     </svg>
   </div>
 }
@@ -33,7 +49,7 @@ view Plumbing() {
     <path class="branch" d="M{from.x} {from.y}L{to.x} {to.y + 14.0}"/>
   }
   for pipe in 0..game.street.pipes.size {
-    <Main street={game.street} pipe={pipe} flow={game.sheet.flow(pipe)}/>
+    <Main street={game.street} pipe={pipe} flow={pointer.shown_flow(pipe) else 0}/>
   }
 }
 
@@ -58,7 +74,7 @@ view Corner(junction: Size) {
     <Control
       data-hydrant={name}
       aria-label="Hydrant {name}, {mark.name}"
-      on.pick={game.turn_hydrant(junction)}
+      piece={:hydrant(junction)}
     >
       <g transform={hydrant_point(street, junction).translation()}>
         <Hydrant mark={mark} draw={street.draw}/>
@@ -70,24 +86,34 @@ view Corner(junction: Size) {
     <Control
       data-pipe={pipe_name(street, pipe)}
       aria-label={pipe_label(street, pipe, flow)}
-      on.pick={game.select(pipe)}
+      piece={:pipe(pipe)}
       on.focus={game.select(pipe)}
     >
-      <Tag street={street} pipe={pipe} flow={flow}/>
+      <Tag street={street} pipe={pipe} flow={pointer.shown_flow(pipe)}/>
     </Control>
   }
 }
 
-view Control(children: view(), on.pick, ...g) {
+// The map itself hears the pointer. This adds the keys, and a click that has no pointer behind it,
+// as from a screen reader.
+view Control(piece: Piece, children: view(), ...g) {
   <g
     class="piece"
     role="button"
     tabindex="0"
-    on.click={on.pick()}
-    on.keydown.enter.prevent={on.pick()}
-    on.keydown.space.prevent={on.pick()}
+    on.click={pointer.click(event, piece)}
+    on.keydown.enter.prevent={pointer.pick(piece)}
+    on.keydown.space.prevent={pointer.pick(piece)}
     ...
   >
     children()
+  </g>
+}
+
+// A finger hides the tag that it's pulling, so this repeats it higher up.
+view Callout(pipe: Size, flow: Flow) {
+  <g class="callout" transform={pipe_point(game.street, pipe).moved(0.0, -68.0).translation()}>
+    <rect x="-58" y="-21" width="116" height="42" rx="21"/>
+    <text>{flow_words(game.street, pipe, flow)}</text>
   </g>
 }

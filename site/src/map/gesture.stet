@@ -1,0 +1,44 @@
+// Follows one press of the pointer, and works out whether it's a tap or a drag.
+import ./geometry { Point, hydrant_point, junction_point, pipe_point }
+import ../rules/street { Flow, Street }
+
+// These two are in screen pixels, so that a drag feels the same on any size of map.
+const tap_wobble = 8.0
+const pixels_per_unit = 16.0
+
+// A press counts for the nearest piece within this distance, which suits a fingertip.
+const grab_distance = 44.0
+
+pub type Piece = junction(Size) | hydrant(Size) | pipe(Size)
+
+pub type Motion = tap | pull(pipe: Size, flow: Flow)
+
+pub data Gesture { pointer: Int, start: Point, piece: Piece?, motion: Motion = :tap }
+
+pub fn piece_at(street: Street, point: Point) -> Piece? {
+  var pieces = List<(Piece, Point)>()
+  for pipe in 0..street.pipes.size { pieces.push((:pipe(pipe), pipe_point(street, pipe))) }
+  for j, junction in street.junctions {
+    pieces.push((:junction(j), junction_point(street, j)))
+    if junction.has_hydrant { pieces.push((:hydrant(j), hydrant_point(street, j))) }
+  }
+
+  (nearest, center) = try pieces.min_by(((_, at)) => at.distance_to(point))
+  if center.distance_to(point) <= grab_distance { nearest } else { none }
+}
+
+// `pixel` is the size of a screen pixel on the map.
+pub fn Gesture.move_to(edit self, street: Street, point: Point, pixel: F64) {
+  if @motion == :tap and point.distance_to(@start) < tap_wobble * pixel { return }
+  if @piece is some(:pipe(pipe)) and street.pipes[pipe].meter is none {
+    along = if street.runs_east(street.pipes[pipe]) {
+      point.x - @start.x
+    } else {
+      point.y - @start.y
+    }
+
+    capacity: Int = street.pipes[pipe].capacity
+    @motion =
+      :pull(pipe, (along / pixel / pixels_per_unit).round().to_int_clamped(-capacity, capacity))
+  }
+}

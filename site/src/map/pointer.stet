@@ -1,0 +1,69 @@
+// The press that's under way on the map. It changes nothing in the game until it's let go, so one
+// that's interrupted leaves no trace.
+import ./geometry { Point, map_width }
+import ./gesture { Gesture, Piece, piece_at }
+import ../game
+import ../rules/street { Flow }
+
+// A click that comes this soon after a release is the same press over again.
+const echo_milliseconds = 500.0
+
+var held: Gesture? = none
+var released_at = -echo_milliseconds
+
+pub live motion = @held?.motion
+
+fn pixel_size(event: PointerEvent) -> F64 { map_width(game.street) / event.width }
+
+fn point_of(event: PointerEvent) -> Point {
+  Point { x: event.x * pixel_size(event), y: event.y * pixel_size(event) }
+}
+
+pub fn press(event: PointerEvent) {
+  is_second_finger = @held is some(first) and first.pointer != event.id
+  if event.button != 0 or is_second_finger or game.is_solved { return }
+  start = point_of(event)
+  @held = Gesture { pointer: event.id, start, piece: piece_at(game.street, start) }
+}
+
+pub fn drag(event: PointerEvent) {
+  if edit @held is some(current) and current.pointer == event.id {
+    current.move_to(game.street, point_of(event), pixel_size(event))
+  }
+}
+
+pub fn release(event: PointerEvent) {
+  @released_at = event.time_stamp
+  if @held?.pointer != event.id { return }
+  ended = @held.take() else return
+  match ended.motion {
+    :tap => if ended.piece is some(piece) { pick(piece) } else { game.put_away() }
+    :pull(pipe, flow) => {
+      game.select(pipe)
+      game.write(pipe, flow)
+    }
+  }
+}
+
+pub fn cancel() { @held = none }
+
+pub fn click(event: PointerEvent, piece: Piece) {
+  if event.time_stamp - @released_at >= echo_milliseconds { pick(piece) }
+}
+
+pub fn pick(piece: Piece) {
+  match piece {
+    :junction(_) => {}
+    :hydrant(junction) => game.turn_hydrant(junction)
+    :pipe(pipe) => game.select(pipe)
+  }
+}
+
+// A pipe that's being pulled shows what letting go would write.
+pub fn shown_flow(pipe: Size) -> Flow? {
+  if @motion is some(:pull(pulled, flow)) and pulled == pipe {
+    flow
+  } else {
+    game.sheet.flows[pipe]
+  }
+}

@@ -1,0 +1,52 @@
+import test_tabs { css, open_tab, wait }
+import ../helpers { drag_through, hydrant, pipe, state_of, text_of }
+
+with test_tabs
+
+test "pulling a tag writes a unit for each 16 pixels, in the direction of the pull" {
+  tab = open_tab("/?street=tap-lane")
+  pixel = 544.0 / tab.bounding_box(css("#map")).width
+  drag_through(tab, [(272.0, 186.0), (272.0, 300.0), (290.0, 186.0 - 48.0 * pixel)])
+  expect text_of(tab, ".callout") == "3 north" and tab.is_disabled("Undo")
+  tab.pointer_up()
+  expect state_of(tab, pipe("B1–B2")) == "3 north"
+  tab.click("Undo")
+  expect state_of(tab, pipe("B1–B2")) == "blank"
+}
+
+test "a pull stops at the capacity, even if it leaves the map" {
+  tab = open_tab("/?street=tap-lane")
+  drag_through(tab, [(358.0, 100.0), (600.0, 100.0)])
+  tab.pointer_up()
+  expect state_of(tab, pipe("B1–C1")) == "5 east"
+}
+
+test "a pull that's interrupted writes nothing" {
+  tab = open_tab("/?street=tap-lane")
+  drag_through(tab, [(186.0, 100.0), (260.0, 100.0)])
+  tab.press("escape")
+  tab.pointer_up()
+  tab.finger_down(css("#map"), 186.0, 100.0)
+  tab.finger_move(css("#map"), 260.0, 100.0)
+  tab.cancel_touch()
+  expect tab.texts(pipe("A1–B1")) == ["≤9"] and tab.is_disabled("Undo")
+}
+
+test "a second finger doesn't disturb a pull" {
+  tab = open_tab("/?street=tap-lane")
+  tab.finger_down(css("#map"), 186.0, 272.0)
+  tab.finger_move(css("#map"), 60.0, 272.0)
+  tab.finger_down(css("#map"), 494.0, 52.0, finger: 2)
+  tab.finger_up(finger: 2)
+  tab.finger_up()
+  expect state_of(tab, pipe("A2–B2")) == "3 west" and state_of(tab, hydrant("C1")) == "unmarked"
+}
+
+test "a tap turns a hydrant just once, and so does a screen reader's click" {
+  tab = open_tab("/?street=tap-lane")
+  tab.tap(hydrant("C1"))
+  expect state_of(tab, hydrant("C1")) == "open"
+  wait(1s)
+  tab.fire_event(hydrant("C1"), "click")
+  expect state_of(tab, hydrant("C1")) == "shut"
+}
