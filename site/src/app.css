@@ -4,11 +4,12 @@
 h1 { margin: 0 auto 0 0; font-size: clamp(1.25rem, 4.5vw, 2rem); line-height: 1.2 }
 h1 em { color: var(--deep-water) }
 
-main { display: grid; grid-template-columns: minmax(0, 1fr) 24rem; gap: 1.75rem; align-items: start }
-.notes { display: flex; flex-direction: column; gap: 0.7rem; outline: none }
+main { display: flex; gap: 2rem; align-items: start; justify-content: center }
+.notes { flex: none; width: 24.5rem; display: flex; flex-direction: column; gap: 0.7rem; outline: none }
 
 @media (width <= 56rem) {
   .page { padding: 0.5rem 0.6rem 1.5rem }
   .masthead { margin-bottom: 0.25rem }
-  main { grid-template-columns: minmax(0, 1fr); gap: 0.75rem }
+  main { flex-direction: column; align-items: center; gap: 0.75rem }
+  .notes { width: min(100%, 36rem) }
 }

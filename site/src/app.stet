@@ -3,6 +3,7 @@ import ./board { Board }
 import ./game
 import ./keyboard
 import ./panel/pad { Pad }
+import ./panel/tally { Tally }
 
 view Page() {
   <div class="page light" on.keydown={keyboard.press(event)}>
@@ -18,6 +19,7 @@ view Page() {
           <p>{game.place.advice()}</p>
         </section>
         <Pad/>
+        <Tally/>
       </div>
     </main>
     <tooltips.Tooltips/>

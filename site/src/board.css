@@ -1,5 +1,5 @@
 /* The map is as large as fits the window, whatever the street's shape. */
-.board { width: min(100%, max(100dvh - 11.75rem, 22rem) * var(--shape)); margin-inline: auto }
+.board { width: min(100%, max(100dvh - 11.75rem, 22rem) * var(--shape)); min-width: 0 }
 
 .signpost { display: flex; align-items: center; gap: 0.25rem; margin-bottom: 1rem }
 

@@ -2,6 +2,8 @@
 import router
 import extra/undo as history
 import ./rules/balance { standing_at }
+import ./rules/ledger { tally }
+import ./rules/leeway { find_leeways }
 import ./rules/loops { find_loop }
 import ./rules/sheet { Sheet }
 import ./rules/street { Flow }
@@ -14,11 +16,14 @@ var puzzle = @place.load()
 pub var sheet = Sheet(@puzzle.street)
 var steps = history.History<Sheet>.new()
 pub var selected: Size? = none
+var circled: List<Size> = []
 
 pub live street = @puzzle.street
 pub live is_solved = @puzzle.is_solved_by(@sheet)
 pub live standings = List.filled_by(@street.junctions.size, j => standing_at(@street, @sheet, j))
 pub live looping_pipes = find_loop(@street, @sheet) else []
+pub live circle = List.filled_by(@street.junctions.size, junction => @circled.has(junction))
+pub live totals = tally(@street, @sheet, find_leeways(@street, @sheet), @circle)
 pub live is_untouched = @sheet == Sheet(@street)
 pub live can_undo = @steps.can_undo()
 pub live can_redo = @steps.can_redo()
@@ -35,7 +40,17 @@ fn change_to(take next: Sheet) {
   show(next)
 }
 
-pub fn put_away() { @selected = none }
+pub fn put_away() { draw_circle([]) }
+
+pub fn draw_circle(junctions: [Size]) {
+  @circled = junctions
+  @selected = none
+}
+
+pub fn toggle_circled(junction: Size) {
+  others = @circled.filter(other => other != junction)
+  draw_circle(if @circled.has(junction) { others } else { others + [junction] })
+}
 
 pub fn select(pipe: Size) {
   if not @is_solved { @selected = pipe }

@@ -30,7 +30,7 @@ pub fn junction_point(street: Street, junction: Int) -> Point {
 
 // A hydrant stands on the corner to the northeast of its junction.
 pub fn hydrant_point(street: Street, junction: Int) -> Point {
-  junction_point(street, junction).moved(50.0, -48.0)
+  junction_point(street, junction).moved(48.0, -47.0)
 }
 
 pub fn pipe_ends(street: Street, pipe: Int) -> (Point, Point) {

@@ -1,4 +1,4 @@
-// Follows one press of the pointer, and works out whether it's a tap or a drag.
+// Follows one press of the pointer, and works out whether it's a tap, a pull or a ring.
 import ./geometry { Point, hydrant_point, junction_point, pipe_point }
 import ../rules/street { Flow, Street }
 
@@ -11,9 +11,15 @@ const grab_distance = 44.0
 
 pub type Piece = junction(Size) | hydrant(Size) | pipe(Size)
 
-pub type Motion = tap | pull(pipe: Size, flow: Flow)
+pub type Motion = tap | pull(pipe: Size, flow: Flow) | ring(List<Point>)
 
-pub data Gesture { pointer: Int, start: Point, piece: Piece?, motion: Motion = :tap }
+pub data Gesture {
+  pointer: Int,
+  start: Point,
+  piece: Piece?,
+  may_pull: Bool,
+  motion: Motion = :tap,
+}
 
 pub fn piece_at(street: Street, point: Point) -> Piece? {
   var pieces = List<(Piece, Point)>()
@@ -30,15 +36,19 @@ pub fn piece_at(street: Street, point: Point) -> Piece? {
 // `pixel` is the size of a screen pixel on the map.
 pub fn Gesture.move_to(edit self, street: Street, point: Point, pixel: F64) {
   if @motion == :tap and point.distance_to(@start) < tap_wobble * pixel { return }
-  if @piece is some(:pipe(pipe)) and street.pipes[pipe].meter is none {
+  if @may_pull and @piece is some(:pipe(pipe)) and street.pipes[pipe].meter is none {
     along = if street.runs_east(street.pipes[pipe]) {
       point.x - @start.x
     } else {
       point.y - @start.y
     }
 
+    units = (along / pixel / pixels_per_unit).round()
     capacity: Int = street.pipes[pipe].capacity
-    @motion =
-      :pull(pipe, (along / pixel / pixels_per_unit).round().to_int_clamped(-capacity, capacity))
+    @motion = :pull(pipe, units.to_int_clamped(-capacity, capacity))
+  } else if edit @motion is :ring(points) {
+    points.push(point)
+  } else {
+    @motion = :ring([@start, point])
   }
 }

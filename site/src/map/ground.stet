@@ -61,9 +61,9 @@ view Trees(street: Street) {
 
 view GridLetters(street: Street) {
   for column in 0..street.columns {
-    <text x={grid_point(column, 0).x} y="17">{street.name_of(column)[..1]}</text>
+    <text x={grid_point(column, 0).x} y="34">{street.name_of(column)[..1]}</text>
   }
   for row in 0..street.rows() {
-    <text x="15" y={grid_point(0, row).y}>"{row + 1}"</text>
+    <text x="36" y={grid_point(0, row).y}>"{row + 1}"</text>
   }
 }

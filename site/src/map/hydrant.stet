@@ -15,7 +15,7 @@ pub view Hydrant(mark: Mark, draw: Int) {
       <path d="M-10-10H10"/>
       <circle cy="-1" r="3.5"/>
     </g>
-    <g class="bubble" transform="translate(21 -22)">
+    <g class="bubble" transform="translate(20 -18)">
       <circle r="13"/>
       <text>
         match mark {

@@ -12,12 +12,13 @@
 @keyframes run { to { stroke-dashoffset: -16 } }
 
 .tag { stroke-linejoin: round }
+.crossing { fill: #dcc8fb; stroke: var(--chalk); stroke-width: 3 }
 .blank { fill: #fff; stroke: #66727f; stroke-width: 2; stroke-dasharray: 5 3.5 }
 .room { fill: #5a6673; font-size: 21px; font-weight: 500 }
 .arrow { fill: var(--deep-water); stroke: #fff; stroke-width: 2.5 }
 .dry { fill: #7b7466; stroke: #fff; stroke-width: 2.5 }
 .amount { fill: #fff; font-size: 25px }
-.capacity { fill: #4c5240; font-size: 16px; font-weight: 500 }
+.capacity { fill: #4c5240; font-size: 16px; font-weight: 500; stroke: var(--road); stroke-width: 5; paint-order: stroke }
 
 .metered .arrow { fill: #f6c445; stroke: #7c5410; stroke-width: 3 }
 .metered .amount { fill: #442c03 }

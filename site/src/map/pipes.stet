@@ -19,11 +19,12 @@ pub view Main(street: Street, pipe: Size, flow: Flow) {
   </g>
 }
 
-pub view Tag(street: Street, pipe: Size, flow: Flow?) {
+pub view Tag(street: Street, pipe: Size, flow: Flow?, is_crossing: Bool = false) {
   capacity = street.pipes[pipe].capacity
   is_metered = street.pipes[pipe].meter is not none
 
   <g class="tag" class.metered={is_metered} transform={pipe_point(street, pipe).translation()}>
+    if is_crossing { <circle class="crossing" r="32"/> }
     if flow is some(amount) {
       if amount == 0 {
         <circle class="dry" r="18"/>
@@ -42,9 +43,9 @@ pub view Tag(street: Street, pipe: Size, flow: Flow?) {
       }
       <text class="amount">"{amount.abs()}"</text>
       if street.runs_east(street.pipes[pipe]) {
-        <text class="capacity" y="39">"≤{capacity}"</text>
+        <text class="capacity" y="43">"≤{capacity}"</text>
       } else {
-        <text class="capacity" x="-45">"≤{capacity}"</text>
+        <text class="capacity" x="-47">"≤{capacity}"</text>
       }
     } else {
       <rect class="blank" x="-23" y="-18" width="46" height="36" rx="10"/>

@@ -2,6 +2,7 @@
 // that's interrupted leaves no trace.
 import ./geometry { Point, map_width }
 import ./gesture { Gesture, Piece, piece_at }
+import ./lasso { junctions_inside }
 import ../game
 import ../rules/street { Flow }
 
@@ -21,9 +22,14 @@ fn point_of(event: PointerEvent) -> Point {
 
 pub fn press(event: PointerEvent) {
   is_second_finger = @held is some(first) and first.pointer != event.id
-  if event.button != 0 or is_second_finger or game.is_solved { return }
+  if event.button != 0 or is_second_finger { return }
   start = point_of(event)
-  @held = Gesture { pointer: event.id, start, piece: piece_at(game.street, start) }
+  @held = Gesture {
+    pointer: event.id,
+    start,
+    piece: piece_at(game.street, start),
+    may_pull: not game.is_solved,
+  }
 }
 
 pub fn drag(event: PointerEvent) {
@@ -38,6 +44,7 @@ pub fn release(event: PointerEvent) {
   ended = @held.take() else return
   match ended.motion {
     :tap => if ended.piece is some(piece) { pick(piece) } else { game.put_away() }
+    :ring(points) => game.draw_circle(junctions_inside(game.street, points))
     :pull(pipe, flow) => {
       game.select(pipe)
       game.write(pipe, flow)
@@ -53,7 +60,7 @@ pub fn click(event: PointerEvent, piece: Piece) {
 
 pub fn pick(piece: Piece) {
   match piece {
-    :junction(_) => {}
+    :junction(junction) => game.toggle_circled(junction)
     :hydrant(junction) => game.turn_hydrant(junction)
     :pipe(pipe) => game.select(pipe)
   }

@@ -4,7 +4,7 @@
   box-shadow: 0 0 0 5px #fffdf6, 0 12px 32px rgb(140 90 20 / 0.28);
 }
 
-svg { display: block; width: 100%; user-select: none; touch-action: none; -webkit-tap-highlight-color: transparent }
+svg { cursor: crosshair; display: block; width: 100%; user-select: none; touch-action: none; -webkit-tap-highlight-color: transparent }
 
 .branch { stroke: #66727f; stroke-width: 5 }
 
@@ -18,3 +18,7 @@ svg { display: block; width: 100%; user-select: none; touch-action: none; -webki
 
 .callout rect { fill: var(--ink); stroke: #fff; stroke-width: 2 }
 .callout text { fill: #fff; font-size: 25px }
+
+.boundary, .ring { fill: rgb(226 208 255 / 0.5); stroke: var(--chalk); stroke-width: 4; stroke-linecap: round; stroke-linejoin: round }
+.ring { fill-opacity: 0.5 }
+.boundary { stroke-dasharray: 10 9 }

@@ -4,10 +4,12 @@ import ./geometry { hydrant_point, junction_point, map_height, map_width, pipe_p
 import ./gesture { Piece }
 import ./ground { Ground }
 import ./hydrant { Hydrant }
+import ./lasso { boundary_path }
 import ./pipes { Main, Tag }
 import ./pointer
 import ../game
 import ../labels { flow_words, junction_label, pipe_label, pipe_name }
+import ../rules/ledger { crosses }
 import ../rules/street { Flow }
 
 pub view StreetMap() {
@@ -29,9 +31,17 @@ pub view StreetMap() {
       on.pointercancel={pointer.cancel()}
     >
       <Ground street={game.street} standings={game.standings}/>
+      <path class="boundary" d={boundary_path(game.street, game.circle)}/>
       <Plumbing/>
       for junction in 0..game.street.junctions.size { <Corner junction={junction}/> }
-      if pointer.motion is some(:pull(pipe, flow)) { <Callout pipe={pipe} flow={flow}/> }
+      match pointer.motion {
+        some(:pull(pipe, flow)) => <Callout pipe={pipe} flow={flow}/>
+        some(:ring(points)) => <polyline
+          class="ring"
+          points={points.map(p => "{p.x},{p.y}").join(" ")}
+        />
+        else => {}
+      }
     </svg>
   </div>
 }
@@ -59,8 +69,9 @@ view Corner(junction: Size) {
   street = game.street
   name = street.name_of(junction)
 
-  <g
-    role="img"
+  <Control
+    piece={:junction(junction)}
+    aria-pressed={game.circle[junction]}
     data-junction={name}
     aria-label={junction_label(street, junction, game.standings[junction])}
   >
@@ -68,7 +79,7 @@ view Corner(junction: Size) {
       <Building junction={street.junctions[junction]} variety={junction * 3}/>
       <StandingBadge standing={game.standings[junction]}/>
     </g>
-  </g>
+  </Control>
   if street.junctions[junction].has_hydrant {
     mark = game.sheet.marks[junction]
     <Control
@@ -89,7 +100,12 @@ view Corner(junction: Size) {
       piece={:pipe(pipe)}
       on.focus={game.select(pipe)}
     >
-      <Tag street={street} pipe={pipe} flow={pointer.shown_flow(pipe)}/>
+      <Tag
+        street={street}
+        pipe={pipe}
+        flow={pointer.shown_flow(pipe)}
+        is_crossing={crosses(street, game.circle, pipe)}
+      />
     </Control>
   }
 }

@@ -1,0 +1,53 @@
+// The sums for the junctions that are circled.
+import icons { Icon }
+import ./wording { balance_words, loop_notes, loose_ends }
+import ../game
+import ../rules/ledger { Ledger }
+
+pub view Tally() {
+  live circled = game.circle.count(is_inside => is_inside)
+
+  <section class="note" class.idle={@circled == 0} id="tally" aria-label="Boundary">
+    if @circled == 0 {
+      <h3><Icon name={icons.lasso}/>"Circle some junctions"</h3>
+      <p>
+        "Draw a ring round any group, or pick its junctions one by one, to total what crosses its boundary."
+      </p>
+    } else {
+      <header>
+        <h3><Icon name={icons.lasso}/>"{@circled} circled"</h3>
+        <output>{balance_words(game.totals)}</output>
+        <button
+          class="ghost icon small"
+          aria-label="Clear the circle"
+          on.click={game.draw_circle([])}
+        >
+          <Icon name={icons.x}/>
+        </button>
+      </header>
+      <Sums totals={game.totals}/>
+      for sentence in loose_ends(game.totals, game.street.draw) { <p>{sentence}</p> }
+      for sentence in loop_notes(game.street, game.sheet, game.circle) { <p>{sentence}</p> }
+    }
+  </section>
+}
+
+view Sums(totals: Ledger) {
+  <div class="sums">
+    <dl>
+      <Entry label="Arrives" units={totals.arriving()}/>
+      <Entry label="Piped in" units={totals.piped_in}/>
+      <Entry label="Towers" units={totals.supplied}/>
+    </dl>
+    <dl>
+      <Entry label="Goes" units={totals.leaving()}/>
+      <Entry label="Piped out" units={totals.piped_out}/>
+      <Entry label="Houses" units={totals.used}/>
+      <Entry label="Open hydrants" units={totals.drawn}/>
+    </dl>
+  </div>
+}
+
+view Entry(label: Str, units: Int) {
+  <div><dt>{label}</dt><dd>"{units}"</dd></div>
+}

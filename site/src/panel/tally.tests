@@ -1,0 +1,58 @@
+import test_tabs { css, open_tab }
+import ../helpers { drag_through, hydrant, junction, text_of, write }
+
+with test_tabs
+
+test "a ring totals what crosses it, and keeps up as the sheet is written" {
+  tab = open_tab("/?street=meter-row")
+  drag_through(tab, [(30.0, 30.0), (530.0, 12.0), (530.0, 170.0), (30.0, 170.0)])
+  tab.pointer_up()
+  expect text_of(tab, "#tally h3, #tally output") == "3 circled | 8 over"
+  expect text_of(tab, "#tally dl")
+    == "Arrives 12 Piped in 0 Towers 12 | Goes 4 Piped out 1 Houses 3 Open hydrants 0"
+  expect text_of(tab, "#tally p")
+    == "1 blank pipe could carry up to 7 in or 7 out. | 1 unmarked hydrant could draw 3."
+  expect text_of(tab, "[data-pipe]:has(.crossing) text") == "≤7 | 1 | ≤3"
+
+  write(tab, "A1–B1", "9 east")
+  expect text_of(tab, "#tally output") == "8 over"
+  tab.click(hydrant("C1"))
+  write(tab, "A1–A2", "2 north")
+  expect text_of(tab, "#tally dl")
+    == "Arrives 14 Piped in 2 Towers 12 | Goes 7 Piped out 1 Houses 3 Open hydrants 3"
+  expect tab.is_visible("Nothing is left to settle, so a pipe or a mark is wrong.")
+  tab.click("5 south")
+  expect text_of(tab, "#tally output, #tally p") == "Even | Every drop is accounted for."
+}
+
+test "junctions join and leave the circle one at a time, even far apart" {
+  tab = open_tab("/?street=meter-row")
+  for name in ["C1", "B1", "A2", "B1"] { tab.click(junction(name)) }
+  expect text_of(tab, "#tally h3, #tally output") == "2 circled | 5 short"
+  expect text_of(tab, "#tally p")
+    == "3 blank pipes could carry up to 18 in or 18 out. | "
+      + "2 unmarked hydrants could draw 3 each."
+  expect (tab.attribute(css(".boundary"), "d") else "").starts_with("M487 14Q530 14 530 57")
+  tab.click("Clear the circle")
+  expect tab.is_visible("Circle some junctions") and tab.attribute(css(".boundary"), "d") == ""
+}
+
+test "a ring that starts on a hydrant or a meter leaves them alone" {
+  tab = open_tab("/?street=meter-row")
+  drag_through(tab, [
+    each((494.0, 52.0), (272.0, 186.0)), (380.0, 20.0), (380.0, 170.0), (530.0, 170.0),
+  ])
+  tab.pointer_up()
+  expect tab.is_disabled("Undo")
+}
+
+test "the tally leaves out room that would close a loop, and says so" {
+  tab = open_tab("/?street=meter-row")
+  write(tab, "A1–B1", "7 east")
+  write(tab, "A2–B2", "1 west")
+  tab.click(junction("A1"))
+  expect tab.texts(css("#tally p")) == [
+    "1 blank pipe could carry up to 0 in or 7 out.",
+    "A1–A2 can't run north without closing a loop.",
+  ]
+}
