@@ -2,6 +2,7 @@ import widgets/tooltips
 import ./board { Board }
 import ./game
 import ./keyboard
+import ./panel/advice { Advice }
 import ./panel/pad { Pad }
 import ./panel/tally { Tally }
 
@@ -14,10 +15,7 @@ view Page() {
     <main>
       <Board/>
       <div class="notes" tabindex="-1">
-        <section class="note idle" aria-label="Advice">
-          <h3>{game.place.caption()}</h3>
-          <p>{game.place.advice()}</p>
-        </section>
+        <Advice/>
         <Pad/>
         <Tally/>
       </div>

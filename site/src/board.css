@@ -16,6 +16,9 @@ h2 {
   letter-spacing: 0.06em;
 }
 
+.ask { margin-left: 0.25rem; background: var(--chalk); color: #fff }
+.ask:hover { background: #6630ab }
+
 .gauges { display: flex; flex-wrap: wrap; gap: 0.25rem 1rem; align-items: center; justify-content: space-between; margin-top: 0.9rem }
 .gauges p { margin: 0 }
 .gauges strong {

@@ -43,6 +43,9 @@ view Tools() {
   >
     <Icon name={icons.eraser}/>
   </button>
+  <button class="ask" disabled={game.is_solved} on.click={game.ask_for_hint()}>
+    <Icon name={icons.lightbulb}/>"Hint"
+  </button>
 }
 
 view Gauges() {

@@ -2,6 +2,7 @@
 import router
 import extra/undo as history
 import ./rules/balance { standing_at }
+import ./rules/hint { Hint, find_hint }
 import ./rules/ledger { tally }
 import ./rules/leeway { find_leeways }
 import ./rules/loops { find_loop }
@@ -17,20 +18,29 @@ pub var sheet = Sheet(@puzzle.street)
 var steps = history.History<Sheet>.new()
 pub var selected: Size? = none
 var circled: List<Size> = []
+pub var hint: Hint? = none
+pub var is_hint_explained = false
 
 pub live street = @puzzle.street
 pub live is_solved = @puzzle.is_solved_by(@sheet)
 pub live standings = List.filled_by(@street.junctions.size, j => standing_at(@street, @sheet, j))
 pub live looping_pipes = find_loop(@street, @sheet) else []
 pub live circle = List.filled_by(@street.junctions.size, junction => @circled.has(junction))
-pub live totals = tally(@street, @sheet, find_leeways(@street, @sheet), @circle)
 pub live is_untouched = @sheet == Sheet(@street)
 pub live can_undo = @steps.can_undo()
 pub live can_redo = @steps.can_redo()
 
+// A hint passes over wrong marks, so while one is showing, the totals are the ones that it used.
+pub live totals = if @hint is some(:step(step)) {
+  step.ledger
+} else {
+  tally(@street, @sheet, find_leeways(@street, @sheet), @circle)
+}
+
 // Every change to the sheet comes through here.
 fn show(take next: Sheet) {
   @sheet = next
+  @hint = none
   if @is_solved { put_away() }
 }
 
@@ -44,6 +54,7 @@ pub fn put_away() { draw_circle([]) }
 
 pub fn draw_circle(junctions: [Size]) {
   @circled = junctions
+  @hint = none
   @selected = none
 }
 
@@ -84,4 +95,25 @@ pub fn undo() {
 pub fn redo() {
   var next = @sheet
   if @steps.redo(edit next) { show(next) }
+}
+
+// The first call shows where to look, and the second explains it.
+pub fn ask_for_hint() {
+  @is_hint_explained = @hint is not none
+  found = find_hint(@puzzle, @sheet) else return
+  put_away()
+  match found {
+    :wrong_pipe(pipe) => select(pipe)
+    :step(step) => for junction, is_inside in step.group {
+      if is_inside { @circled.push(junction) }
+    }
+  }
+
+  @hint = found
+}
+
+pub fn take_hint() {
+  shown = @hint else return
+  change_to(shown.taken(@sheet))
+  put_away()
 }

@@ -5,9 +5,10 @@ import ./labels { Heading, heading_of }
 import ./map/pointer
 import ./rules/street { Flow }
 
-pub type Shortcut = undo | redo | put_away
+pub type Shortcut = hint | undo | redo | put_away
 
 pub const commands: List<Command<Shortcut>> = [
+  Command { id: :hint, label: "Ask for a hint", keys: "h" },
   Command { id: :undo, label: "Undo", keys: "mod+z" },
   Command { id: :redo, label: "Redo", keys: "mod+shift+z" },
   Command { id: :put_away, label: "Clear the selection", keys: "escape" },
@@ -17,6 +18,7 @@ var listener = shortcuts.Listener()
 
 pub fn press(event: KeyEvent) {
   match @listener.press(event, commands) {
+    some(:hint) => game.ask_for_hint()
     some(:undo) => game.undo()
     some(:redo) => game.redo()
     some(:put_away) => {

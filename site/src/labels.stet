@@ -49,3 +49,11 @@ pub fn junction_label(street: Street, junction: Size, standing: Standing) -> Tex
 
   "Junction {name}, uses {here.demand}, {standing_words(standing)}"
 }
+
+// Joins names as in "A1, B2 and C3".
+pub fn listed(names: [Text]) -> Text {
+  if names.size < 2 { return names.join("") }
+  "{names[..names.size - 1].join(", ")} and {names[names.size - 1]}"
+}
+
+expect listed(["A1", "B2", "C3"]) == "A1, B2 and C3"

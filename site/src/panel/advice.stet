@@ -1,0 +1,53 @@
+// The street's own advice, which gives way to a hint when one is asked for.
+import icons { Icon }
+import ./reasons { argument, conclusion, question }
+import ../game
+import ../labels { flow_words, pipe_name }
+import ../rules/deduction { Deduction }
+
+pub view Advice() {
+  <section
+    class="note"
+    class.idle={game.hint is none}
+    id="advice"
+    aria-label="Advice"
+    aria-live="polite"
+  >
+    match game.hint {
+      none => {
+        <h3>{game.place.caption()}</h3>
+        <p>{game.place.advice()}</p>
+      }
+      some(:wrong_pipe(pipe)) => <WrongPipe pipe={pipe}/>
+      some(:step(step)) => <Reasoning step={step}/>
+    }
+  </section>
+}
+
+view WrongPipe(pipe: Size) {
+  written = flow_words(game.street, pipe, game.sheet.flows[pipe])
+
+  <h3><Icon name={icons.lightbulb}/>"Hint"</h3>
+  <p>"The street can't be solved with {pipe_name(game.street, pipe)} as {written}."</p>
+  <footer><button class="primary" on.click={game.take_hint()}>"Erase it"</button></footer>
+}
+
+view Reasoning(step: Deduction) {
+  <h3><Icon name={icons.lightbulb}/>"Hint"</h3>
+  if game.is_hint_explained {
+    <p>{argument(game.street, game.sheet, step)}</p>
+    <p><strong>{conclusion(game.street, game.sheet, step)}</strong></p>
+  } else {
+    <p>{question(game.street, step)}</p>
+  }
+
+  // This is one button for both stages, so that it keeps the focus.
+  <footer>
+    <button
+      class="primary"
+      on.click={if game.is_hint_explained { game.take_hint() } else { game.ask_for_hint() }}
+    >
+      if game.is_hint_explained { "Write it in" } else { "Explain" }
+    </button>
+  </footer>
+}

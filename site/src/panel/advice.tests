@@ -1,0 +1,94 @@
+import test_tabs { BrowserTab, css, open_tab }
+import ../helpers { hydrant, junction, pipe, state_of, text_of, write }
+
+with test_tabs
+
+// Asks for a hint and takes it, and returns its explanation.
+fn follow_hint(tab: BrowserTab) -> Text {
+  tab.click("Hint")
+  tab.click("Explain")
+  explanation = tab.texts(css("#advice p")).join(" ")
+  tab.click("Write it in")
+  explanation
+}
+
+test "a hint asks before it tells, and writes nothing until it's taken" {
+  tab = open_tab("/?street=tap-lane")
+  tab.press("h")
+  expect text_of(tab, "#advice p")
+    == "Look at A1. How many of the pipes that cross its boundary are still blank?"
+  expect text_of(tab, "#tally h3, #tally output") == "1 circled | 8 over"
+  tab.press("h")
+  tab.press("h")
+  expect tab.is_visible("So A1–B1 carries 8 east.") and state_of(tab, pipe("A1–B1")) == "blank"
+  tab.click("Write it in")
+  expect state_of(tab, pipe("A1–B1")) == "8 east" and tab.is_visible("Circle some junctions")
+}
+
+test "hints give their figures" {
+  tab = open_tab("/?street=narrow-way")
+  expect follow_hint(tab)
+    == "So far, B1 is 13 over. Its blank pipes can take away at most 13, so there's no choice. "
+      + "So A1–B1 carries 5 west and B1–C1 carries 8 east."
+  expect follow_hint(tab)
+    == "So far, A1 is 3 over. Only one pipe across its boundary is blank. So A1–A2 carries 3 south."
+  expect follow_hint(tab)
+    == "So far, C1 is 7 over. Its blank pipe can take away at most 6, which leaves 1 with "
+      + "nowhere else to go. So hydrant C1 is open."
+  for _ in 0..3 { _ = follow_hint(tab) }
+  expect follow_hint(tab)
+    == "So far, A2 is even. No blank pipe crosses its boundary, which leaves 0 to spare, and a "
+      + "hydrant draws 3. So hydrant A2 is shut."
+}
+
+test "a hint circles a group when no one junction will do" {
+  tab = open_tab("/?street=lasso-close")
+  expect follow_hint(tab)
+    == "So far, the circled group is 22 over. Its blank pipes can take away at most 20, which "
+      + "leaves 2 with nowhere else to go. So hydrant A1 is open."
+}
+
+test "a hint can open several hydrants at once" {
+  tab = open_tab("/?street=ledger-square")
+  _ = follow_hint(tab)
+  expect follow_hint(tab)
+    == "So far, the circled group is 8 over. No blank pipe crosses its boundary, which leaves 8 "
+      + "with nowhere else to go. With one hydrant shut, only 4 could be drawn. "
+      + "So hydrant B1 is open and hydrant A3 is open."
+}
+
+test "a hint says when it rests on the rule against loops" {
+  tab = open_tab("/?street=roundabout-road")
+  for _ in 0..6 { _ = follow_hint(tab) }
+  expect follow_hint(tab)
+    == "So far, B2 is 3 short. B2–C2 can't run west without closing a loop. Its blank pipes can "
+      + "bring in at most 3, which leaves 0 to spare, and a hydrant draws 3. So hydrant B2 is shut."
+}
+
+test "a wrong pipe is pointed out, and can be erased" {
+  tab = open_tab("/?street=tap-lane")
+  write(tab, "B1–C1", "4 west")
+  tab.click("Hint")
+  expect text_of(tab, "#advice p") == "The street can't be solved with B1–C1 as 4 west."
+  tab.click("Erase it")
+  expect state_of(tab, pipe("B1–C1")) == "blank"
+}
+
+test "a wrong mark is corrected only by a boundary" {
+  tab = open_tab("/?street=narrow-way")
+  tab.click(hydrant("C1"))
+  tab.click(hydrant("C1"))
+  for _ in 0..2 { expect not follow_hint(tab).contains("hydrant") }
+  expect state_of(tab, hydrant("C1")) == "shut"
+  expect follow_hint(tab).ends_with("So hydrant C1 is open, which isn't what you've marked.")
+  expect state_of(tab, hydrant("C1")) == "open"
+}
+
+test "a hint goes as soon as its sheet or its circle changes" {
+  tab = open_tab("/?street=tap-lane")
+  tab.click("Hint")
+  tab.click(pipe("A1–B1"))
+  expect tab.is_visible("Explain")
+  tab.click(each("3 east", hydrant("C1"), junction("B2")))
+  expect not tab.is_visible("Explain")
+}

@@ -1,0 +1,81 @@
+// Puts a hint into words: first a question, and then the argument that answers it.
+import ./wording { balance_words, loop_notes }
+import ../labels { flow_words, listed, pipe_name }
+import ../rules/deduction { Deduction }
+import ../rules/ledger { Ledger }
+import ../rules/sheet { Mark, Sheet }
+import ../rules/street { Street }
+
+pub fn question(street: Street, step: Deduction) -> Text {
+  asked = match step.verdict {
+    :hydrants_open => "Could it balance with a hydrant shut?"
+    :hydrants_shut => "Could it spare enough for a hydrant?"
+    :last_pipe(_) => "How many of the pipes that cross its boundary are still blank?"
+    :all_in => "How much can its blank pipes bring in?"
+    :all_out => "How much can its blank pipes take away?"
+  }
+
+  "Look at {subject(street, step)}. {asked}"
+}
+
+pub fn argument(street: Street, sheet: Sheet, step: Deduction) -> Text {
+  var sentences: List<Text> = [
+    "So far, {subject(street, step)} is {balance_words(step.ledger).lower_ascii()}.",
+  ]
+  if step.verdict is not :last_pipe(_) { sentences += loop_notes(street, sheet, step.group) }
+  sentences.push(match step.verdict {
+    :hydrants_open => why_open(step.ledger, street.draw)
+    :hydrants_shut => why_shut(step.ledger, street.draw)
+    :last_pipe(_) => "Only one pipe across its boundary is blank."
+    :all_in => "{limit_words(step.ledger, "bring in", step.ledger.room_in)}, so there's no choice."
+    :all_out =>
+      "{limit_words(step.ledger, "take away", step.ledger.room_out)}, so there's no choice."
+  })
+
+  sentences.join(" ")
+}
+
+pub fn conclusion(street: Street, sheet: Sheet, step: Deduction) -> Text {
+  var findings = List<Text>(), corrects_a_mark = false
+  for pipe, flow in step.after.flows {
+    if flow == sheet.flows[pipe] { continue }
+    verb = if flow == 0 { "is" } else { "carries" }
+    findings.push("{pipe_name(street, pipe)} {verb} {flow_words(street, pipe, flow)}")
+  }
+
+  for junction, mark in step.after.marks {
+    if not step.group[junction] or mark == sheet.marks[junction] { continue }
+    findings.push("hydrant {street.name_of(junction)} is {mark.name}")
+    if sheet.marks[junction] != Mark.unmarked { corrects_a_mark = true }
+  }
+
+  "So {listed(findings)}{if corrects_a_mark { ", which isn't what you've marked" } else { "" }}."
+}
+
+fn subject(street: Street, step: Deduction) -> Text {
+  if step.group.count(is_inside => is_inside) == 1 and step.group.find(true) is some(junction) {
+    return street.name_of(junction)
+  }
+
+  "the circled group"
+}
+
+fn limit_words(totals: Ledger, verb: Str, room: Int) -> Text {
+  match totals.blanks {
+    0 => "No blank pipe crosses its boundary"
+    1 => "Its blank pipe can {verb} at most {room}"
+    else => "Its blank pipes can {verb} at most {room}"
+  }
+}
+
+fn why_open(totals: Ledger, draw: Int) -> Text {
+  limit = limit_words(totals, "take away", totals.room_out)
+  reason = "{limit}, which leaves {totals.surplus() - totals.room_out} with nowhere else to go."
+  if totals.unmarked == 1 { return reason }
+  "{reason} With one hydrant shut, only {draw * (totals.unmarked - 1)} could be drawn."
+}
+
+fn why_shut(totals: Ledger, draw: Int) -> Text {
+  limit = limit_words(totals, "bring in", totals.room_in)
+  "{limit}, which leaves {totals.surplus() + totals.room_in} to spare, and a hydrant draws {draw}."
+}
