@@ -1,11 +1,24 @@
-.page { max-width: 88rem; margin-inline: auto; padding: 0.9rem 1.75rem 1rem; background: none; color: inherit }
+.page {
+  padding: 0.9rem max(1.75rem, 50% - 44rem) 1rem;
+  overflow-x: clip;
+  background: none;
+  color: inherit;
+}
 
 .masthead { display: flex; align-items: center; gap: 0.25rem; margin-bottom: 0.75rem }
 h1 { margin: 0 auto 0 0; font-size: clamp(1.25rem, 4.5vw, 2rem); line-height: 1.2 }
 h1 em { color: var(--deep-water) }
 
 main { display: flex; gap: 2rem; align-items: start; justify-content: center }
-.notes { flex: none; width: 24.5rem; display: flex; flex-direction: column; gap: 0.7rem; outline: none }
+.notes {
+  position: relative;
+  display: flex;
+  flex: none;
+  flex-direction: column;
+  gap: 0.7rem;
+  width: 24.5rem;
+  outline: none;
+}
 
 @media (width <= 56rem) {
   .page { padding: 0.5rem 0.6rem 1.5rem }

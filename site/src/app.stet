@@ -4,6 +4,7 @@ import ./game
 import ./keyboard
 import ./panel/advice { Advice }
 import ./panel/pad { Pad }
+import ./panel/report { Report }
 import ./panel/tally { Tally }
 
 view Page() {
@@ -15,8 +16,12 @@ view Page() {
     <main>
       <Board/>
       <div class="notes" tabindex="-1">
-        <Advice/>
-        <Pad/>
+        if game.is_solved {
+          <Report/>
+        } else {
+          <Advice/>
+          <Pad/>
+        }
         <Tally/>
       </div>
     </main>

@@ -54,10 +54,12 @@ view Gauges() {
   <div class="gauges">
     <p id="draw">"An open hydrant draws " <strong>"{game.street.draw}"</strong></p>
     <p id="progress" role="status" class.looping={not game.looping_pipes.is_empty()}>
-      if game.looping_pipes.is_empty() {
-        "{@balanced} of {game.standings.size} balanced"
-      } else {
+      if not game.looping_pipes.is_empty() {
         "Water can't flow around a closed loop."
+      } else if not game.sheet.flows.has(none) and game.sheet.marks.has(:unmarked) {
+        "Now mark each hydrant open or shut."
+      } else {
+        "{@balanced} of {game.standings.size} balanced"
       }
     </p>
   </div>

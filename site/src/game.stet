@@ -26,6 +26,7 @@ pub live is_solved = @puzzle.is_solved_by(@sheet)
 pub live standings = List.filled_by(@street.junctions.size, j => standing_at(@street, @sheet, j))
 pub live looping_pipes = find_loop(@street, @sheet) else []
 pub live circle = List.filled_by(@street.junctions.size, junction => @circled.has(junction))
+pub live open_hydrants = @street.all_junctions().filter(j => @sheet.marks[j] == :open)
 pub live is_untouched = @sheet == Sheet(@street)
 pub live can_undo = @steps.can_undo()
 pub live can_redo = @steps.can_redo()
@@ -35,6 +36,18 @@ pub live totals = if @hint is some(:step(step)) {
   step.ledger
 } else {
   tally(@street, @sheet, find_leeways(@street, @sheet), @circle)
+}
+
+// All of these change together, so that the page never draws one street with another's sheet.
+task follow_address {
+  restart on @addressed
+
+  if @place == @addressed { return }
+  @place = @addressed
+  @puzzle = @place.load()
+  @sheet = Sheet(@street)
+  @steps.clear()
+  put_away()
 }
 
 // Every change to the sheet comes through here.
@@ -104,9 +117,7 @@ pub fn ask_for_hint() {
   put_away()
   match found {
     :wrong_pipe(pipe) => select(pipe)
-    :step(step) => for junction, is_inside in step.group {
-      if is_inside { @circled.push(junction) }
-    }
+    :step(step) => draw_circle(@street.all_junctions().filter(junction => step.group[junction]))
   }
 
   @hint = found

@@ -1,4 +1,5 @@
-.parched { fill: #ecd48d }
+.parched { fill: #ecd48d; transition: fill 0.9s }
+.parched.lush { fill: #9ccb6b }
 .lawn { opacity: 0; transition: opacity 0.9s }
 .lawn.watered { opacity: 1 }
 
@@ -8,7 +9,7 @@
 
 .shade { fill: var(--shade) }
 .trunk { stroke: #8a6238; stroke-width: 5; stroke-linecap: round }
-.leaves { fill: #7d9f52 }
+.leaves { fill: #6c964a }
 .sunlit { fill: none; stroke: #abc578; stroke-width: 3.5; stroke-linecap: round }
 
 text { fill: #6b5a2c; font-size: 15px }

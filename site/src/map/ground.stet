@@ -11,7 +11,12 @@ pub view Ground(street: Street, standings: [Standing]) {
       <stop offset="0.62" stop-color="#9ccb6b"/>
       <stop offset="1" stop-color="#9ccb6b" stop-opacity="0"/>
     </radialGradient>
-    <rect class="parched" width={map_width(street)} height={map_height(street)}/>
+    <rect
+      class="parched"
+      class.lush={standings.all(standing => standing == :balanced)}
+      width={map_width(street)}
+      height={map_height(street)}
+    />
     for junction, standing in standings key junction {
       center = junction_point(street, junction)
       <circle

@@ -5,8 +5,7 @@ import ../rules/street { Street }
 
 // The ring is closed with a straight line, and may go round more than once.
 pub fn junctions_inside(street: Street, ring: [Point]) -> List<Size> {
-  junctions = List<Size>.filled_by(street.junctions.size, junction => junction)
-  junctions.filter(junction => encloses(ring, junction_point(street, junction)))
+  street.all_junctions().filter(junction => encloses(ring, junction_point(street, junction)))
 }
 
 // Seen from inside, a ring sweeps through whole turns. Seen from outside, its sweeps cancel out.

@@ -1,10 +1,18 @@
-.frame {
-  overflow: hidden;
+.frame { position: relative }
+
+/* The working-out is cleared away to make room for the spray. */
+.solved :global(:is(.capacity, .stamp)) { opacity: 0; transition: opacity 1s }
+
+#map {
+  display: block;
+  width: 100%;
   border-radius: 20px;
   box-shadow: 0 0 0 5px #fffdf6, 0 12px 32px rgb(140 90 20 / 0.28);
+  cursor: crosshair;
+  user-select: none;
+  touch-action: none;
+  -webkit-tap-highlight-color: transparent;
 }
-
-svg { cursor: crosshair; display: block; width: 100%; user-select: none; touch-action: none; -webkit-tap-highlight-color: transparent }
 
 .branch { stroke: #66727f; stroke-width: 5 }
 

@@ -7,6 +7,7 @@ import ./hydrant { Hydrant }
 import ./lasso { boundary_path }
 import ./pipes { Main, Tag }
 import ./pointer
+import ./spray { Spray }
 import ../game
 import ../labels { flow_words, junction_label, pipe_label, pipe_name }
 import ../rules/ledger { crosses }
@@ -19,7 +20,7 @@ pub view StreetMap() {
   // A press that began on another street means nothing on this one.
   task forget_earlier_press { pointer.cancel() }
 
-  <div class="frame">
+  <div class="frame" class.solved={game.is_solved}>
     <svg
       id="map"
       viewBox="0 0 {@width} {@height}"
@@ -43,6 +44,9 @@ pub view StreetMap() {
         else => {}
       }
     </svg>
+    if game.is_solved {
+      <Spray street={game.street} hydrants={game.open_hydrants}/>
+    }
   </div>
 }
 

@@ -15,7 +15,9 @@ pub view Pad() {
       }
     } else {
       <h3><Icon name={icons.pencil}/>"Write on the map"</h3>
-      <p>"Pick a pipe to give it a direction and an amount."</p>
+      <p>
+        "Pick a pipe to give it a direction and an amount, or drag its tag the way the water runs."
+      </p>
       <p>"Pick a hydrant once to mark it open, and again to mark it shut."</p>
     }
   </section>

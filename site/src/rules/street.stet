@@ -26,6 +26,8 @@ pub data Street {
 
 pub fn Street.rows(self) -> Int { @junctions.size / @columns }
 
+pub fn Street.all_junctions(self) -> List<Size> { List<Size>.filled_by(@junctions.size, j => j) }
+
 // Junctions are named as on a road map, with a letter for the column and a number for the row.
 pub fn Street.name_of(self, junction: Size) -> Text {
   "{Char(u8('A' + junction % @columns))}{junction / @columns + 1}"

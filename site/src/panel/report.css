@@ -1,0 +1,13 @@
+#report {
+  gap: 0.7rem;
+  padding: 1.25rem;
+  border: none;
+  background: linear-gradient(150deg, #1779c4, #0d4f8f);
+  color: #fff;
+  font-size: 1.05rem;
+  animation: surface 0.5s ease-out;
+}
+@keyframes surface { from { opacity: 0; translate: 0 0.75rem } }
+
+#report h3 { color: inherit; font: italic 700 1.6rem var(--font-heading) }
+a { background: #ffd23f; color: var(--ink); font-weight: 700 }

@@ -1,0 +1,43 @@
+import test_tabs { css, open_tab }
+import ../helpers { drag_through, hydrant, junction, text_of, write_tap_lane }
+
+with test_tabs
+
+test "the street erupts once the last mark is made, and a stray touch can't spoil it" {
+  tab = open_tab("/?street=tap-lane")
+  write_tap_lane(tab)
+  expect text_of(tab, "#progress") == "Now mark each hydrant open or shut."
+  expect tab.count(css(".fountain")) == 0
+  tab.click(hydrant("C1"))
+  expect text_of(tab, "#report p")
+    == "The hydrant at C1 was open, and took 3 of the street's 8 units."
+
+  tab.click(hydrant("C1"))
+  drag_through(tab, [(186.0, 100.0), (140.0, 100.0)])
+  tab.pointer_up()
+  tab.press("5")
+  expect tab.attribute(css(".fountain"), "transform") == "translate(492 53)"
+  tab.click("Undo")
+  expect tab.count(css(".fountain, #report")) == 0
+}
+
+test "only the open hydrants spray" {
+  tab = open_tab("/?street=ledger-square")
+  while tab.is_enabled("Hint") {
+    for button in ["Hint", "Explain", "Write it in"] { tab.click(button) }
+  }
+
+  expect tab.count(css(".fountain")) == 2
+  expect text_of(tab, "#report p")
+    == "The hydrants at B1 and A3 were open, and took 8 of the street's 24 units."
+}
+
+test "the next street starts clean" {
+  tab = open_tab("/?street=tap-lane")
+  write_tap_lane(tab)
+  tab.click(hydrant("C1"))
+  tab.click(junction("A1"))
+  tab.click("On to Meter Row")
+  expect tab.address() == "/?street=meter-row" and text_of(tab, "#progress") == "0 of 6 balanced"
+  expect tab.is_disabled("Undo") and tab.is_visible("Circle some junctions")
+}
