@@ -1,6 +1,7 @@
 // The street that's being played, and everything that the player can do to it.
 import router
 import extra/undo as history
+import ./notebook
 import ./rules/balance { standing_at }
 import ./rules/hint { Hint, find_hint }
 import ./rules/ledger { tally }
@@ -10,11 +11,11 @@ import ./rules/sheet { Sheet }
 import ./rules/street { Flow }
 import ./town/places { Place }
 
-live addressed = Place.from_slug(router.query("street") else "") else Place.stop(0)
+live addressed = Place.from_slug(router.query("street") else "")
 
-pub var place = @addressed
+pub var place = @addressed else notebook.latest else Place.stop(0)
 var puzzle = @place.load()
-pub var sheet = Sheet(@puzzle.street)
+pub var sheet = notebook.sheet_for(@place, @puzzle.street)
 var steps = history.History<Sheet>.new()
 pub var selected: Size? = none
 var circled: List<Size> = []
@@ -38,23 +39,43 @@ pub live totals = if @hint is some(:step(step)) {
   tally(@street, @sheet, find_leeways(@street, @sheet), @circle)
 }
 
-// All of these change together, so that the page never draws one street with another's sheet.
+live saved_sheet = notebook.sheet_for(@place, @street)
+
 task follow_address {
   restart on @addressed
 
-  if @place == @addressed { return }
-  @place = @addressed
+  match @addressed {
+    some(next) => if next != @place { go_to(next) }
+    none => router.replace("?street={@place.slug()}")
+  }
+}
+
+// The history is dropped, or Undo would erase the other tab's work.
+task follow_other_tabs {
+  restart on @saved_sheet
+
+  if @saved_sheet != @sheet { begin_with(@saved_sheet) }
+}
+
+// These vars change together, so that the page never draws one street with another's sheet.
+fn go_to(take next: Place) {
+  @place = next
   @puzzle = @place.load()
-  @sheet = Sheet(@street)
+  begin_with(@saved_sheet)
+}
+
+fn begin_with(take first: Sheet) {
+  @sheet = first
   @steps.clear()
   put_away()
 }
 
-// Every change to the sheet comes through here.
+// Every change that the player makes to the sheet comes through here.
 fn show(take next: Sheet) {
   @sheet = next
   @hint = none
   if @is_solved { put_away() }
+  notebook.keep(@place, @sheet, @is_solved)
 }
 
 fn change_to(take next: Sheet) {

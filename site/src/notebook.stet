@@ -1,0 +1,32 @@
+// What the browser keeps between visits. Streets are filed under their slugs.
+import json { Json }
+import storage
+import ./rules/sheet { Sheet }
+import ./rules/street { Street }
+import ./town/places { Place }
+
+data Notebook { sheets: Map<Text, Sheet> = Map(), solved: List<Text> = [], latest: Text = "" }
+Notebook is Json
+
+live saved = storage.slot("where-the-water-went", Notebook {})
+
+// The street that was last written on.
+pub live latest = Place.from_slug(@saved.value.latest)
+
+// A saved sheet that doesn't fit its street, as after an edit by hand, is passed over.
+pub fn sheet_for(place: Place, street: Street) -> Sheet {
+  if @saved.value.sheets.get(place.slug()) is some(sheet) and sheet.fits(street) { return sheet }
+  Sheet(street)
+}
+
+// A street stays solved here, even if the player starts it over.
+pub fn has_solved(place: Place) -> Bool { @saved.value.solved.has(place.slug()) }
+
+pub fn keep(place: Place, sheet: Sheet, is_solved: Bool) {
+  slug = place.slug()
+  @saved.change(book => {
+    book.sheets[slug] = sheet
+    book.latest = slug
+    if is_solved and not book.solved.has(slug) { book.solved.push(slug) }
+  })
+}

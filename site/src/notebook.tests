@@ -1,0 +1,47 @@
+import test_tabs { open_blank_tab, open_tab }
+import ./helpers { hydrant, pipe, state_of, write }
+
+with test_tabs
+
+test "each street keeps its own sheet, and the page opens at the latest" {
+  tab = open_tab("/?street=tap-lane")
+  write(tab, "A1–B1", "8 east")
+  tab.visit("/?street=meter-row")
+  expect state_of(tab, pipe("A1–B1")) == "blank"
+  tab.click(hydrant("A2"))
+  tab.visit("/")
+  expect tab.address() == "/?street=meter-row" and state_of(tab, hydrant("A2")) == "open"
+  tab.visit("/?street=tap-lane")
+  expect state_of(tab, pipe("A1–B1")) == "8 east"
+}
+
+test "two tabs share a sheet, and Undo in one can't erase the other's work" {
+  (first, second) = (open_tab("/"), open_tab("/"))
+  write(first, "A1–B1", "8 east")
+  write(second, "B1–C1", "4 east")
+  expect state_of(first, pipe("B1–C1")) == "4 east" and state_of(second, pipe("A1–B1")) == "8 east"
+  expect first.is_disabled("Undo") and second.is_enabled("Undo")
+}
+
+test "a tab on another street leaves this one alone" {
+  (first, second) = (open_tab("/"), open_tab("/?street=narrow-way"))
+  write(first, "A1–B1", "8 east")
+  write(second, "A1–B1", "5 west")
+  expect state_of(first, pipe("A1–B1")) == "8 east" and first.is_enabled("Undo")
+}
+
+test "a damaged save gives a fresh sheet" {
+  tab = open_blank_tab()
+  damaged = each("nonsense", `{"sheets":{"tap-lane":{"flows":[1],"marks":["open"]}}}`)
+  tab.store(:local, "where-the-water-went", damaged)
+  tab.visit("/")
+  expect state_of(tab, pipe("A1–B1")) == "blank"
+}
+
+test "the game goes on when storage is full" {
+  tab = open_tab("/")
+  tab.set_storage_full(true)
+  tab.press_in(pipe("A1–B1"), "8")
+  tab.press_in(pipe("B1–C1"), "4")
+  expect state_of(tab, pipe("A1–B1")) == "8 east" and state_of(tab, pipe("B1–C1")) == "4 east"
+}
