@@ -47,3 +47,7 @@ pub fn pipe_path(street: Street, pipe: Int, flow: Int = 0) -> Text {
   (from, to) = pipe_ends(street, pipe)
   if flow < 0 { "M{to.x} {to.y}L{from.x} {from.y}" } else { "M{from.x} {from.y}L{to.x} {to.y}" }
 }
+
+pub fn network_path(street: Street) -> Text {
+  List.filled_by(street.pipes.size, pipe => pipe_path(street, pipe)).join("")
+}

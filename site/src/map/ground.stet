@@ -1,11 +1,9 @@
 // The lawns, roads and trees under the mains. The grass greens round each junction that balances.
-import ./geometry { Point, block, grid_point, junction_point, map_height, map_width, pipe_path }
+import ./geometry { Point, block, grid_point, junction_point, map_height, map_width, network_path }
 import ../rules/balance { Standing }
 import ../rules/street { Street }
 
 pub view Ground(street: Street, standings: [Standing]) {
-  live roads = List.filled_by(street.pipes.size, pipe => pipe_path(street, pipe)).join("")
-
   <g aria-hidden="true">
     <radialGradient id="watered">
       <stop offset="0.62" stop-color="#9ccb6b"/>
@@ -28,8 +26,8 @@ pub view Ground(street: Street, standings: [Standing]) {
         fill="url(#watered)"
       />
     }
-    <path class="curb" d={@roads}/>
-    <path class="road" d={@roads}/>
+    <path class="curb" d={network_path(street)}/>
+    <path class="road" d={network_path(street)}/>
     <Trees street={street}/>
     <GridLetters street={street}/>
   </g>

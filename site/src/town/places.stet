@@ -1,7 +1,6 @@
 // Every street that can be played, and the name that it has in the page's address.
 import ./builder { Scale, build }
 import ./round { stops }
-import ../rules/plan { read_plan }
 import ../rules/puzzle { Puzzle }
 
 pub const last_number = 99_999
@@ -63,13 +62,7 @@ pub fn Place.next(self) -> Place {
 
 pub fn Place.load(self) -> Puzzle {
   match self {
-    :stop(index) => {
-      street = read_plan(stops[index].plan, draw: stops[index].draw) catch _ {
-        panic("a plan is misdrawn")
-      }
-
-      Puzzle.of(street) else panic("a street on the round can't be worked out")
-    }
+    :stop(index) => Puzzle.of(stops[index].street()) else panic("a stop can't be worked out")
     :numbered(scale, number) => build(scale, number)
   }
 }

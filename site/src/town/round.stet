@@ -1,8 +1,13 @@
 // The twelve streets of the inspector's round, from the gentlest to the hardest. The first six each
 // bring in one idea. rules/plan.stet explains how a plan is drawn.
-import ../rules/street { Capacity }
+import ../rules/plan { read_plan }
+import ../rules/street { Capacity, Street }
 
 pub data Stop { name: Text, advice: Text, draw: Capacity, plan: Text }
+
+pub fn Stop.street(self) -> Street {
+  read_plan(@plan, draw: @draw) catch _ { panic("a plan is misdrawn") }
+}
 
 pub const stops: List<Stop> = [
   Stop {
