@@ -6,8 +6,10 @@
 }
 
 .masthead { display: flex; align-items: center; gap: 0.25rem; margin-bottom: 0.75rem }
-h1 { margin: 0 auto 0 0; font-size: clamp(1.25rem, 4.5vw, 2rem); line-height: 1.2 }
+h1 { margin: 0; font-size: clamp(1.25rem, 4.5vw, 2rem); line-height: 1.2 }
 h1 em { color: var(--deep-water) }
+.tagline { margin: 0.4rem 0 0 1rem; color: #6b5a2c; font: italic 1.05rem var(--font-heading) }
+.end { margin-left: auto }
 
 main { display: flex; gap: 2rem; align-items: start; justify-content: center }
 .notes {
@@ -18,6 +20,10 @@ main { display: flex; gap: 2rem; align-items: start; justify-content: center }
   gap: 0.7rem;
   width: 24.5rem;
   outline: none;
+}
+
+@media (width <= 68rem) {
+  .tagline { display: none }
 }
 
 @media (width <= 56rem) {

@@ -1,10 +1,12 @@
 import icons { Icon }
 import widgets/tooltips
 import ./board { Board }
+import ./dialogs/help { Help }
 import ./dialogs/overlay { Overlay }
 import ./dialogs/streets { Streets }
 import ./game
 import ./keyboard
+import ./map/legend { Legend }
 import ./panel/advice { Advice }
 import ./panel/pad { Pad }
 import ./panel/report { Report }
@@ -16,33 +18,50 @@ view Page() {
     <Masthead/>
     <main>
       <Board/>
-      <div class="notes" tabindex="-1">
-        if game.is_solved {
-          <Report/>
-        } else {
-          <Advice/>
-          <Pad/>
-        }
-        <Tally/>
-      </div>
+      <Notes/>
     </main>
     <tooltips.Tooltips/>
   </div>
 }
 
+type Topic = streets | help
+
 view Masthead() {
-  var is_choosing = false
+  var topic: Topic? = none
 
   <header class="masthead">
     <h1>"Where the " <em>"Water"</em> " Went"</h1>
-    <button class="ghost" aria-label="Streets" on.click={@is_choosing = true}>
+    <p class="tagline">"A hot afternoon, and the taps have slowed to a dribble."</p>
+    <button class="ghost end" aria-label="Streets" on.click={@topic = :streets}>
       <Icon name={icons.map}/>
       <span class="wide-only">"Streets"</span>
     </button>
+    <button class="ghost" aria-label="How to play" on.click={@topic = :help}>
+      <Icon name={icons.circle_question_mark}/>
+      <span class="wide-only">"How to play"</span>
+    </button>
   </header>
-  if @is_choosing {
-    <Overlay title="Pick a street" on.close={@is_choosing = false}>
-      <Streets on.choose={@is_choosing = false}/>
+  if @topic == :streets {
+    <Overlay title="Pick a street" on.close={@topic = none}>
+      <Streets on.choose={@topic = none}/>
     </Overlay>
+  } else if @topic == :help {
+    <Overlay title="How to play" on.close={@topic = none}><Help/></Overlay>
   }
+}
+
+view Notes() {
+  <div class="notes" tabindex="-1">
+    if game.is_solved {
+      <Report/>
+    } else {
+      <Advice/>
+      <Pad/>
+    }
+    <Tally/>
+    // The key gives up its room to a tally.
+    if not game.circle.has(true) {
+      <section class="note idle" aria-label="Key"><Legend draw={game.street.draw}/></section>
+    }
+  </div>
 }

@@ -1,5 +1,5 @@
-import test_tabs { css, open_tab }
-import ./helpers { hydrant, junction, pipe }
+import test_tabs { css, open_tab, role }
+import ./helpers { hydrant, junction, pipe, state_of }
 
 with test_tabs
 
@@ -18,4 +18,27 @@ test "the map shows each clue of the street in the address" {
 
 test "an address that names no street opens the first" {
   expect open_tab(each("/", "/?street=nowhere")).is_visible("Tap Lane")
+}
+
+test "the help uses this street's draw, and keys pressed there don't reach the map" {
+  tab = open_tab("/?street=lasso-close")
+  tab.click(pipe("A1–B1"))
+  tab.click("How to play")
+  expect tab.has_text(role(:dialog), "An open one, which draws 4")
+  for key in ["3", "escape"] { tab.press(key) }
+  expect tab.count(role(:dialog)) == 0 and state_of(tab, pipe("A1–B1")) == "blank"
+}
+
+test "on a phone the widest street fits, with its pad in view" {
+  tab = open_tab("/?street=lemonade-market")
+  tab.resize(360, 700)
+  tab.tap(pipe("A1–A2"))
+  expect not tab.overflows_horizontally(css("html, .signpost, #pad"))
+  pad = tab.bounding_box(css("#pad"))
+  expect pad.y + pad.height <= 700.0
+}
+
+test "random use never breaks the page" {
+  set_time_limit(120s)
+  open_tab(each("/", "/?street=boulevard-5")).run_random_steps(80)
 }

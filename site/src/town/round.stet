@@ -12,8 +12,9 @@ pub fn Stop.street(self) -> Street {
 pub const stops: List<Stop> = [
   Stop {
     name: "Tap Lane",
-    advice: "All that the tower supplies has to go somewhere. Start there and follow it, one "
-      + "junction at a time.",
+    advice: "Someone has opened a hydrant. Fill in every pipe so that what arrives at each "
+      + "junction equals what leaves or is used. Start at the tower: its 8 units have to go "
+      + "somewhere.",
     draw: 3,
     plan: """
       [8]  9   (1)  5   (1H)

@@ -1,0 +1,29 @@
+// The rules and the controls.
+import widgets/shortcuts
+import ../game
+import ../keyboard
+import ../map/legend { Legend }
+
+pub view Help() {
+  <p>
+    "Someone has been opening hydrants. To find out which, write a direction and an amount on every pipe, and mark every hydrant open or shut."
+  </p>
+  <Legend draw={game.street.draw}/>
+  <ol>
+    <li>
+      <strong>"Every junction balances. "</strong>"The units arriving equal those leaving or used."
+    </li>
+    <li>
+      <strong>"Water never flows around a closed loop. "</strong>"It may split and join again."
+    </li>
+    <li><strong>"No pipe carries more than its capacity. "</strong>"Some carry nothing."</li>
+  </ol>
+  <p>
+    "If you're stuck, circle a group of junctions. The group has to balance too, and only the pipes that cross its boundary count. Every street has one answer, and none needs a guess."
+  </p>
+  <h3>"With a keyboard"</h3>
+  <p>
+    "Tab moves round the map, and Enter picks. On a pipe, an arrow key sends one more unit its way, a digit writes that amount, the same digit again turns it round, and Backspace erases."
+  </p>
+  <shortcuts.Sheet commands={keyboard.commands}/>
+}
