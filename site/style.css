@@ -36,7 +36,13 @@ body {
 }
 .note.idle { background: rgb(255 253 246 / 0.55); box-shadow: none }
 .note header, .note footer { display: flex; align-items: center; gap: 0.4rem }
-.note h3 { display: flex; align-items: center; gap: 0.45rem; margin: 0 auto 0 0; font-size: 1.15rem }
+.note h3 {
+  display: flex;
+  align-items: center;
+  gap: 0.45rem;
+  margin: 0 auto 0 0;
+  font-size: 1.15rem;
+}
 .note p { margin: 0; line-height: 1.4 }
 
 /* On a phone the notes are under the map, so the ones in use come first. */

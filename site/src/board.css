@@ -1,7 +1,14 @@
 /* The map is as large as fits the window, whatever the street's shape. */
 .board { width: min(100%, max(100dvh - 11.75rem, 22rem) * var(--shape)); min-width: 0 }
 
-.signpost { display: flex; align-items: center; gap: 0.25rem; margin-bottom: 1rem }
+.signpost {
+  position: relative;
+  z-index: 1;
+  display: flex;
+  align-items: center;
+  gap: 0.25rem;
+  margin-bottom: 1rem;
+}
 
 /* The street's name is on an enamel sign. */
 h2 {
@@ -19,7 +26,14 @@ h2 {
 .ask { margin-left: 0.25rem; background: var(--chalk); color: #fff }
 .ask:hover { background: #6630ab }
 
-.gauges { display: flex; flex-wrap: wrap; gap: 0.25rem 1rem; align-items: center; justify-content: space-between; margin-top: 0.9rem }
+.gauges {
+  display: flex;
+  flex-wrap: wrap;
+  gap: 0.25rem 1rem;
+  align-items: center;
+  justify-content: space-between;
+  margin-top: 0.9rem;
+}
 .gauges p { margin: 0 }
 .gauges strong {
   display: inline-block;

@@ -50,8 +50,8 @@ test "the keys write on the pipe that has the focus, within its capacity" {
     expect state_of(tab, pipe("B1–B2")) == written
   }
 
-  tab.press_in(hydrant("C1"), "space")
-  expect state_of(tab, hydrant("C1")) == "open"
+  tab.press_in(hydrant("B2"), "space")
+  expect state_of(tab, hydrant("B2")) == "open"
 }
 
 test "Undo takes back each change once, and Start over too" {

@@ -31,8 +31,8 @@ pub fn drag_through(tab: BrowserTab, points: [(F64, F64)]) {
 // Leaves only the hydrant to mark.
 pub fn write_tap_lane(tab: BrowserTab) {
   write(tab, "A1–B1", "8 east")
-  write(tab, "B1–C1", "4 east")
-  write(tab, "B1–B2", "3 south")
+  write(tab, "B1–C1", "1 east")
+  write(tab, "B1–B2", "6 south")
   write(tab, "A2–B2", "1 west")
   write(tab, "B2–C2", "1 east")
 }

@@ -8,7 +8,7 @@ test "a solved street stays ticked, even once it's started over" {
   write_tap_lane(tab)
   tab.click("Streets")
   expect tab.count(css("dialog a")) == 12 and tab.count(css("a.solved")) == 0
-  for target in ["Close", hydrant("C1"), "Start over", "Streets"] { tab.click(target) }
+  for target in ["Close", hydrant("B2"), "Start over", "Streets"] { tab.click(target) }
   expect text_of(tab, "a.solved") == "1. Tap Lane"
 }
 

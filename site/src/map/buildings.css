@@ -13,6 +13,12 @@
 .stamp { animation: appear 0.3s }
 @keyframes appear { from { opacity: 0 } }
 .balanced circle { fill: #2e8547; stroke: #fff; stroke-width: 2 }
-.balanced path { fill: none; stroke: #fff; stroke-width: 2.8; stroke-linecap: round; stroke-linejoin: round }
+.balanced path {
+  fill: none;
+  stroke: #fff;
+  stroke-width: 2.8;
+  stroke-linecap: round;
+  stroke-linejoin: round;
+}
 .unbalanced rect { fill: var(--trouble); stroke: #fff; stroke-width: 2 }
 .unbalanced text { fill: #fff; font-size: 16px }

@@ -13,3 +13,7 @@
 .sunlit { fill: none; stroke: #abc578; stroke-width: 3.5; stroke-linecap: round }
 
 text { fill: #6b5a2c; font-size: 15px }
+
+@media (width <= 36rem) {
+  text { font-size: 22px }
+}

@@ -1,5 +1,11 @@
 .foot { fill: var(--shade) }
-.iron { fill: #e5473a; stroke: var(--ink); stroke-width: 2; stroke-linecap: round; transition: fill 0.2s }
+.iron {
+  fill: #e5473a;
+  stroke: var(--ink);
+  stroke-width: 2;
+  stroke-linecap: round;
+  transition: fill 0.2s;
+}
 .bubble circle { fill: #fff; stroke: var(--ink); stroke-width: 1.8 }
 .bubble text { fill: var(--ink); font-size: 18px }
 

@@ -5,6 +5,14 @@ ul {
   margin: 0;
   padding: 0;
 }
-li { display: flex; align-items: center; gap: 0.5rem; margin: 0; font-size: 0.875rem; line-height: 1.25 }
+li {
+  display: flex;
+  align-items: center;
+  gap: 0.5rem;
+  margin: 0;
+  font-size: 0.875rem;
+  line-height: 1.25;
+  text-wrap: balance;
+}
 svg { flex: none; width: 3.1rem }
 svg :global(.capacity) { display: none }

@@ -18,7 +18,21 @@
 .arrow { fill: var(--deep-water); stroke: #fff; stroke-width: 2.5 }
 .dry { fill: #7b7466; stroke: #fff; stroke-width: 2.5 }
 .amount { fill: #fff; font-size: 25px }
-.capacity { fill: #4c5240; font-size: 16px; font-weight: 500; stroke: var(--road); stroke-width: 5; paint-order: stroke }
+.capacity {
+  fill: #4c5240;
+  font-size: 16px;
+  font-weight: 500;
+  stroke: var(--road);
+  stroke-width: 5;
+  paint-order: stroke;
+}
 
 .metered .arrow { fill: #f6c445; stroke: #7c5410; stroke-width: 3 }
 .metered .amount { fill: #442c03 }
+
+/* A phone shrinks the whole map, so its smallest figures start out larger. */
+@media (width <= 36rem) {
+  .room { fill: #414c58; font-size: 27px }
+  .amount { font-size: 28px }
+  .capacity { font-size: 21px }
+}

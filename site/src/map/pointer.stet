@@ -22,7 +22,9 @@ fn point_of(event: PointerEvent) -> Point {
 
 pub fn press(event: PointerEvent) {
   is_second_finger = @held is some(first) and first.pointer != event.id
-  if event.button != 0 or is_second_finger { return }
+
+  // On a Mac, Control makes a click open a menu, and the release is then never heard.
+  if event.button != 0 or event.ctrl or is_second_finger { return }
   start = point_of(event)
   @held = Gesture {
     pointer: event.id,

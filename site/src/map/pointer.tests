@@ -36,17 +36,17 @@ test "a second finger doesn't disturb a pull" {
   tab = open_tab("/?street=tap-lane")
   tab.finger_down(css("#map"), 186.0, 272.0)
   tab.finger_move(css("#map"), 60.0, 272.0)
-  tab.finger_down(css("#map"), 494.0, 52.0, finger: 2)
+  tab.finger_down(css("#map"), 320.0, 225.0, finger: 2)
   tab.finger_up(finger: 2)
   tab.finger_up()
-  expect state_of(tab, pipe("A2–B2")) == "3 west" and state_of(tab, hydrant("C1")) == "unmarked"
+  expect state_of(tab, pipe("A2–B2")) == "3 west" and state_of(tab, hydrant("B2")) == "unmarked"
 }
 
 test "a tap turns a hydrant just once, and so does a screen reader's click" {
   tab = open_tab("/?street=tap-lane")
-  tab.tap(hydrant("C1"))
-  expect state_of(tab, hydrant("C1")) == "open"
+  tab.tap(hydrant("B2"))
+  expect state_of(tab, hydrant("B2")) == "open"
   wait(1s)
-  tab.fire_event(hydrant("C1"), "click")
-  expect state_of(tab, hydrant("C1")) == "shut"
+  tab.fire_event(hydrant("B2"), "click")
+  expect state_of(tab, hydrant("B2")) == "shut"
 }

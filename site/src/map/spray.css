@@ -5,7 +5,7 @@ path { fill: none; stroke-linecap: round }
 .plume { animation: erupt 0.9s var(--wait) cubic-bezier(0.2, 1.5, 0.4, 1) backwards }
 @keyframes erupt { from { scale: 0.1 0 } }
 
-.mist { stroke: #b5e6ff; stroke-width: 13; opacity: 0.35 }
+.mist { stroke: #b5e6ff; stroke-width: 10; opacity: 0.28 }
 .drops {
   stroke: #1e9be4;
   stroke-width: calc(3px + var(--grain) * 0.6px);

@@ -15,7 +15,7 @@ pub view Spray(street: Street, hydrants: [Size]) {
         transform={hydrant_point(street, junction).translation()}
       >
         <Fountain/>
-        <Child x={28} shirt={rainbow[(order * 2 + 2) % rainbow.size]} skin="#8d5a3b"/>
+        <Child x={30} shirt={rainbow[(order * 2 + 2) % rainbow.size]} skin="#8d5a3b"/>
         <Child x={58} shirt={rainbow[(order * 2 + 5) % rainbow.size]} skin="#f0bf94"/>
       </g>
     }
@@ -25,7 +25,7 @@ pub view Spray(street: Street, hydrants: [Size]) {
 view Rainbow(width: F64, height: F64) {
   <linearGradient id="thinning" x2="0" y2="1">
     <stop offset="0.1" stop-color="#fff"/>
-    <stop offset="0.8" stop-color="#000"/>
+    <stop offset="0.55" stop-color="#000"/>
   </linearGradient>
   <mask id="haze"><rect width={width} height={height} fill="url(#thinning)"/></mask>
   <g class="rainbow" mask="url(#haze)">
@@ -46,8 +46,8 @@ view Fountain() {
     for jet in -jets_each_side..=jets_each_side {
       // The middle jets go highest, and the outer ones furthest.
       reach = jet * 14 + 3
-      top = jet * jet * 2 - 205
-      path = "M0-18C{reach / 8} {top} {reach * 3 / 4} {top} {reach} {jet.abs() * 13 - 84}"
+      top = jet * jet - 175
+      path = "M0-18C{reach / 6} {top} {reach * 7 / 8} {top} {reach} {jet.abs() * 11 - 70}"
       grain = (jet + jets_each_side) * 7 % 5
       <path class="mist" d={path}/>
       <path

@@ -1,7 +1,7 @@
 .frame { position: relative }
 
 /* The working-out is cleared away to make room for the spray. */
-.solved :global(:is(.capacity, .stamp)) { opacity: 0; transition: opacity 1s }
+.solved :global(:is(.capacity, .stamp, .bubble, .dribble)) { opacity: 0; transition: opacity 1s }
 
 #map {
   display: block;
@@ -27,6 +27,12 @@
 .callout rect { fill: var(--ink); stroke: #fff; stroke-width: 2 }
 .callout text { fill: #fff; font-size: 25px }
 
-.boundary, .ring { fill: rgb(226 208 255 / 0.5); stroke: var(--chalk); stroke-width: 4; stroke-linecap: round; stroke-linejoin: round }
+.boundary, .ring {
+  fill: rgb(226 208 255 / 0.5);
+  stroke: var(--chalk);
+  stroke-width: 4;
+  stroke-linecap: round;
+  stroke-linejoin: round;
+}
 .ring { fill-opacity: 0.5 }
 .boundary { stroke-dasharray: 10 9 }

@@ -89,6 +89,6 @@ test "a hint goes as soon as its sheet or its circle changes" {
   tab.click("Hint")
   tab.click(pipe("A1–B1"))
   expect tab.is_visible("Explain")
-  tab.click(each("3 east", hydrant("C1"), junction("B2")))
+  tab.click(each("3 east", hydrant("B2"), junction("B2")))
   expect not tab.is_visible("Explain")
 }

@@ -1,7 +1,20 @@
 .amounts { display: flex; gap: 3px; align-items: center }
-.amounts button { flex: 0 1 2.75rem; min-width: 0; height: 2.5rem; padding: 0; font-size: 1.1rem; font-weight: 700 }
+.amounts button {
+  flex: 0 1 2.75rem;
+  min-width: 0;
+  height: 2.5rem;
+  padding: 0;
+  font-size: 1.1rem;
+  font-weight: 700;
+}
 
-.heading { display: grid; flex: none; margin-right: 3px; color: var(--deep-water); font-size: 1.35rem }
+.heading {
+  display: grid;
+  flex: none;
+  margin-right: 3px;
+  color: var(--deep-water);
+  font-size: 1.35rem;
+}
 .choice[aria-pressed="true"] { background: var(--deep-water); color: #fff }
 
 /* The pad keeps its height, so that what's below it doesn't jump when a pipe is picked. */

@@ -8,15 +8,15 @@ test "the street erupts once the last mark is made, and a stray touch can't spoi
   write_tap_lane(tab)
   expect text_of(tab, "#progress") == "Now mark each hydrant open or shut."
   expect tab.count(css(".fountain")) == 0
-  tab.click(hydrant("C1"))
+  tab.click(hydrant("B2"))
   expect text_of(tab, "#report p")
-    == "The hydrant at C1 was open, and took 3 of the street's 8 units."
+    == "The hydrant at B2 was open, and took 3 of the street's 8 units."
 
-  tab.click(hydrant("C1"))
+  tab.click(hydrant("B2"))
   drag_through(tab, [(186.0, 100.0), (140.0, 100.0)])
   tab.pointer_up()
   tab.press("5")
-  expect tab.attribute(css(".fountain"), "transform") == "translate(492 53)"
+  expect tab.attribute(css(".fountain"), "transform") == "translate(320 225)"
   tab.click("Undo")
   expect tab.count(css(".fountain, #report")) == 0
 }
@@ -35,7 +35,7 @@ test "only the open hydrants spray" {
 test "the next street starts clean" {
   tab = open_tab("/?street=tap-lane")
   write_tap_lane(tab)
-  tab.click(hydrant("C1"))
+  tab.click(hydrant("B2"))
   tab.click(junction("A1"))
   tab.click("On to Meter Row")
   expect tab.address() == "/?street=meter-row" and text_of(tab, "#progress") == "0 of 6 balanced"

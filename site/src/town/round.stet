@@ -17,9 +17,9 @@ pub const stops: List<Stop> = [
       + "somewhere.",
     draw: 3,
     plan: """
-      [8]  9   (1)  5   (1H)
+      [8]  9   (1)  5   (1)
        .        6        .
-      (1)  3   (1)  2   (1)
+      (1)  3   (1H) 2   (1)
       """,
   },
   Stop {
