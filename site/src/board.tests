@@ -11,6 +11,9 @@ test "the pad offers each amount up to the capacity, and the map shows what's wr
   expect text_of(tab, "[data-pipe='A2–B2'] text") == "2 | ≤3"
   expect tab.attribute(css("#map .arrow"), "transform") == "rotate(180)"
   expect tab.attribute(css("#map .current"), "d") == "M272 272L100 272"
+  expect tab.attribute(css("#map .water"), "stroke-width") == "7"
+  expect tab.attribute(css("#map .hollow:has(+ .water)"), "stroke-width") == "9"
+  expect tab.count(css(".heading[style*='180deg'] ~ [aria-label='2 west']")) == 1
   expect state_of(tab, junction("A2")) == "1 over"
 
   tab.click("0, dry")

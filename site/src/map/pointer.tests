@@ -50,3 +50,12 @@ test "a tap turns a hydrant just once, and so does a screen reader's click" {
   tab.fire_event(hydrant("B2"), "click")
   expect state_of(tab, hydrant("B2")) == "shut"
 }
+
+test "a pull doesn't carry over to another street" {
+  tab = open_tab("/?street=tap-lane")
+  for target in ["Streets", "Meter Row"] { tab.click(target) }
+  drag_through(tab, [(186.0, 100.0), (260.0, 100.0)])
+  tab.back()
+  tab.pointer_up()
+  expect tab.is_visible("Tap Lane") and state_of(tab, pipe("A1–B1")) == "blank"
+}

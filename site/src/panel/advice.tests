@@ -65,6 +65,16 @@ test "a hint says when it rests on the rule against loops" {
       + "bring in at most 3, which leaves 0 to spare, and a hydrant draws 3. So hydrant B2 is shut."
 }
 
+test "a hint builds on what the player has got right" {
+  tab = open_tab("/?street=roundabout-road")
+  for _ in 0..6 { _ = follow_hint(tab) }
+  for _ in 0..2 { tab.click(hydrant("B2")) }
+  expect follow_hint(tab).ends_with(
+    "Its blank pipes can bring in at most 3, so there's no choice. "
+      + "So B1–B2 carries 3 south and B2–C2 is dry."
+  )
+}
+
 test "a wrong pipe is pointed out, and can be erased" {
   tab = open_tab("/?street=tap-lane")
   write(tab, "B1–C1", "4 west")
@@ -80,7 +90,10 @@ test "a wrong mark is corrected only by a boundary" {
   tab.click(hydrant("C1"))
   for _ in 0..2 { expect not follow_hint(tab).contains("hydrant") }
   expect state_of(tab, hydrant("C1")) == "shut"
-  expect follow_hint(tab).ends_with("So hydrant C1 is open, which isn't what you've marked.")
+  for button in ["Hint", "Explain"] { tab.click(button) }
+  expect tab.is_visible("So hydrant C1 is open, which isn't what you've marked.")
+  expect tab.is_visible("1 unmarked hydrant could draw 3.")
+  tab.click("Write it in")
   expect state_of(tab, hydrant("C1")) == "open"
 }
 
