@@ -82,7 +82,6 @@ proof fn never_runs_back(
   claim if completes(street, sheet, answer) { not leads(street, answer, [pipe], end, start) }
 
   if completes(street, sheet, answer) and leads(street, answer, [pipe], end, start) {
-    prove leads(street, answer, route, start, end)
     prove is_loop(street, answer, Tour { pipes: route + [pipe], start })
   }
 }

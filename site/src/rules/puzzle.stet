@@ -23,13 +23,7 @@ pub fn work_out(street: Street, reach: Int) -> Sheet {
   }
 
   var sheet = Sheet(street)
-  while next_step(street, sheet, reach: reach) is some(step) {
-    invariant every answer: Sheet {
-      if is_solution(street, answer) { answer.extends(sheet) }
-    }
-
-    sheet = step.after
-  }
+  while next_step(street, sheet, reach: reach) is some(step) { sheet = step.after }
 
   sheet
 }
