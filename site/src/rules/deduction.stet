@@ -21,6 +21,7 @@ pub spec fn forces(street: Street, sheet: Sheet, after: Sheet) -> Bool {
 pub spec fn Deduction.is_sound(self, street: Street, sheet: Sheet) -> Bool {
   forces(street, sheet, @after)
     and @after.is_sized_for(street)
+    and @group.size == street.junctions.size
     and every junction, mark in @after.marks {
       if mark == :open and sheet.marks[junction] != :open {
         @group[junction] and needs_every_hydrant(@ledger, street.draw)
