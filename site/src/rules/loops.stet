@@ -2,6 +2,8 @@
 import ./sheet { Sheet }
 import ./street { Street }
 
+part proofs/loops
+
 // The junction that a pipe's water comes from.
 pub fn upstream(street: Street, sheet: Sheet, pipe: Int) -> Size {
   if sheet.flow(pipe) > 0 { street.pipes[pipe].from } else { street.pipes[pipe].to }
@@ -49,20 +51,47 @@ pub spec fn has_no_loop(street: Street, sheet: Sheet) -> Bool {
   every tour: Tour { not is_loop(street, sheet, tour) }
 }
 
+// Whether the written water gets from one junction to another, by any route at all.
+pub spec fn reaches(street: Street, sheet: Sheet, start: Size, end: Size) -> Bool {
+  any tour: Tour {
+    tour.start == start and leads(street, sheet, tour.pipes, start, end)
+  }
+}
+
 // The pipes by which the written water gets from one junction to another, if it does.
 pub fn find_route(street: Street, sheet: Sheet, start: Size, end: Size) -> List<Size>? {
+  require sheet.is_sized_for(street), start < street.junctions.size, end < street.junctions.size
   claim if result is some(pipes) { leads(street, sheet, pipes, start, end) }
+  claim (result is not none) == reaches(street, sheet, start, end)
 
   pipes = try search(street, sheet, start, end)
   if not is_route(street, sheet, pipes, start, end) { panic("the search left the water's path") }
+  proof tour_reaches(street, sheet, Tour { pipes, start }, end)
   pipes
 }
 
 fn search(street: Street, sheet: Sheet, start: Size, end: Size) -> List<Size>? {
+  require sheet.is_sized_for(street), start < street.junctions.size, end < street.junctions.size
+  claim if result is none { not reaches(street, sheet, start, end) }
+
   var reached_by = List<Size?>.filled(street.junctions.size, none)
   var waiting: List<Size> = [start]
   while waiting.pop() is some(junction) {
+    invariant is_trail(street, sheet, start, reached_by)
+    invariant every j in waiting { j < reached_by.size and is_wet(start, reached_by, j) }
+    invariant every i in 0..street.pipes.size {
+      is_followed(street, sheet, start, reached_by, i) or waiting.has(upstream(street, sheet, i))
+    }
+
     for pipe in 0..street.pipes.size {
+      invariant is_trail(street, sheet, start, reached_by) and is_wet(start, reached_by, junction)
+      invariant every j in waiting { j < reached_by.size and is_wet(start, reached_by, j) }
+      invariant every i in 0..street.pipes.size {
+        is_followed(street, sheet, start, reached_by, i)
+          or waiting.has(upstream(street, sheet, i))
+          or (upstream(street, sheet, i) == junction and i >= pipe)
+      }
+
       if sheet.flow(pipe) == 0 or upstream(street, sheet, pipe) != junction { continue }
       next = downstream(street, sheet, pipe)
       if reached_by[next] is none {
@@ -72,8 +101,17 @@ fn search(street: Street, sheet: Sheet, start: Size, end: Size) -> List<Size>? {
     }
   }
 
+  prove every tour: Tour {
+    if leads(street, sheet, tour.pipes, start, end) { reached_by[end] is not none }
+  } by {
+    routes_are_followed(street, sheet, start, reached_by, tour.pipes, end)
+  }
+
   var route: List<Size> = [try reached_by[end]]
   while upstream(street, sheet, route[0]) != start {
+    invariant route.size > 0 and route[0] < street.pipes.size
+    invariant is_wet(start, reached_by, upstream(street, sheet, route[0]))
+
     route.insert(0, try reached_by[upstream(street, sheet, route[0])])
   }
 
@@ -82,6 +120,8 @@ fn search(street: Street, sheet: Sheet, start: Size, end: Size) -> List<Size>? {
 
 // The pipes of one closed loop, to show to the player.
 pub fn find_loop(street: Street, sheet: Sheet) -> List<Size>? {
+  require sheet.is_sized_for(street)
+  claim (result is none) == has_no_loop(street, sheet)
   claim if result is some(pipes) {
     any start: Size { leads(street, sheet, pipes, start, start) }
   }
