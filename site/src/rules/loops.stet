@@ -15,21 +15,6 @@ pub fn downstream(street: Street, sheet: Sheet, pipe: Int) -> Size {
 }
 
 // Whether water runs from `start` to `end` through these pipes, one after another.
-pub fn is_route(street: Street, sheet: Sheet, pipes: [Size], start: Size, end: Size) -> Bool {
-  claim result == leads(street, sheet, pipes, start, end)
-
-  if pipes.is_empty() { return false }
-  if pipes.any(pipe => pipe >= street.pipes.size or sheet.flow(pipe) == 0) { return false }
-  for step in 1..pipes.size {
-    if downstream(street, sheet, pipes[step - 1]) != upstream(street, sheet, pipes[step]) {
-      return false
-    }
-  }
-
-  upstream(street, sheet, pipes[0]) == start
-    and downstream(street, sheet, pipes[pipes.size - 1]) == end
-}
-
 pub spec fn leads(street: Street, sheet: Sheet, pipes: [Size], start: Size, end: Size) -> Bool {
   pipes.size > 0
     and every pipe in pipes { pipe < street.pipes.size and sheet.flow(pipe) != 0 }
@@ -63,59 +48,78 @@ pub fn find_route(street: Street, sheet: Sheet, start: Size, end: Size) -> List<
   require sheet.is_sized_for(street), start < street.junctions.size, end < street.junctions.size
   claim if result is some(pipes) { leads(street, sheet, pipes, start, end) }
   claim (result is not none) == reaches(street, sheet, start, end)
+  claim never panics
+  claim terminates
 
-  pipes = try search(street, sheet, start, end)
-  if not is_route(street, sheet, pipes, start, end) { panic("the search left the water's path") }
-  proof tour_reaches(street, sheet, Tour { pipes, start }, end)
-  pipes
+  trail = spread(street, sheet, start)
+  prove every tour: Tour {
+    if leads(street, sheet, tour.pipes, start, end) { trail.reached_by[end] is not none }
+  } by {
+    routes_are_followed(street, sheet, trail, tour.pipes, end)
+  }
+
+  var route: List<Size> = [try trail.reached_by[end]]
+  while upstream(street, sheet, route[0]) != start {
+    invariant route.size > 0 and route[0] < street.pipes.size
+    invariant leads(street, sheet, route, upstream(street, sheet, route[0]), end)
+    invariant trail.is_wet(upstream(street, sheet, route[0]))
+    decreases trail.depth(upstream(street, sheet, route[0]))
+
+    route.insert(0, try trail.reached_by[upstream(street, sheet, route[0])])
+  }
+
+  proof tour_reaches(street, sheet, Tour { pipes: route, start }, end)
+  route
 }
 
-fn search(street: Street, sheet: Sheet, start: Size, end: Size) -> List<Size>? {
-  require sheet.is_sized_for(street), start < street.junctions.size, end < street.junctions.size
-  claim if result is none { not reaches(street, sheet, start, end) }
+// For each junction that water gets to from `start`, the pipe that it comes by. The depths show
+// that following those pipes back does end.
+data Trail { start: Size, reached_by: List<Size?>, depths: ProofOnly<List<Depth>> }
 
-  var reached_by = List<Size?>.filled(street.junctions.size, none)
+fn spread(street: Street, sheet: Sheet, start: Size) -> Trail {
+  require sheet.is_sized_for(street), start < street.junctions.size
+  claim result.start == start and result.leads_back(street, sheet)
+  claim every pipe in 0..street.pipes.size { result.has_followed(street, sheet, pipe) }
+  claim never panics
+  claim terminates
+
+  var trail = Trail {
+    start,
+    reached_by: List<Size?>.filled(street.junctions.size, none),
+    depths: proof_only(street.junctions.map(_ => Depth { pipes: 0 })),
+  }
+
   var waiting: List<Size> = [start]
   while waiting.pop() is some(junction) {
-    invariant is_trail(street, sheet, start, reached_by)
-    invariant every j in waiting { j < reached_by.size and is_wet(start, reached_by, j) }
+    invariant trail.is_spreading(street, sheet, start, waiting)
     invariant every i in 0..street.pipes.size {
-      is_followed(street, sheet, start, reached_by, i) or waiting.has(upstream(street, sheet, i))
+      trail.has_followed(street, sheet, i) or waiting.has(upstream(street, sheet, i))
     }
 
+    decreases trail.unreached() + waiting.size
+
+    spec left = trail.unreached() + waiting.size
     for pipe in 0..street.pipes.size {
-      invariant is_trail(street, sheet, start, reached_by) and is_wet(start, reached_by, junction)
-      invariant every j in waiting { j < reached_by.size and is_wet(start, reached_by, j) }
+      invariant trail.is_spreading(street, sheet, start, waiting) and trail.is_wet(junction)
+      invariant trail.unreached() + waiting.size == left
       invariant every i in 0..street.pipes.size {
-        is_followed(street, sheet, start, reached_by, i)
+        trail.has_followed(street, sheet, i)
           or waiting.has(upstream(street, sheet, i))
           or (upstream(street, sheet, i) == junction and i >= pipe)
       }
 
       if sheet.flow(pipe) == 0 or upstream(street, sheet, pipe) != junction { continue }
       next = downstream(street, sheet, pipe)
-      if reached_by[next] is none {
-        reached_by[next] = pipe
+      if trail.reached_by[next] is none {
+        trail.reached_by[next] = pipe
+        trail.depths =
+          proof_only(trail.depths.with_item_at(next, Depth { pipes: trail.depth(junction) + 1 }))
         waiting.push(next)
       }
     }
   }
 
-  prove every tour: Tour {
-    if leads(street, sheet, tour.pipes, start, end) { reached_by[end] is not none }
-  } by {
-    routes_are_followed(street, sheet, start, reached_by, tour.pipes, end)
-  }
-
-  var route: List<Size> = [try reached_by[end]]
-  while upstream(street, sheet, route[0]) != start {
-    invariant route.size > 0 and route[0] < street.pipes.size
-    invariant is_wet(start, reached_by, upstream(street, sheet, route[0]))
-
-    route.insert(0, try reached_by[upstream(street, sheet, route[0])])
-  }
-
-  route
+  trail
 }
 
 // The pipes of one closed loop, to show to the player.
@@ -125,6 +129,9 @@ pub fn find_loop(street: Street, sheet: Sheet) -> List<Size>? {
   claim if result is some(pipes) {
     any start: Size { leads(street, sheet, pipes, start, start) }
   }
+
+  claim never panics
+  claim terminates
 
   for start in 0..street.junctions.size {
     if find_route(street, sheet, start, start) is some(pipes) { return pipes }
