@@ -4,8 +4,7 @@ import extra/undo as history
 import ./notebook
 import ./rules/balance { standing_at }
 import ./rules/hint { Hint, find_hint }
-import ./rules/ledger { tally }
-import ./rules/leeway { find_leeways }
+import ./rules/ledger { Ledger }
 import ./rules/loops { find_loop }
 import ./rules/sheet { Sheet }
 import ./rules/street { Flow }
@@ -36,7 +35,7 @@ pub live can_redo = @steps.can_redo()
 pub live totals = if @hint is some(:step(step)) {
   step.ledger
 } else {
-  tally(@street, @sheet, find_leeways(@street, @sheet), @circle)
+  Ledger.of(@street, @sheet, @circle)
 }
 
 live saved_sheet = notebook.sheet_for(@place, @street)

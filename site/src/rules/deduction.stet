@@ -1,6 +1,6 @@
 // One step of reasoning: a boundary, its ledger, and what that forces.
 import ./ledger { Ledger, tally }
-import ./leeway { Leeway, are_safe, completes }
+import ./leeway { Leeway, are_exact, completes }
 import ./sheet { Sheet }
 import ./soundness { Outcome, verdict_holds }
 import ./street { Street }
@@ -19,6 +19,8 @@ pub spec fn forces(street: Street, sheet: Sheet, after: Sheet) -> Bool {
 // A step is sound if the sheet forces it, and it opens a hydrant only inside a boundary whose
 // balance can't be met otherwise.
 pub spec fn Deduction.is_sound(self, street: Street, sheet: Sheet) -> Bool {
+  opaque
+
   forces(street, sheet, @after)
     and @after.is_sized_for(street)
     and @group.size == street.junctions.size
@@ -31,9 +33,9 @@ pub spec fn Deduction.is_sound(self, street: Street, sheet: Sheet) -> Bool {
 
 pub fn deduce(street: Street, sheet: Sheet, leeways: [Leeway], group: [Bool]) -> Deduction? {
   require sheet.is_sized_for(street), group.size == street.junctions.size
-  proved require are_safe(street, sheet, leeways)
+  proved require are_exact(street, sheet, leeways)
   claim if result is some(step) { step.is_sound(street, sheet) }
-  claim if result is some(step) { step.ledger.describes(street, sheet, leeways, step.group) }
+  claim if result is some(step) { step.ledger.describes(street, sheet, step.group) }
 
   ledger = tally(street, sheet, leeways, group)
   verdict = try judge(ledger, street.draw)

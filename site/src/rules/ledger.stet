@@ -1,9 +1,12 @@
 // Totals what crosses the boundary of a group of junctions. A group is a list that says, for each
 // junction of the street, whether it's inside.
 import ./balance { delivered, delivery, need }
-import ./leeway { Leeway, Room }
+import ./leeway { Leeway, Room, are_exact, find_leeways, room_along }
+import ./loops { downstream, upstream }
 import ./sheet { Sheet }
 import ./street { Flow, Street }
+
+part proofs/ledger
 
 pub data Ledger {
   // These are the units on the written pipes that cross the boundary.
@@ -24,7 +27,11 @@ pub fn Ledger.arriving(self) -> Int { @piped_in + @supplied }
 
 pub fn Ledger.leaving(self) -> Int { @piped_out + @used + @drawn }
 
-pub fn Ledger.surplus(self) -> Int { @arriving() - @leaving() }
+pub fn Ledger.surplus(self) -> Int {
+  claim result == @piped_in + @supplied - @piped_out - @used - @drawn
+
+  @arriving() - @leaving()
+}
 
 pub fn crosses(street: Street, group: [Bool], pipe: Int) -> Bool {
   group[street.pipes[pipe].from] != group[street.pipes[pipe].to]
@@ -62,29 +69,89 @@ pub spec fn net_need(street: Street, sheet: Sheet, group: [Bool]) -> Int {
   range_list(0, group.size).sum(j => if group[j] { need(street, sheet, j) } else { 0 })
 }
 
-pub spec fn Ledger.describes(
+// Whether every line that the player is shown is the total that its name says. This is worded apart
+// from `tally` and its helpers, so that no slip can change both.
+pub spec fn Ledger.describes(self, street: Street, sheet: Sheet, group: [Bool]) -> Bool {
+  opaque
+
+  sheet.is_sized_for(street)
+    and group.size == street.junctions.size
+    and @totals_pipes(street, sheet, group, street.pipes.size)
+    and @totals_junctions(street, sheet, group, group.size)
+}
+
+spec fn Ledger.totals_junctions(
   self,
   street: Street,
   sheet: Sheet,
-  leeways: [Leeway],
   group: [Bool],
+  count: Int,
 ) -> Bool {
-  pipes = range_list(0, street.pipes.size)
-  @piped_in - @piped_out == net_inflow(street, sheet, group)
-    and @used + @drawn - @supplied == net_need(street, sheet, group)
-    and @unmarked == range_list(0, group.size).count(j => is_unmarked_inside(sheet, group, j))
-    and @blanks == pipes.count(pipe => is_blank_crossing(street, sheet, group, pipe))
-    and @room_in == pipes.sum(pipe => most_in(street, leeways, group, pipe))
-    and @room_out == pipes.sum(pipe => most_out(street, leeways, group, pipe))
+  junctions = range_list(0, count)
+  @supplied == junctions.sum(j => if group[j] { Int(street.junctions[j].supply) } else { 0 })
+    and @used == junctions.sum(j => if group[j] { Int(street.junctions[j].demand) } else { 0 })
+    and @drawn == street.draw * junctions.count(j => group[j] and sheet.marks[j] == :open)
+    and @unmarked == junctions.count(j => group[j] and sheet.marks[j] == :unmarked)
 }
 
+spec fn Ledger.totals_pipes(self, street: Street, sheet: Sheet, group: [Bool], count: Int) -> Bool {
+  pipes = range_list(0, count)
+  @piped_in == pipes.sum(pipe => units_entering(street, sheet, group, pipe))
+    and @piped_out == pipes.sum(pipe => units_exiting(street, sheet, group, pipe))
+    and @blanks == pipes.count(
+      pipe => sheet.flows[pipe] is none and crossing(street, group, pipe) is not none
+    )
+    and @room_in == pipes.sum(pipe => room_entering(street, sheet, group, pipe))
+    and @room_out == pipes.sum(pipe => room_exiting(street, sheet, group, pipe))
+}
+
+spec data Crossing { inside: Size, outside: Size }
+
+// A pipe's two ends, if just one of them is in the group.
+spec fn crossing(street: Street, group: [Bool], pipe: Int) -> Crossing? {
+  (from, to) = (street.pipes[pipe].from, street.pipes[pipe].to)
+  if group[from] and not group[to] { return Crossing { inside: from, outside: to } }
+  if group[to] and not group[from] { return Crossing { inside: to, outside: from } }
+  none
+}
+
+spec fn units_entering(street: Street, sheet: Sheet, group: [Bool], pipe: Int) -> Int {
+  ends = crossing(street, group, pipe) else return 0
+  if downstream(street, sheet, pipe) == ends.inside { sheet.flow(pipe).abs() } else { 0 }
+}
+
+spec fn units_exiting(street: Street, sheet: Sheet, group: [Bool], pipe: Int) -> Int {
+  ends = crossing(street, group, pipe) else return 0
+  if upstream(street, sheet, pipe) == ends.inside { sheet.flow(pipe).abs() } else { 0 }
+}
+
+spec fn room_entering(street: Street, sheet: Sheet, group: [Bool], pipe: Int) -> Int {
+  ends = crossing(street, group, pipe) else return 0
+  room_along(street, sheet, pipe, ends.outside, ends.inside)
+}
+
+spec fn room_exiting(street: Street, sheet: Sheet, group: [Bool], pipe: Int) -> Int {
+  ends = crossing(street, group, pipe) else return 0
+  room_along(street, sheet, pipe, ends.inside, ends.outside)
+}
+
+// The ledger of the group that the player has circled.
+pub fn Ledger.of(street: Street, sheet: Sheet, group: [Bool]) -> Ledger {
+  require sheet.is_sized_for(street), group.size == street.junctions.size
+  claim result.describes(street, sheet, group)
+
+  tally(street, sheet, find_leeways(street, sheet), group)
+}
+
+// This is handed the leeways, so that a search can share them among its many groups.
 pub fn tally(street: Street, sheet: Sheet, leeways: [Leeway], group: [Bool]) -> Ledger {
-  claim result.describes(street, sheet, leeways, group)
+  require sheet.is_sized_for(street), group.size == street.junctions.size
+  proved require are_exact(street, sheet, leeways)
+  claim result.describes(street, sheet, group)
 
   var ledger = Ledger {}
   for pipe in 0..street.pipes.size {
-    invariant ledger.piped_in - ledger.piped_out
-      == range_list(0, pipe).sum(i => inward(street, group, i, sheet.flow(i)))
+    invariant ledger.totals_pipes(street, sheet, group, pipe)
 
     amount = inward(street, group, pipe, sheet.flow(pipe))
     if amount > 0 { ledger.piped_in += amount } else { ledger.piped_out -= amount }
@@ -94,8 +161,7 @@ pub fn tally(street: Street, sheet: Sheet, leeways: [Leeway], group: [Bool]) -> 
   }
 
   for junction in 0..group.size {
-    invariant ledger.used + ledger.drawn - ledger.supplied
-      == range_list(0, junction).sum(j => if group[j] { need(street, sheet, j) } else { 0 })
+    invariant ledger.totals_junctions(street, sheet, group, junction)
 
     if not group[junction] { continue }
     ledger.supplied += street.junctions[junction].supply
@@ -105,44 +171,4 @@ pub fn tally(street: Street, sheet: Sheet, leeways: [Leeway], group: [Bool]) -> 
   }
 
   ledger
-}
-
-// The pipes within a group cancel out, since each takes from one member what it gives to another.
-// So what crosses the boundary is just what all the pipes deliver to the junctions inside.
-pub proof fn inner_pipes_cancel(street: Street, sheet: Sheet, group: [Bool]) {
-  require sheet.is_sized_for(street), group.size == street.junctions.size
-  claim net_inflow(street, sheet, group)
-    == range_list(0, group.size).sum(j => if group[j] { delivered(street, sheet, j) } else { 0 })
-
-  cancel_among_first(street, sheet, group, group.size)
-}
-
-// What a pipe brings to those of the first `count` junctions that are in the group.
-spec fn share(street: Street, sheet: Sheet, group: [Bool], count: Int, pipe: Int) -> Int {
-  ends = street.pipes[pipe]
-  (if ends.to < count and group[ends.to] { sheet.flow(pipe) } else { 0 })
-    - (if ends.from < count and group[ends.from] { sheet.flow(pipe) } else { 0 })
-}
-
-proof fn cancel_among_first(street: Street, sheet: Sheet, group: [Bool], count: Int) {
-  require sheet.is_sized_for(street), group.size == street.junctions.size, 0 <= count <= group.size
-  claim range_list(0, street.pipes.size).sum(pipe => share(street, sheet, group, count, pipe))
-    == range_list(0, count).sum(j => if group[j] { delivered(street, sheet, j) } else { 0 })
-
-  if count > 0 {
-    cancel_among_first(street, sheet, group, count - 1)
-    add_junction(street, sheet, group, count, street.pipes.size)
-  }
-}
-
-proof fn add_junction(street: Street, sheet: Sheet, group: [Bool], count: Int, pipes: Int) {
-  require sheet.is_sized_for(street), group.size == street.junctions.size
-  require 0 < count <= group.size, 0 <= pipes <= street.pipes.size
-
-  spec brought = range_list(0, pipes).sum(pipe => delivery(street, sheet, pipe, count - 1))
-  claim range_list(0, pipes).sum(pipe => share(street, sheet, group, count, pipe))
-    == range_list(0, pipes).sum(pipe => share(street, sheet, group, count - 1, pipe))
-      + (if group[count - 1] { brought } else { 0 })
-
-  if pipes > 0 { add_junction(street, sheet, group, count, pipes - 1) }
 }

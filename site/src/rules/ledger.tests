@@ -1,4 +1,3 @@
-import ./leeway { find_leeways }
 import ./plan { read_plan }
 
 const corner = read_plan("""
@@ -8,7 +7,7 @@ const corner = read_plan("""
   """)
 
 fn ledger_of(sheet: Sheet, members: [Int]) -> Ledger {
-  tally(corner, sheet, find_leeways(corner, sheet), List.filled_by(6, j => members.has(j)))
+  Ledger.of(corner, sheet, List.filled_by(6, j => members.has(j)))
 }
 
 test "a ledger counts the pipes that cross, and not those within" {
@@ -23,6 +22,17 @@ test "a ledger counts the pipes that cross, and not those within" {
     room_in: 7,
     room_out: 7,
   }
+}
+
+test "water that's piped in isn't set off against water that's piped out" {
+  sheet = Sheet {
+    flows: [7, 4, -5, -1, 2, none, none],
+    marks: [:shut, :shut, :open, :shut, :open, :shut],
+  }
+
+  ledger = ledger_of(sheet, [0, 1, 2])
+  expect ledger == Ledger { piped_in: 6, piped_out: 2, supplied: 12, used: 3, drawn: 3 }
+  expect (ledger.arriving(), ledger.leaving(), ledger.surplus()) == (18, 8, 10)
 }
 
 test "only an open hydrant draws" {

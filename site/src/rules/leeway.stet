@@ -1,6 +1,6 @@
 // How much each blank pipe could still carry, in each direction.
 import ./balance { is_solution }
-import ./loops { Tour, find_route, is_loop, leads }
+import ./loops { Tour, find_route, is_loop, leads, reaches }
 import ./sheet { Sheet }
 import ./street { Street, max_capacity }
 
@@ -17,17 +17,28 @@ pub spec fn completes(street: Street, sheet: Sheet, answer: Sheet) -> Bool {
   is_solution(street, answer) and answer.extends(sheet)
 }
 
-// Whether these leeways leave room for every way of finishing the sheet.
-pub spec fn are_safe(street: Street, sheet: Sheet, leeways: [Leeway]) -> Bool {
-  leeways.size == street.pipes.size and every pipe, leeway in leeways {
-    every answer: Sheet {
-      if completes(street, sheet, answer) { stays_within(leeway, sheet, answer, pipe) }
-    }
-  }
+// The room that a pipe has from its end `start` to its end `end`. A blank pipe has its whole
+// capacity, unless the written water already gets from `end` to `start`.
+pub spec fn room_along(street: Street, sheet: Sheet, pipe: Int, start: Size, end: Size) -> Int {
+  is_free = sheet.flows[pipe] is none and not reaches(street, sheet, end, start)
+  if is_free { street.pipes[pipe].capacity } else { 0 }
+}
+
+pub spec fn Leeway.is_exact(self, street: Street, sheet: Sheet, pipe: Int) -> Bool {
+  ends = street.pipes[pipe]
+  @forward == room_along(street, sheet, pipe, ends.from, ends.to)
+    and @backward == room_along(street, sheet, pipe, ends.to, ends.from)
+}
+
+pub spec fn are_exact(street: Street, sheet: Sheet, leeways: [Leeway]) -> Bool {
+  sheet.is_sized_for(street)
+    and leeways.size == street.pipes.size
+    and every pipe, leeway in leeways { leeway.is_exact(street, sheet, pipe) }
 }
 
 pub fn find_leeways(street: Street, sheet: Sheet) -> List<Leeway> {
-  claim are_safe(street, sheet, result)
+  require sheet.is_sized_for(street)
+  claim are_exact(street, sheet, result)
 
   var leeways = List<Leeway>()
   for pipe in 0..street.pipes.size { leeways.push(leeway_of(street, sheet, pipe)) }
@@ -37,35 +48,41 @@ pub fn find_leeways(street: Street, sheet: Sheet) -> List<Leeway> {
 
 // A blank pipe may run full either way, except back to where its water has come from.
 fn leeway_of(street: Street, sheet: Sheet, pipe: Size) -> Leeway {
-  claim every answer: Sheet {
-    if completes(street, sheet, answer) { stays_within(result, sheet, answer, pipe) }
-  }
+  require sheet.is_sized_for(street), pipe < street.pipes.size
+  claim result.is_exact(street, sheet, pipe)
 
   if sheet.flows[pipe] is not none { return Leeway {} }
-  (from, to, capacity) =
-    (street.pipes[pipe].from, street.pipes[pipe].to, street.pipes[pipe].capacity)
-  var leeway = Leeway { forward: capacity, backward: capacity }
-  if find_route(street, sheet, to, from) is some(route) {
-    prove every answer: Sheet {
-      if completes(street, sheet, answer) { answer.flow(pipe) <= 0 }
-    } by {
-      never_runs_back(street, sheet, answer, route, to, from, pipe)
-    }
+  ends = street.pipes[pipe]
+  Leeway {
+    forward: if find_route(street, sheet, ends.to, ends.from) is none { ends.capacity } else { 0 },
+    backward: if find_route(street, sheet, ends.from, ends.to) is none { ends.capacity } else { 0 },
+  }
+}
 
-    leeway.forward = 0
+// A pipe's leeway leaves room for every way of finishing the sheet.
+pub proof fn leeway_is_safe(
+  street: Street,
+  sheet: Sheet,
+  answer: Sheet,
+  leeway: Leeway,
+  pipe: Size,
+) {
+  require sheet.is_sized_for(street), pipe < street.pipes.size
+  require leeway.is_exact(street, sheet, pipe), completes(street, sheet, answer)
+  claim stays_within(leeway, sheet, answer, pipe)
+
+  (from, to) = (street.pipes[pipe].from, street.pipes[pipe].to)
+  prove every tour: Tour {
+    if leads(street, sheet, tour.pipes, to, from) { answer.flow(pipe) <= 0 }
+  } by {
+    never_runs_back(street, sheet, answer, tour.pipes, to, from, pipe)
   }
 
-  if find_route(street, sheet, from, to) is some(route) {
-    prove every answer: Sheet {
-      if completes(street, sheet, answer) { answer.flow(pipe) >= 0 }
-    } by {
-      never_runs_back(street, sheet, answer, route, from, to, pipe)
-    }
-
-    leeway.backward = 0
+  prove every tour: Tour {
+    if leads(street, sheet, tour.pipes, from, to) { answer.flow(pipe) >= 0 }
+  } by {
+    never_runs_back(street, sheet, answer, tour.pipes, from, to, pipe)
   }
-
-  leeway
 }
 
 // A pipe that ran from a route's end back to its start would close a loop.

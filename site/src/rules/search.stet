@@ -2,7 +2,7 @@
 // decides, so a slip here could miss a step but couldn't give a wrong one.
 import ./deduction { Deduction, deduce }
 import ./ledger { is_blank_crossing }
-import ./leeway { Leeway, are_safe, find_leeways }
+import ./leeway { Leeway, are_exact, find_leeways }
 import ./sheet { Sheet }
 import ./street { Street }
 
@@ -37,7 +37,7 @@ fn first_to_tell(
   leeways: [Leeway],
   groups: [List<Bool>],
 ) -> Deduction? {
-  proved require are_safe(street, sheet, leeways)
+  proved require are_exact(street, sheet, leeways)
   claim if result is some(step) { step.is_sound(street, sheet) }
 
   for group in groups {

@@ -5,10 +5,10 @@
 // choice can meet that sum.
 import ./balance { delivered, need }
 import ./ledger {
-  Ledger, inner_pipes_cancel, inward, is_blank_crossing, is_unmarked_inside, net_inflow, net_need,
-  most_in, most_out,
+  Ledger, inner_pipes_cancel, inward, is_blank_crossing, is_unmarked_inside, lines_net_out,
+  net_inflow, net_need, most_in, most_out,
 }
-import ./leeway { Leeway, are_safe, completes, stays_within }
+import ./leeway { Leeway, are_exact, completes, leeway_is_safe, stays_within }
 import ./sheet { Sheet }
 import ./street { Street }
 import ./verdict { Verdict, judge }
@@ -42,8 +42,8 @@ spec fn Outcome.opens(self, junction: Int) -> Bool {
 
 pub proof fn verdict_holds(o: Outcome, ledger: Ledger, verdict: Verdict) {
   require o.sheet.is_sized_for(o.street), o.group.size == o.street.junctions.size
-  require are_safe(o.street, o.sheet, o.leeways), completes(o.street, o.sheet, o.answer)
-  require ledger.describes(o.street, o.sheet, o.leeways, o.group)
+  require are_exact(o.street, o.sheet, o.leeways), completes(o.street, o.sheet, o.answer)
+  require ledger.describes(o.street, o.sheet, o.group)
   require judge(ledger, o.street.draw) == verdict
   claim every pipe, flow in o.answer.flows {
     if verdict.flow_after(o.street, o.sheet, o.leeways, o.group, pipe) is some(forced) {
@@ -56,8 +56,13 @@ pub proof fn verdict_holds(o: Outcome, ledger: Ledger, verdict: Verdict) {
       or verdict.mark_after(o.sheet, o.group, junction) == mark
   }
 
+  prove every pipe, leeway in o.leeways { stays_within(leeway, o.sheet, o.answer, pipe) } by {
+    leeway_is_safe(o.street, o.sheet, o.answer, leeway, pipe)
+  }
+
   prove o.is_in_bounds()
 
+  lines_net_out(ledger, o.street, o.sheet, o.leeways, o.group)
   inner_pipes_cancel(o.street, o.answer, o.group)
   prove net_inflow(o.street, o.answer, o.group) == net_need(o.street, o.answer, o.group)
   pipes_add_up(o, o.street.pipes.size)

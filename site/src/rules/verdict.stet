@@ -17,8 +17,9 @@ pub type Verdict =
 // Whether the boundary fails to balance with any of its unmarked hydrants shut, whatever its blank
 // pipes carry.
 pub spec fn needs_every_hydrant(ledger: Ledger, draw: Capacity) -> Bool {
+  surplus = ledger.piped_in + ledger.supplied - ledger.piped_out - ledger.used - ledger.drawn
   every gained in -ledger.room_out..=ledger.room_in {
-    every opened in 0..ledger.unmarked { ledger.surplus() + gained != draw * opened }
+    every opened in 0..ledger.unmarked { surplus + gained != draw * opened }
   }
 }
 
