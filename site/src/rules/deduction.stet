@@ -1,6 +1,6 @@
 // One step of reasoning: a boundary, its ledger, and what that forces.
-import ./ledger { Ledger, tally }
-import ./leeway { Leeway, are_exact, completes }
+import ./ledger { Ledger, balances, solution_balances, tally }
+import ./leeway { Leeway, are_exact, completes, fills }
 import ./sheet { Sheet }
 import ./soundness { Outcome, verdict_holds }
 import ./street { Street }
@@ -16,14 +16,24 @@ pub spec fn forces(street: Street, sheet: Sheet, after: Sheet) -> Bool {
   }
 }
 
-// A step is sound if the sheet forces it, and it opens a hydrant only inside a boundary whose
-// balance can't be met otherwise.
+// Whether one boundary is enough to force that: however the sheet is filled in, the boundary
+// balances only if all of `after` is there. The rest of the street needn't balance, so knowing the
+// answer doesn't make this true.
+pub spec fn boundary_forces(street: Street, sheet: Sheet, group: [Bool], after: Sheet) -> Bool {
+  every filled: Sheet {
+    if fills(street, sheet, filled) and balances(street, filled, group) { filled.extends(after) }
+  }
+}
+
+// A step is sound if its ledger is its group's, and that group's balance forces what it writes.
 pub spec fn Deduction.is_sound(self, street: Street, sheet: Sheet) -> Bool {
   opaque
 
-  forces(street, sheet, @after)
-    and @after.is_sized_for(street)
+  @after.is_sized_for(street)
     and @group.size == street.junctions.size
+    and @ledger.describes(street, sheet, @group)
+    and boundary_forces(street, sheet, @group, @after)
+    and forces(street, sheet, @after)
     and every junction, mark in @after.marks {
       if mark == :open and sheet.marks[junction] != :open {
         @group[junction] and needs_every_hydrant(@ledger, street.draw)
@@ -35,16 +45,28 @@ pub fn deduce(street: Street, sheet: Sheet, leeways: [Leeway], group: [Bool]) ->
   require sheet.is_sized_for(street), group.size == street.junctions.size
   proved require are_exact(street, sheet, leeways)
   claim if result is some(step) { step.is_sound(street, sheet) }
-  claim if result is some(step) { step.ledger.describes(street, sheet, step.group) }
 
   ledger = tally(street, sheet, leeways, group)
   verdict = try judge(ledger, street.draw)
   after = verdict.apply(street, sheet, leeways, group)
+  prove every filled: Sheet {
+    if fills(street, sheet, filled) and balances(street, filled, group) { filled.extends(after) }
+  } by {
+    verdict_holds(Outcome { street, sheet, leeways, group, filled }, ledger, verdict)
+  }
+
+  proof solutions_are_forced(street, sheet, group, after)
+  Deduction { group, ledger, verdict, after }
+}
+
+proof fn solutions_are_forced(street: Street, sheet: Sheet, group: [Bool], after: Sheet) {
+  require group.size == street.junctions.size, boundary_forces(street, sheet, group, after)
+  claim forces(street, sheet, after)
+
   prove every answer: Sheet {
     if completes(street, sheet, answer) { answer.extends(after) }
   } by {
-    verdict_holds(Outcome { street, sheet, leeways, group, answer }, ledger, verdict)
+    solution_balances(street, answer, group)
+    prove fills(street, sheet, answer)
   }
-
-  Deduction { group, ledger, verdict, after }
 }

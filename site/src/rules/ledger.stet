@@ -1,6 +1,6 @@
 // Totals what crosses the boundary of a group of junctions. A group is a list that says, for each
 // junction of the street, whether it's inside.
-import ./balance { delivered, delivery, need }
+import ./balance { delivered, delivery, is_solution, need }
 import ./leeway { Leeway, Room, are_exact, find_leeways, room_along }
 import ./loops { downstream, upstream }
 import ./sheet { Sheet }
@@ -67,6 +67,11 @@ pub spec fn net_inflow(street: Street, sheet: Sheet, group: [Bool]) -> Int {
 
 pub spec fn net_need(street: Street, sheet: Sheet, group: [Bool]) -> Int {
   range_list(0, group.size).sum(j => if group[j] { need(street, sheet, j) } else { 0 })
+}
+
+// Whether what crosses a boundary is just what the junctions inside it need.
+pub spec fn balances(street: Street, sheet: Sheet, group: [Bool]) -> Bool {
+  net_inflow(street, sheet, group) == net_need(street, sheet, group)
 }
 
 // Whether every line that the player is shown is the total that its name says. This is worded apart

@@ -1,6 +1,6 @@
 // How much each blank pipe could still carry, in each direction.
 import ./balance { is_solution }
-import ./loops { Tour, find_route, is_loop, leads, reaches }
+import ./loops { Tour, find_route, has_no_loop, is_loop, leads, reaches }
 import ./sheet { Sheet }
 import ./street { Street, max_capacity }
 
@@ -15,6 +15,15 @@ pub spec fn stays_within(leeway: Leeway, sheet: Sheet, later: Sheet, pipe: Int) 
 
 pub spec fn completes(street: Street, sheet: Sheet, answer: Sheet) -> Bool {
   is_solution(street, answer) and answer.extends(sheet)
+}
+
+// Whether `filled` is the sheet with all of its blanks filled in, within the capacities and with no
+// loop. Unlike a solution, it needn't balance anywhere.
+pub spec fn fills(street: Street, sheet: Sheet, filled: Sheet) -> Bool {
+  filled.fits(street)
+    and filled.is_complete()
+    and has_no_loop(street, filled)
+    and filled.extends(sheet)
 }
 
 // The room that a pipe has from its end `start` to its end `end`. A blank pipe has its whole
@@ -59,29 +68,29 @@ fn leeway_of(street: Street, sheet: Sheet, pipe: Size) -> Leeway {
   }
 }
 
-// A pipe's leeway leaves room for every way of finishing the sheet.
+// A pipe's leeway leaves room for every way of filling in the sheet.
 pub proof fn leeway_is_safe(
   street: Street,
   sheet: Sheet,
-  answer: Sheet,
+  filled: Sheet,
   leeway: Leeway,
   pipe: Size,
 ) {
   require sheet.is_sized_for(street), pipe < street.pipes.size
-  require leeway.is_exact(street, sheet, pipe), completes(street, sheet, answer)
-  claim stays_within(leeway, sheet, answer, pipe)
+  require leeway.is_exact(street, sheet, pipe), fills(street, sheet, filled)
+  claim stays_within(leeway, sheet, filled, pipe)
 
   (from, to) = (street.pipes[pipe].from, street.pipes[pipe].to)
   prove every tour: Tour {
-    if leads(street, sheet, tour.pipes, to, from) { answer.flow(pipe) <= 0 }
+    if leads(street, sheet, tour.pipes, to, from) { filled.flow(pipe) <= 0 }
   } by {
-    never_runs_back(street, sheet, answer, tour.pipes, to, from, pipe)
+    never_runs_back(street, sheet, filled, tour.pipes, to, from, pipe)
   }
 
   prove every tour: Tour {
-    if leads(street, sheet, tour.pipes, from, to) { answer.flow(pipe) >= 0 }
+    if leads(street, sheet, tour.pipes, from, to) { filled.flow(pipe) >= 0 }
   } by {
-    never_runs_back(street, sheet, answer, tour.pipes, from, to, pipe)
+    never_runs_back(street, sheet, filled, tour.pipes, from, to, pipe)
   }
 }
 
@@ -89,16 +98,16 @@ pub proof fn leeway_is_safe(
 proof fn never_runs_back(
   street: Street,
   sheet: Sheet,
-  answer: Sheet,
+  filled: Sheet,
   route: [Size],
   start: Size,
   end: Size,
   pipe: Size,
 ) {
   require leads(street, sheet, route, start, end)
-  claim if completes(street, sheet, answer) { not leads(street, answer, [pipe], end, start) }
+  claim if fills(street, sheet, filled) { not leads(street, filled, [pipe], end, start) }
 
-  if completes(street, sheet, answer) and leads(street, answer, [pipe], end, start) {
-    prove is_loop(street, answer, Tour { pipes: route + [pipe], start })
+  if fills(street, sheet, filled) and leads(street, filled, [pipe], end, start) {
+    prove is_loop(street, filled, Tour { pipes: route + [pipe], start })
   }
 }

@@ -1,70 +1,69 @@
-// The proof that a verdict is never a guess: every way of finishing the sheet agrees with it.
+// The proof that a verdict is never a guess: every way of filling in the sheet that balances the
+// boundary agrees with it.
 //
-// In a solution the group balances, so the ledger's surplus, plus what the blank pipes turn out to
-// bring in, is what the unmarked hydrants turn out to draw. Each verdict is a case where only one
-// choice can meet that sum.
-import ./balance { delivered, need }
+// Where the group balances, the ledger's surplus, plus what the blank pipes turn out to bring in,
+// is what the unmarked hydrants turn out to draw. Each verdict is a case where only one choice can
+// meet that sum.
+import ./balance { need }
 import ./ledger {
-  Ledger, inner_pipes_cancel, inward, is_blank_crossing, is_unmarked_inside, lines_net_out,
-  net_inflow, net_need, most_in, most_out,
+  Ledger, balances, inward, is_blank_crossing, is_unmarked_inside, lines_net_out, most_in, most_out,
 }
-import ./leeway { Leeway, are_exact, completes, leeway_is_safe, stays_within }
+import ./leeway { Leeway, are_exact, fills, leeway_is_safe, stays_within }
 import ./sheet { Sheet }
 import ./street { Street }
 import ./verdict { Verdict, judge }
 
-// A group on a sheet, and one solution that the sheet could end in.
+// A group on a sheet, and one way of filling the sheet in.
 pub spec data Outcome {
   street: Street,
   sheet: Sheet,
   leeways: List<Leeway>,
   group: List<Bool>,
-  answer: Sheet,
+  filled: Sheet,
 }
 
 spec fn Outcome.is_in_bounds(self) -> Bool {
   @sheet.is_sized_for(@street)
     and @group.size == @street.junctions.size
     and @leeways.size == @street.pipes.size
-    and @answer.extends(@sheet)
-    and every pipe, leeway in @leeways { stays_within(leeway, @sheet, @answer, pipe) }
+    and @filled.extends(@sheet)
+    and every pipe, leeway in @leeways { stays_within(leeway, @sheet, @filled, pipe) }
 }
 
-// What a pipe brings into the group in the answer, beyond what the sheet has.
+// What a pipe brings into the group once it's filled in, beyond what the sheet has.
 spec fn Outcome.gain(self, pipe: Int) -> Int {
-  inward(@street, @group, pipe, @answer.flow(pipe))
+  inward(@street, @group, pipe, @filled.flow(pipe))
     - inward(@street, @group, pipe, @sheet.flow(pipe))
 }
 
 spec fn Outcome.opens(self, junction: Int) -> Bool {
-  is_unmarked_inside(@sheet, @group, junction) and @answer.marks[junction] == :open
+  is_unmarked_inside(@sheet, @group, junction) and @filled.marks[junction] == :open
 }
 
 pub proof fn verdict_holds(o: Outcome, ledger: Ledger, verdict: Verdict) {
   require o.sheet.is_sized_for(o.street), o.group.size == o.street.junctions.size
-  require are_exact(o.street, o.sheet, o.leeways), completes(o.street, o.sheet, o.answer)
+  require are_exact(o.street, o.sheet, o.leeways)
+  require fills(o.street, o.sheet, o.filled), balances(o.street, o.filled, o.group)
   require ledger.describes(o.street, o.sheet, o.group)
   require judge(ledger, o.street.draw) == verdict
-  claim every pipe, flow in o.answer.flows {
+  claim every pipe, flow in o.filled.flows {
     if verdict.flow_after(o.street, o.sheet, o.leeways, o.group, pipe) is some(forced) {
       flow == forced
     }
   }
 
-  claim every junction, mark in o.answer.marks {
+  claim every junction, mark in o.filled.marks {
     verdict.mark_after(o.sheet, o.group, junction) == :unmarked
       or verdict.mark_after(o.sheet, o.group, junction) == mark
   }
 
-  prove every pipe, leeway in o.leeways { stays_within(leeway, o.sheet, o.answer, pipe) } by {
-    leeway_is_safe(o.street, o.sheet, o.answer, leeway, pipe)
+  prove every pipe, leeway in o.leeways { stays_within(leeway, o.sheet, o.filled, pipe) } by {
+    leeway_is_safe(o.street, o.sheet, o.filled, leeway, pipe)
   }
 
   prove o.is_in_bounds()
 
   lines_net_out(ledger, o.street, o.sheet, o.leeways, o.group)
-  inner_pipes_cancel(o.street, o.answer, o.group)
-  prove net_inflow(o.street, o.answer, o.group) == net_need(o.street, o.answer, o.group)
   pipes_add_up(o, o.street.pipes.size)
   hydrants_add_up(o, o.group.size)
 }
@@ -74,7 +73,7 @@ proof fn pipes_add_up(o: Outcome, count: Int) {
   require o.is_in_bounds(), 0 <= count <= o.street.pipes.size
 
   spec pipes = range_list(0, count)
-  spec gained = pipes.sum(pipe => inward(o.street, o.group, pipe, o.answer.flow(pipe)))
+  spec gained = pipes.sum(pipe => inward(o.street, o.group, pipe, o.filled.flow(pipe)))
     - pipes.sum(pipe => inward(o.street, o.group, pipe, o.sheet.flow(pipe)))
   spec spare_in = pipes.sum(pipe => most_in(o.street, o.leeways, o.group, pipe)) - gained
   spec spare_out = pipes.sum(pipe => most_out(o.street, o.leeways, o.group, pipe)) + gained
@@ -98,14 +97,14 @@ proof fn pipes_add_up(o: Outcome, count: Int) {
   if count > 0 { pipes_add_up(o, count - 1) }
 }
 
-// The first `count` junctions need more in the answer by just what their opened hydrants draw.
+// The first `count` junctions come to need more by just what their opened hydrants draw.
 proof fn hydrants_add_up(o: Outcome, count: Int) {
   require o.is_in_bounds(), 0 <= count <= o.group.size
 
   spec junctions = range_list(0, count)
   spec opened = junctions.count(j => o.opens(j))
   spec unmarked = junctions.count(j => is_unmarked_inside(o.sheet, o.group, j))
-  claim junctions.sum(j => if o.group[j] { need(o.street, o.answer, j) } else { 0 })
+  claim junctions.sum(j => if o.group[j] { need(o.street, o.filled, j) } else { 0 })
     == junctions.sum(j => if o.group[j] { need(o.street, o.sheet, j) } else { 0 })
       + o.street.draw * opened
   claim opened <= unmarked

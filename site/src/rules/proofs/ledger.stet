@@ -65,9 +65,16 @@ proof fn junctions_net_out(street: Street, sheet: Sheet, group: [Bool], count: I
   if count > 0 { junctions_net_out(street, sheet, group, count - 1) }
 }
 
+pub proof fn solution_balances(street: Street, answer: Sheet, group: [Bool]) {
+  require is_solution(street, answer), group.size == street.junctions.size
+  claim balances(street, answer, group)
+
+  inner_pipes_cancel(street, answer, group)
+}
+
 // The pipes within a group cancel out, since each takes from one member what it gives to another.
 // So what crosses the boundary is just what all the pipes deliver to the junctions inside.
-pub proof fn inner_pipes_cancel(street: Street, sheet: Sheet, group: [Bool]) {
+proof fn inner_pipes_cancel(street: Street, sheet: Sheet, group: [Bool]) {
   require sheet.is_sized_for(street), group.size == street.junctions.size
   claim net_inflow(street, sheet, group)
     == range_list(0, group.size).sum(j => if group[j] { delivered(street, sheet, j) } else { 0 })
