@@ -25,13 +25,16 @@ pub spec fn boundary_forces(street: Street, sheet: Sheet, group: [Bool], after: 
   }
 }
 
-// A step is sound if its ledger is its group's, and that group's balance forces what it writes.
+// A step is sound if its ledger is its group's, its verdict follows from that ledger, it writes
+// just what the verdict says, and the group's balance can't be met otherwise.
 pub spec fn Deduction.is_sound(self, street: Street, sheet: Sheet) -> Bool {
   opaque
 
   @after.is_sized_for(street)
     and @group.size == street.junctions.size
     and @ledger.describes(street, sheet, @group)
+    and @verdict.is_argued_by(@ledger, street.draw)
+    and @verdict.is_written(street, sheet, @group, @after)
     and boundary_forces(street, sheet, @group, @after)
     and forces(street, sheet, @after)
     and every junction, mark in @after.marks {

@@ -17,8 +17,8 @@ pub data Ledger {
   used: Int = 0,
   drawn: Int = 0,
   // These say what's still to be settled, and the most that the blank pipes could carry.
-  unmarked: Int = 0,
-  blanks: Int = 0,
+  unmarked: Size = 0,
+  blanks: Size = 0,
   room_in: Int = 0,
   room_out: Int = 0,
 }
@@ -27,8 +27,10 @@ pub fn Ledger.arriving(self) -> Int { @piped_in + @supplied }
 
 pub fn Ledger.leaving(self) -> Int { @piped_out + @used + @drawn }
 
+pub spec fn Ledger.net(self) -> Int { @piped_in + @supplied - @piped_out - @used - @drawn }
+
 pub fn Ledger.surplus(self) -> Int {
-  claim result == @piped_in + @supplied - @piped_out - @used - @drawn
+  claim result == @net()
 
   @arriving() - @leaving()
 }
@@ -110,32 +112,32 @@ spec fn Ledger.totals_pipes(self, street: Street, sheet: Sheet, group: [Bool], c
     and @room_out == pipes.sum(pipe => room_exiting(street, sheet, group, pipe))
 }
 
-spec data Crossing { inside: Size, outside: Size }
+pub spec data Crossing { inside: Size, outside: Size }
 
 // A pipe's two ends, if just one of them is in the group.
-spec fn crossing(street: Street, group: [Bool], pipe: Int) -> Crossing? {
+pub spec fn crossing(street: Street, group: [Bool], pipe: Int) -> Crossing? {
   (from, to) = (street.pipes[pipe].from, street.pipes[pipe].to)
   if group[from] and not group[to] { return Crossing { inside: from, outside: to } }
   if group[to] and not group[from] { return Crossing { inside: to, outside: from } }
   none
 }
 
-spec fn units_entering(street: Street, sheet: Sheet, group: [Bool], pipe: Int) -> Int {
+pub spec fn units_entering(street: Street, sheet: Sheet, group: [Bool], pipe: Int) -> Int {
   ends = crossing(street, group, pipe) else return 0
   if downstream(street, sheet, pipe) == ends.inside { sheet.flow(pipe).abs() } else { 0 }
 }
 
-spec fn units_exiting(street: Street, sheet: Sheet, group: [Bool], pipe: Int) -> Int {
+pub spec fn units_exiting(street: Street, sheet: Sheet, group: [Bool], pipe: Int) -> Int {
   ends = crossing(street, group, pipe) else return 0
   if upstream(street, sheet, pipe) == ends.inside { sheet.flow(pipe).abs() } else { 0 }
 }
 
-spec fn room_entering(street: Street, sheet: Sheet, group: [Bool], pipe: Int) -> Int {
+pub spec fn room_entering(street: Street, sheet: Sheet, group: [Bool], pipe: Int) -> Int {
   ends = crossing(street, group, pipe) else return 0
   room_along(street, sheet, pipe, ends.outside, ends.inside)
 }
 
-spec fn room_exiting(street: Street, sheet: Sheet, group: [Bool], pipe: Int) -> Int {
+pub spec fn room_exiting(street: Street, sheet: Sheet, group: [Bool], pipe: Int) -> Int {
   ends = crossing(street, group, pipe) else return 0
   room_along(street, sheet, pipe, ends.inside, ends.outside)
 }
@@ -158,6 +160,7 @@ pub fn tally(street: Street, sheet: Sheet, leeways: [Leeway], group: [Bool]) -> 
   for pipe in 0..street.pipes.size {
     invariant ledger.totals_pipes(street, sheet, group, pipe)
 
+    proof helpers_agree(street, sheet, leeways, group, pipe)
     amount = inward(street, group, pipe, sheet.flow(pipe))
     if amount > 0 { ledger.piped_in += amount } else { ledger.piped_out -= amount }
     if is_blank_crossing(street, sheet, group, pipe) { ledger.blanks += 1 }

@@ -1,4 +1,4 @@
-// What the proof of a verdict needs to know about a ledger.
+// Lemmas about a ledger, for the proofs of `tally` and of a verdict.
 part of ledger
 
 // A ledger in net terms, and in those of the helpers that write a verdict on the sheet.
@@ -16,6 +16,19 @@ pub spec fn Ledger.nets_out(
     and @blanks == pipes.count(pipe => is_blank_crossing(street, sheet, group, pipe))
     and @room_in == pipes.sum(pipe => most_in(street, leeways, group, pipe))
     and @room_out == pipes.sum(pipe => most_out(street, leeways, group, pipe))
+}
+
+// On each pipe, the helpers of `tally` give what `describes` asks for.
+proof fn helpers_agree(street: Street, sheet: Sheet, leeways: [Leeway], group: [Bool], pipe: Size) {
+  require are_exact(street, sheet, leeways), group.size == street.junctions.size
+  require pipe < street.pipes.size
+
+  spec amount = inward(street, group, pipe, sheet.flow(pipe))
+  claim units_entering(street, sheet, group, pipe) == max(amount, 0)
+  claim units_exiting(street, sheet, group, pipe) == max(-amount, 0)
+  claim crosses(street, group, pipe) == (crossing(street, group, pipe) is not none)
+  claim most_in(street, leeways, group, pipe) == room_entering(street, sheet, group, pipe)
+  claim most_out(street, leeways, group, pipe) == room_exiting(street, sheet, group, pipe)
 }
 
 pub proof fn lines_net_out(
