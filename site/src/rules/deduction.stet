@@ -1,5 +1,5 @@
 // One step of reasoning: a boundary, its ledger, and what that forces.
-import ./ledger { Ledger, balances, solution_balances, tally }
+import ./ledger { Ledger, balances, loose_ends_exist, solution_balances, tally }
 import ./leeway { Leeway, are_exact, completes, fills }
 import ./sheet { Sheet }
 import ./soundness { Outcome, verdict_holds }
@@ -22,6 +22,15 @@ pub spec fn forces(street: Street, sheet: Sheet, after: Sheet) -> Bool {
 pub spec fn boundary_forces(street: Street, sheet: Sheet, group: [Bool], after: Sheet) -> Bool {
   every filled: Sheet {
     if fills(street, sheet, filled) and balances(street, filled, group) { filled.extends(after) }
+  }
+}
+
+// Whether a boundary fails to balance with this hydrant shut, however the sheet is filled in.
+pub spec fn needs_hydrant(street: Street, sheet: Sheet, group: [Bool], junction: Int) -> Bool {
+  every filled: Sheet {
+    if fills(street, sheet, filled) and filled.marks[junction] == :shut {
+      not balances(street, filled, group)
+    }
   }
 }
 
@@ -72,4 +81,18 @@ proof fn solutions_are_forced(street: Street, sheet: Sheet, group: [Bool], after
     solution_balances(street, answer, group)
     prove fills(street, sheet, answer)
   }
+}
+
+// A sound step writes something, leaves no hydrant unmarked inside its boundary, and opens only
+// those that the boundary needs.
+pub proof fn step_settles(step: Deduction, street: Street, sheet: Sheet) {
+  require sheet.is_sized_for(street), step.is_sound(street, sheet)
+  claim step.after.flows != sheet.flows
+    or any j, is_inside in step.group { is_inside and sheet.marks[j] == :unmarked }
+  claim every j, is_inside in step.group { not is_inside or step.after.marks[j] != :unmarked }
+  claim every j, mark in step.after.marks {
+    if mark == :open { needs_hydrant(street, sheet, step.group, j) }
+  }
+
+  loose_ends_exist(step.ledger, street, sheet, step.group)
 }

@@ -78,6 +78,15 @@ proof fn junctions_net_out(street: Street, sheet: Sheet, group: [Bool], count: I
   if count > 0 { junctions_net_out(street, sheet, group, count - 1) }
 }
 
+pub proof fn loose_ends_exist(ledger: Ledger, street: Street, sheet: Sheet, group: [Bool]) {
+  require sheet.is_sized_for(street), group.size == street.junctions.size
+  require ledger.describes(street, sheet, group)
+  claim (ledger.unmarked > 0) == any j in 0..group.size { group[j] and sheet.marks[j] == :unmarked }
+  claim (ledger.blanks > 0) == any pipe in 0..street.pipes.size {
+    sheet.flows[pipe] is none and crossing(street, group, pipe) is not none
+  }
+}
+
 pub proof fn solution_balances(street: Street, answer: Sheet, group: [Bool]) {
   require is_solution(street, answer), group.size == street.junctions.size
   claim balances(street, answer, group)
