@@ -50,6 +50,7 @@ fn read_pipe(word: Str, from: Size, to: Size) -> Pipe? {
   capacity = try Capacity.of(try word[..1].to_int())
   if word.size == 1 { return Pipe { from, to, capacity } }
   reading = try Flow.of(try word[2..].to_int())
+  if reading.abs() > capacity { return none }
   match word[1] {
     '>' | 'v' => Pipe { from, to, capacity, meter: reading }
     '<' | '^' => Pipe { from, to, capacity, meter: -reading }

@@ -22,4 +22,6 @@ test "a plan gives its junctions row by row, and its pipes in reading order" {
 
 expect read_plan("[3] 0 (3)") fails BadPlan { word: "0" }
 expect read_plan("[3] 4?3 (3)") fails BadPlan { word: "4?3" }
+expect read_plan("[5] 4>5 (5)") fails BadPlan { word: "4>5" }
+expect read_plan("[4] 4>4 (4)").pipes[0].meter == 4
 expect read_plan("[3] 4 3") fails BadPlan { word: "3" }

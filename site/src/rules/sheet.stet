@@ -12,6 +12,12 @@ pub Sheet is Json
 
 // A fresh sheet has only the meter readings on it.
 pub fn Sheet.new(street: Street) -> Sheet {
+  claim result.fits(street)
+
+  // It gives nothing away.
+  claim every i, pipe in street.pipes { pipe.meter is not none or result.flows[i] is none }
+  claim every j, here in street.junctions { not here.has_hydrant or result.marks[j] == :unmarked }
+
   Sheet {
     flows: street.pipes.map(pipe => pipe.meter),
     marks: street.junctions.map(junction => if junction.has_hydrant {
@@ -26,6 +32,8 @@ pub fn Sheet.new(street: Street) -> Sheet {
 pub fn Sheet.flow(self, pipe: Int) -> Flow { @flows[pipe] else 0 }
 
 pub fn Sheet.is_complete(self) -> Bool {
+  claim result == not (@flows.has(none) or @marks.has(:unmarked))
+
   @flows.all(flow => flow is not none) and @marks.all(mark => mark != :unmarked)
 }
 
@@ -41,7 +49,10 @@ fn allows(pipe: Pipe, flow: Flow?) -> Bool {
 pub fn Sheet.fits(self, street: Street) -> Bool {
   claim result
     == (@is_sized_for(street)
-      and every i, pipe in street.pipes { allows(pipe, @flows[i]) }
+      and every i, pipe in street.pipes {
+        (if @flows[i] is some(flow) { -pipe.capacity <= flow <= pipe.capacity })
+          and (if pipe.meter is some(reading) { @flows[i] == reading })
+      }
       and every j, junction in street.junctions { junction.has_hydrant or @marks[j] == :shut })
 
   if not @is_sized_for(street) { return false }
@@ -66,7 +77,14 @@ pub spec fn Sheet.extends(self, earlier: Sheet) -> Bool {
 
 // Writes or erases a flow, unless the pipe is metered or too narrow for it.
 pub fn Sheet.write(edit self, street: Street, pipe: Size, flow: Flow?) {
+  require @is_sized_for(street), pipe < street.pipes.size
   claim if old @fits(street) { @fits(street) }
+
+  // It changes nothing else, and refuses nothing that the pipe could carry.
+  spec asked = Sheet { ..old self, flows: (old @flows).with_item_at(pipe, flow) }
+  claim if old @fits(street) {
+    self == if asked.fits(street) { asked } else { old self }
+  }
 
   if allows(street.pipes[pipe], flow) { @flows[pipe] = flow }
 }
@@ -78,7 +96,12 @@ table next_mark(mark: Mark) -> Mark {
 }
 
 pub fn Sheet.turn_hydrant(edit self, street: Street, junction: Size) {
+  require @is_sized_for(street), junction < street.junctions.size
   claim if old @fits(street) { @fits(street) }
+  claim @flows == old @flows and @is_sized_for(street)
+  claim every j, mark in old @marks {
+    (@marks[j] != mark) == (j == junction and street.junctions[j].has_hydrant)
+  }
 
   if street.junctions[junction].has_hydrant { @marks[junction] = next_mark(@marks[junction]) }
 }

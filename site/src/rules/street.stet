@@ -15,6 +15,7 @@ pub type Units = Int where 0 <= it <= 4 * max_capacity
 pub data Junction { supply: Units = 0, demand: Units = 0, has_hydrant: Bool = false }
 
 pub data Pipe { from: Size, to: Size, capacity: Capacity, meter: Flow? = none }
+  where (meter else 0).abs() <= capacity
 
 // The junctions are listed row by row. `draw` is what each open hydrant takes.
 pub data Street {
