@@ -81,3 +81,15 @@ test "a loop is lit up until it's broken" {
   tab.click("3 south")
   expect tab.count(css("#map .looping")) == 0
 }
+
+test "so is one in the far corner of the largest street" {
+  tab = open_tab("/?street=heatwave-hill")
+  write(tab, "D4–E4", "1 east")
+  write(tab, "E3–E4", "1 north")
+  write(tab, "D3–E3", "1 west")
+  expect text_of(tab, "#progress") == "Water can't flow around a closed loop."
+  expect tab.count(css("#map .looping")) == 4
+  for side in ["M616 444L788 444", "M616 444L616 616", "M788 444L788 616", "M616 616L788 616"] {
+    expect tab.count(css("#map .looping[d='{side}']")) == 1
+  }
+}

@@ -40,6 +40,15 @@ pub live totals = if @hint is some(:step(step)) {
 
 live saved_sheet = notebook.sheet_for(@place, @street)
 
+// The proofs in rules/ only help if the page hands them the right values, so page tests check these
+// after every event.
+tested claim @sheet.fits(@street)
+tested claim if @hint is not none { @hint == find_hint(@puzzle, @sheet) }
+tested claim if @hint is some(:step(step)) { @circle == step.group }
+
+tested claim @is_solved
+  == (@standings.all(standing => standing == :balanced) and @looping_pipes.is_empty())
+
 task follow_address {
   restart on @addressed
 

@@ -45,3 +45,18 @@ test "the game goes on when storage is full" {
   tab.press_in(pipe("B1–C1"), "4")
   expect state_of(tab, pipe("A1–B1")) == "8 east" and state_of(tab, pipe("B1–C1")) == "4 east"
 }
+
+test "a save is passed over if it overfills a pipe, changes a meter or opens a house" {
+  (flows, first_mark, shown) = each(
+    ("9,null,null,1,null,null", "shut", "9 east"),
+    ("9,7,null,1,null,null", "shut", "blank"),
+    ("9,null,null,2,null,null", "shut", "blank"),
+    ("9,null,null,1,null,null", "open", "blank"),
+  )
+  marks = [first_mark, "shut", "open", "shut", "shut", "shut"].map(mark => "\"{mark}\"").join(",")
+  sheet = "\{\"flows\":[{flows}],\"marks\":[{marks}]}"
+  tab = open_blank_tab()
+  tab.store(:local, "where-the-water-went", `{"sheets":{"meter-row":` + sheet + `}}`)
+  tab.visit("/?street=meter-row")
+  expect state_of(tab, pipe("A1–B1")) == shown
+}

@@ -105,3 +105,24 @@ test "a hint goes as soon as its sheet or its circle changes" {
   tab.click(each("3 east", hydrant("B2"), junction("B2")))
   expect not tab.is_visible("Explain")
 }
+
+test "so it can't bring back what Undo, Redo or Start over took away" {
+  tab = open_tab("/?street=tap-lane")
+  for _ in 0..2 { _ = follow_hint(tab) }
+  for button in ["Undo", "Hint", "Explain"] { tab.click(button) }
+  tab.click(each("Undo", "Redo", "Start over"))
+  expect text_of(tab, "#advice h3") == "Street 1 of 12"
+}
+
+test "when two tabs show a hint, taking it in one puts it away in the other" {
+  (first, second) = (open_tab("/?street=tap-lane"), open_tab("/?street=tap-lane"))
+  for button in ["Hint", "Explain"] {
+    first.click(button)
+    second.click(button)
+  }
+
+  second.click("Write it in")
+  expect state_of(first, pipe("A1–B1")) == "8 east" and not first.is_visible("Write it in")
+  expect follow_hint(first).ends_with("So B1–C1 carries 1 east.")
+  expect state_of(second, pipe("B1–C1")) == "1 east"
+}

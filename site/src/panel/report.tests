@@ -1,5 +1,5 @@
 import test_tabs { css, open_tab }
-import ../helpers { drag_through, hydrant, junction, text_of, write_tap_lane }
+import ../helpers { drag_through, hydrant, junction, text_of, write, write_tap_lane }
 
 with test_tabs
 
@@ -40,4 +40,19 @@ test "the next street starts clean" {
   tab.click("On to Meter Row")
   expect tab.address() == "/?street=meter-row" and text_of(tab, "#progress") == "0 of 6 balanced"
   expect tab.is_disabled("Undo") and tab.is_visible("Circle some junctions")
+}
+
+test "a street doesn't erupt while water circles, though every junction has its tick" {
+  tab = open_tab("/?street=roundabout-road")
+  for (name, choice) in [
+    ("A1–B1", "9 east"), ("B1–C1", "5 east"), ("A1–A2", "9 south"), ("B1–B2", "2 south"),
+    ("C1–C2", "2 south"), ("B2–C2", "1 west"), ("A2–A3", "5 south"), ("B2–B3", "1 south"),
+    ("C2–C3", "2 north"), ("A3–B3", "3 east"),
+  ] {
+    write(tab, name, choice)
+  }
+
+  for name in ["A2", "B2", "B2", "C2"] { tab.click(hydrant(name)) }
+  expect tab.count(css("#map .stamp.balanced")) == 9 and tab.count(css(".fountain, #report")) == 0
+  expect text_of(tab, "#progress") == "Water can't flow around a closed loop."
 }
