@@ -1,0 +1,87 @@
+import ../rules/deduction { deduce }
+import ../rules/hint { find_hint }
+import ../rules/leeway { find_leeways }
+import ../rules/plan { read_plan }
+import ../town/places { Place }
+import ../town/round { stops }
+
+// All that a hint says about B1, on a fresh sheet.
+fn words_at_b1(plan: Str) -> Text {
+  street = read_plan(plan)
+  sheet = Sheet(street)
+  group = street.all_junctions().map(junction => junction == 1)
+  step = deduce(street, sheet, find_leeways(street, sheet), group) else panic("no deduction")
+  "{question(street, step)} {argument(street, sheet, step)} {conclusion(street, sheet, step)}"
+}
+
+// In the next four, the meters leave A1–B1 room in one direction only. So quoting the room in for
+// the room out would give another figure.
+test "the words for an open hydrant" {
+  expect words_at_b1("""
+    [6]  9    (1H) 4  (2)
+    9v6       9^6     .
+    (0)  9>6  (0)  .  (0)
+    """)
+    == "Look at B1. Could it balance with a hydrant shut? So far, B1 is 5 over. "
+      + "A1–B1 can't run west without closing a loop. Its blank pipes can take away at most 4, "
+      + "which leaves 1 with nowhere else to go. So hydrant B1 is open."
+}
+
+test "the words for a shut hydrant" {
+  expect words_at_b1("""
+    (4)  9    (1H) 7  [5]
+    9^4       9v4     .
+    (0)  9<4  (0)  .  (0)
+    """)
+    == "Look at B1. Could it spare enough for a hydrant? So far, B1 is 5 short. "
+      + "A1–B1 can't run east without closing a loop. Its blank pipes can bring in at most 7, "
+      + "which leaves 2 to spare, and a hydrant draws 3. So hydrant B1 is shut."
+}
+
+test "the words for pipes that bring in all they can" {
+  expect words_at_b1("""
+    (4)  9    (1)  5  [5]
+    9^4       9v4     .
+    (0)  9<4  (0)  .  (0)
+    """)
+    == "Look at B1. How much can its blank pipes bring in? So far, B1 is 5 short. "
+      + "A1–B1 can't run east without closing a loop. Its blank pipes can bring in at most 5, "
+      + "so there's no choice. So A1–B1 is dry and B1–C1 carries 5 west."
+}
+
+test "the words for pipes that take away all they can" {
+  expect words_at_b1("""
+    [6]  9    (1)  5  (5)
+    9v6       9^6     .
+    (0)  9>6  (0)  .  (0)
+    """)
+    == "Look at B1. How much can its blank pipes take away? So far, B1 is 5 over. "
+      + "A1–B1 can't run west without closing a loop. Its blank pipes can take away at most 5, "
+      + "so there's no choice. So A1–B1 is dry and B1–C1 carries 5 east."
+}
+
+test "a conclusion names just what taking the hint changes, however the hydrants were marked" {
+  puzzle = Place.stop(each(0..stops.size)).load()
+  (street, guess) = (puzzle.street, each(Mark.unmarked, Mark.open, Mark.shut))
+  var sheet = Sheet(street)
+  sheet.marks = sheet.marks.map(mark => if mark == :unmarked { guess } else { mark })
+  while find_hint(puzzle, sheet) is some(hint) and hint is :step(step) {
+    (words, next) = (conclusion(street, sheet, step), hint.taken(sheet))
+    for pipe, flow in next.flows {
+      expect words.contains(pipe_name(street, pipe)) == (flow != sheet.flows[pipe])
+    }
+
+    var corrects_a_mark = false
+    for junction, mark in next.marks {
+      (name, is_changed) = (street.name_of(junction), mark != sheet.marks[junction])
+      expect words.contains("hydrant {name} is open") == (is_changed and mark == :open)
+      expect words.contains("hydrant {name} is shut") == (is_changed and mark == :shut)
+      if is_changed and guess != :unmarked { corrects_a_mark = true }
+    }
+
+    expect words.contains("isn't what you've marked") == corrects_a_mark
+    sheet = next
+  }
+
+  expect puzzle.is_solved_by(sheet)
+}
