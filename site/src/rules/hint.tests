@@ -1,6 +1,9 @@
+import random
 import ./plan { read_plan }
 import ./street { Flow }
 import ../town/builder { Scale, build }
+import ../town/places { Place }
+import ../town/round { stops }
 
 fn lane() -> Puzzle {
   Puzzle.of(read_plan("[8] 9 (1H) 9 (2) 9>2 (2H)")) else panic("it wasn't solved")
@@ -46,4 +49,25 @@ test "hints finish any street, whatever is on the sheet" (
   }
 
   expect puzzle.is_solved_by(sheet)
+}
+
+// Writing a pipe changes which groups the search tries, so even a right one might lose a hint.
+test "lucky guesses never leave a street of the round without a hint" (seed: u32) {
+  var rng = random.new(seed)
+  for stop in 0..stops.size {
+    puzzle = Place.stop(stop).load()
+    tenths = rng.between(1, 9)
+    var sheet = Sheet(puzzle.street)
+    for pipe, flow in puzzle.answer.flows {
+      if rng.below(10) < tenths { sheet.flows[pipe] = flow }
+    }
+
+    for junction, mark in puzzle.answer.marks {
+      if rng.below(10) < tenths { sheet.marks[junction] = mark }
+    }
+
+    while find_hint(puzzle, sheet) is some(hint) { sheet = hint.taken(sheet) }
+
+    expect puzzle.is_solved_by(sheet)
+  }
 }
