@@ -57,6 +57,20 @@ test "the keys write on the pipe that has the focus, within its capacity" {
   expect state_of(tab, hydrant("B2")) == "open"
 }
 
+test "each arrow sends a unit its own way, up to the most that any pipe holds" {
+  tab = open_tab("/?street=tap-lane")
+  tab.press_in(pipe("B1–B2"), "down")
+  expect state_of(tab, pipe("B1–B2")) == "1 south"
+  tab.focus(pipe("A1–B1"))
+  for (key, written) in [
+    ("right", "1 east"), ("9", "9 east"), ("right", "9 east"), ("left", "8 east"),
+    ("ctrl+z", "9 east"), ("ctrl+shift+z", "8 east"),
+  ] {
+    tab.press(key)
+    expect state_of(tab, pipe("A1–B1")) == written
+  }
+}
+
 test "Undo takes back each change once, and Start over too" {
   tab = open_tab("/?street=tap-lane")
   write(tab, "A1–B1", "8 east")

@@ -1,5 +1,5 @@
 import test_tabs { css, open_tab, wait }
-import ../helpers { drag_through, hydrant, pipe, state_of, text_of }
+import ../helpers { drag_through, hydrant, pipe, state_of, text_of, write_tap_lane }
 
 with test_tabs
 
@@ -58,4 +58,20 @@ test "a pull doesn't carry over to another street" {
   tab.back()
   tab.pointer_up()
   expect tab.is_visible("Tap Lane") and state_of(tab, pipe("A1–B1")) == "blank"
+}
+
+test "a pull that's let go after another tab has solved the street doesn't spoil it" {
+  (first, second) = (open_tab("/?street=tap-lane"), open_tab("/?street=tap-lane"))
+  write_tap_lane(second)
+  drag_through(first, [(186.0, 100.0), (140.0, 100.0)])
+  second.click(hydrant("B2"))
+  first.pointer_up()
+  expect state_of(first, pipe("A1–B1")) == "8 east" and first.count(css(".fountain")) == 1
+}
+
+test "a tap that wobbles picks its pipe, and doesn't write it dry" {
+  tab = open_tab("/?street=tap-lane")
+  drag_through(tab, [(186.0, 100.0), (188.0, 101.0)])
+  tab.pointer_up()
+  expect text_of(tab, "#pad h3") == "Pipe A1–B1" and state_of(tab, pipe("A1–B1")) == "blank"
 }
