@@ -79,7 +79,6 @@ proof fn solutions_are_forced(street: Street, sheet: Sheet, group: [Bool], after
     if completes(street, sheet, answer) { answer.extends(after) }
   } by {
     solution_balances(street, answer, group)
-    prove fills(street, sheet, answer)
   }
 }
 

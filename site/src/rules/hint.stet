@@ -109,8 +109,7 @@ pub proof fn taking_a_hint_helps(puzzle: Puzzle, sheet: Sheet, hint: Hint, next:
     }
   }
 
-  match hint {
-    :wrong_pipe(pipe) => { prove next.flows[pipe] != sheet.flows[pipe] }
-    :step(step) => step_settles(step, puzzle.street, without_wrong_marks(puzzle, sheet))
+  if hint is :step(step) {
+    step_settles(step, puzzle.street, without_wrong_marks(puzzle, sheet))
   }
 }

@@ -92,6 +92,8 @@ fn spread(street: Street, sheet: Sheet, start: Size) -> Trail {
   var waiting: List<Size> = [start]
   while waiting.pop() is some(junction) {
     invariant trail.is_spreading(street, sheet, start, waiting)
+
+    // So once nothing is waiting, every pipe has been followed.
     invariant every i in 0..street.pipes.size {
       trail.has_followed(street, sheet, i) or waiting.has(upstream(street, sheet, i))
     }

@@ -61,8 +61,6 @@ pub proof fn verdict_holds(o: Outcome, ledger: Ledger, verdict: Verdict) {
     leeway_is_safe(o.street, o.sheet, o.filled, leeway, pipe)
   }
 
-  prove o.is_in_bounds()
-
   lines_net_out(ledger, o.street, o.sheet, o.leeways, o.group)
   pipes_add_up(o, o.street.pipes.size)
   hydrants_add_up(o, o.group.size)
