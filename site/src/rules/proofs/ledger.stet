@@ -61,7 +61,10 @@ proof fn pipes_net_out(street: Street, sheet: Sheet, leeways: [Leeway], group: [
   claim pipes.sum(pipe => most_out(street, leeways, group, pipe))
     == pipes.sum(pipe => room_exiting(street, sheet, group, pipe))
 
-  if count > 0 { pipes_net_out(street, sheet, leeways, group, count - 1) }
+  if count > 0 {
+    pipes_net_out(street, sheet, leeways, group, count - 1)
+    helpers_agree(street, sheet, leeways, group, count - 1)
+  }
 }
 
 proof fn junctions_net_out(street: Street, sheet: Sheet, group: [Bool], count: Int) {
