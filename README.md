@@ -35,41 +35,70 @@ the page does this:
 - A hint reasons from the clues and from what you've written correctly, even if that was a guess.
 - A hint points out a wrong pipe first, by comparing it with the answer. It never does that for a
   hydrant, since that would break rule 4. A wrong mark is passed over until a boundary settles it.
+  While a hint circles a group, the tally counts a wrongly marked hydrant as unmarked too.
 - A solved street takes no more writing until you undo or start over, and stays ticked in the list.
 - Two tabs on one street share its sheet, and a change in one clears the other's Undo.
 
 ## What's proved
 
-These hold for every street and sheet, in any call that returns. `is_solution` in
+These hold for streets of any size, whatever mistakes are on the sheet. `is_solution` in
 site/src/rules/balance.stet states rules 1 to 3, and the proofs take it as their definition.
+
+**The street and the sheet**
 
 - A sheet counts as solved exactly when it's complete and keeps rules 1 to 3.
 - Every street that can be played has exactly one solution.
-- A hint's conclusion agrees with that solution, whatever mistakes are on the sheet. A pipe that it
-  calls wrong is wrong.
-- A hint opens a hydrant only inside a boundary whose totals can't balance with it shut, whatever
-  the blank pipes carry within their capacities and the rule against loops.
-- A boundary's net balance, and its counts of blank pipes and unmarked hydrants, are right. The room
-  that it allows a blank pipe never rules out a way of solving the sheet.
-- Writing on a pipe never exceeds its capacity or changes a meter, and only a hydrant can be marked.
+- A fresh sheet shows the meters, and gives away no other pipe and no hydrant.
+- Writing on a pipe changes just that pipe, and is refused exactly when it would exceed the capacity
+  or change a meter. Picking a hydrant changes just its mark, and only a hydrant can be marked.
 
-That a loop shown on the map really is one is checked on every call.
+**The figures**
+
+- A junction is judged exactly when its pipes are written and its hydrant is marked. Its tick,
+  "over" or "short" is then right, and so is the amount.
+- A loop is found whenever the written water has one, and what's found really is one. That search
+  always ends, and never panics.
+- Each of a tally's "Piped in", "Towers", "Piped out", "Houses" and "Open hydrants" is right. So are
+  its net balance, and its counts of blank pipes and unmarked hydrants.
+- A tally's room in and out is the whole capacity of the blank pipes that cross, except in a
+  direction that would close a loop with the written water.
+
+**Hints**
+
+- If a pipe is wrong, the hint points one out, and a pipe that it calls wrong is wrong.
+- Any other hint has a boundary. Its totals are that boundary's, on the player's sheet without its
+  wrong marks, and they bear out its verdict.
+- It writes just what that verdict says, which agrees with the solution.
+- Its boundary can't balance otherwise, however the blanks are filled in within the capacities and
+  the rule against loops, even if the rest of the street needn't balance. For a hydrant that it
+  opens, that's rule 4.
+- Taking a hint always changes the sheet, and only for the better: it erases a wrong pipe, fills
+  blank pipes rightly, or makes marks right inside its boundary.
+
+**Where the proofs stop.** They're about the functions in site/src/rules, and not about what the
+page passes them or draws from their answers. Apart from the search for loops, they cover only the
+calls that return. That a sheet or a group is the right size for its street, and that a meter is
+within its pipe's capacity, are checked at run time.
 
 ## What's only tested
 
 - That the twelve streets can be played, and that a number always yields a street. The twelve, and
   a sample of the smallest numbered ones, are also solved by a separate search that tries everything.
-- That there's always a hint, and that taking hints finishes the street.
-- That a loop is always noticed, and each junction's "over", "short" or tick.
-- The separate lines of a tally, such as "Piped in" and "Houses".
-- All that the page draws and says, including a hint's wording and writing it in, as well as the
-  gestures, the keys, Undo and saving. How the spray looks was only checked in still pictures.
+- That there's always a hint until the street is solved, so that taking hints finishes it.
+- That the page's sheet keeps to the capacities and meters, that a hint on show is the one for that
+  sheet, with its own boundary circled, and that the street is solved just when every junction is
+  ticked and no loop is lit. These are checked after every event of every page test.
+- A tally's two subtotals, "Arrives" and "Goes", and the order in which a hydrant's marks turn.
+- All that the page draws and says, including the sentences that a hint's verdict and totals are put
+  into, as well as the gestures, the keys, Undo and saving. How the spray looks was only checked in
+  still pictures.
 
 ## The code
 
 | In site/src | What it has |
 |-|-|
 | rules/ | Streets, sheets, ledgers and hints, with their claims. It has no vars or views. |
+| rules/proofs/ | The lemmas about ledgers and the search for loops |
 | town/ | The twelve streets, and the builder of numbered ones |
 | game.stet, notebook.stet, keyboard.stet | The state, what's saved, and the keys |
 | app.stet, board.stet, map/, panel/, dialogs/ | The views, with their gestures and wording |
