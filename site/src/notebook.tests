@@ -3,6 +3,8 @@ import ./helpers { hydrant, pipe, state_of, write }
 
 with test_tabs
 
+const key = "where-the-water-went"
+
 test "each street keeps its own sheet, and the page opens at the latest" {
   tab = open_tab("/?street=tap-lane")
   write(tab, "A1–B1", "8 east")
@@ -33,7 +35,7 @@ test "a tab on another street leaves this one alone" {
 test "a damaged save gives a fresh sheet" {
   tab = open_blank_tab()
   damaged = each("nonsense", `{"sheets":{"tap-lane":{"flows":[1],"marks":["open"]}}}`)
-  tab.store(:local, "where-the-water-went", damaged)
+  tab.store(:local, key, damaged)
   tab.visit("/")
   expect state_of(tab, pipe("A1–B1")) == "blank"
 }
@@ -56,7 +58,17 @@ test "a save is passed over if it overfills a pipe, changes a meter or opens a h
   marks = [first_mark, "shut", "open", "shut", "shut", "shut"].map(mark => "\"{mark}\"").join(",")
   sheet = "\{\"flows\":[{flows}],\"marks\":[{marks}]}"
   tab = open_blank_tab()
-  tab.store(:local, "where-the-water-went", `{"sheets":{"meter-row":` + sheet + `}}`)
+  tab.store(:local, key, `{"sheets":{"meter-row":` + sheet + `}}`)
   tab.visit("/?street=meter-row")
   expect state_of(tab, pipe("A1–B1")) == shown
+}
+
+test "a tab that slept through another's work doesn't write over it" {
+  other = open_tab("/?street=tap-lane", browser: "other")
+  other.press_in(pipe("A1–B1"), "8")
+  tab = open_tab("/?street=tap-lane")
+  tab.store(:local, key, other.stored(:local, key), is_heard: false)
+  tab.press_in(pipe("B1–C1"), "1")
+  tab.reload()
+  expect state_of(tab, pipe("A1–B1")) == "8 east" and state_of(tab, pipe("B1–C1")) == "1 east"
 }
