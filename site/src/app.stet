@@ -7,10 +7,14 @@ import ./dialogs/streets { Streets }
 import ./game
 import ./keyboard
 import ./map/legend { Legend }
+import ./notebook
 import ./panel/advice { Advice }
 import ./panel/pad { Pad }
 import ./panel/report { Report }
 import ./panel/tally { Tally }
+
+// No control saves a sheet until it has looked for another tab's work.
+claim before notebook.keep(_, _, _) { notebook.read_again called }
 
 view Page() {
   <div class="page light" on.keydown={keyboard.press(event)}>

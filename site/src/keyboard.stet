@@ -7,7 +7,8 @@ import ./rules/street { Flow }
 
 pub type Shortcut = hint | undo | redo | put_away
 
-pub const commands: List<Command<Shortcut>> = [
+// This isn't a const, since the claim in app.stet then can't be proved of `press`.
+pub live commands: List<Command<Shortcut>> = [
   Command { id: :hint, label: "Ask for a hint", keys: "h" },
   Command { id: :undo, label: "Undo", keys: "mod+z" },
   Command { id: :redo, label: "Redo", keys: "mod+shift+z" },
@@ -17,7 +18,7 @@ pub const commands: List<Command<Shortcut>> = [
 var listener = shortcuts.Listener()
 
 pub fn press(event: KeyEvent) {
-  match @listener.press(event, commands) {
+  match @listener.press(event, @commands) {
     some(:hint) => game.ask_for_hint()
     some(:undo) => game.undo()
     some(:redo) => game.redo()

@@ -22,6 +22,9 @@ pub fn sheet_for(place: Place, street: Street) -> Sheet {
 // A street stays solved here, even if the player starts it over.
 pub fn has_solved(place: Place) -> Bool { @saved.value.solved.has(place.slug()) }
 
+// A tab that's frozen, or in the back/forward cache, doesn't hear what other tabs save.
+pub fn read_again() { @saved.read_again() }
+
 pub fn keep(place: Place, sheet: Sheet, is_solved: Bool) {
   slug = place.slug()
   @saved.change(book => {

@@ -1,5 +1,5 @@
 import test_tabs { open_blank_tab, open_tab }
-import ./helpers { hydrant, pipe, state_of, write }
+import ./helpers { hydrant, pipe, state_of, text_of, write }
 
 with test_tabs
 
@@ -71,4 +71,47 @@ test "a tab that slept through another's work doesn't write over it" {
   tab.press_in(pipe("B1–C1"), "1")
   tab.reload()
   expect state_of(tab, pipe("A1–B1")) == "8 east" and state_of(tab, pipe("B1–C1")) == "1 east"
+}
+
+type Move = write | erase | mark | undo | redo | start_over | take_hint
+
+// Gets a tab ready for any move, has another tab save `theirs`, and then tries the move. It returns
+// what's saved after that, and what the map shows after an Undo.
+fn outcome_of(move: Move, theirs: Sheet, is_heard: Bool) -> (Text?, Text) {
+  tab = open_tab("/?street=meter-row", browser: "{is_heard}")
+  tab.press_in(pipe("B2–C2"), "1")
+  for pressed in ["2", "ctrl+z", "h", "h"] { tab.press(pressed) }
+
+  var book = Notebook {}
+  book.sheets["meter-row"] = theirs
+  tab.store(:local, key, json.encode(book), is_heard: is_heard)
+  match move {
+    :write => {
+      tab.focus(pipe("A1–B1"))
+      tab.click("7 east")
+    }
+    :erase => tab.press_in(pipe("A1–A2"), "backspace")
+    :mark => tab.press_in(hydrant("A2"), "enter")
+    :undo => tab.press("ctrl+z")
+    :redo => tab.press("ctrl+shift+z")
+    :start_over => tab.click("Start over")
+    :take_hint => if tab.is_visible("Write it in") { tab.click("Write it in") }
+  }
+
+  kept = tab.stored(:local, key)
+  tab.press("ctrl+z")
+  (kept, text_of(tab, "#map .piece"))
+}
+
+test "every move does the same, whether or not its tab heard the latest save" {
+  street = Place.stop(1).load().street
+  var theirs = Sheet(street)
+  theirs.turn_hydrant(street, 2)
+  flows = each([0, 0, 0, 1, 0, 0], [-9, 7, -6, 1, 5, -3])
+  for i, flow in flows {
+    if flow != 0 { theirs.write(street, i, flow) }
+  }
+
+  move = each(Move.all)
+  expect outcome_of(move, theirs, false) == outcome_of(move, theirs, true)
 }
