@@ -37,7 +37,8 @@ the page does this:
   hydrant, since that would break rule 4. A wrong mark is passed over until a boundary settles it.
   While a hint circles a group, the tally counts a wrongly marked hydrant as unmarked too.
 - A solved street takes no more writing until you undo or start over, and stays ticked in the list.
-- Two tabs on one street share its sheet, and a change in one clears the other's Undo.
+- Two tabs on one street share its sheet, and a change in one clears the other's Undo. A tab that
+  was asleep catches up at its next move.
 
 ## What's proved
 

@@ -58,10 +58,15 @@ task follow_address {
   }
 }
 
-// The history is dropped, or Undo would erase the other tab's work.
 task follow_other_tabs {
   restart on @saved_sheet
 
+  catch_up()
+}
+
+// Takes in what another tab has saved. The history is dropped, or Undo would erase that work.
+fn catch_up() {
+  notebook.read_again()
   if @saved_sheet != @sheet { begin_with(@saved_sheet) }
 }
 
@@ -111,6 +116,7 @@ pub fn select(pipe: Size) {
 
 // A solved street takes no more writing, so that a stray tap can't spoil it.
 pub fn write(pipe: Size, flow: Flow?) {
+  catch_up()
   if @is_solved { return }
   var next = @sheet
   next.write(@street, pipe, flow)
@@ -118,6 +124,7 @@ pub fn write(pipe: Size, flow: Flow?) {
 }
 
 pub fn turn_hydrant(junction: Size) {
+  catch_up()
   if @is_solved { return }
   var next = @sheet
   next.turn_hydrant(@street, junction)
@@ -125,16 +132,19 @@ pub fn turn_hydrant(junction: Size) {
 }
 
 pub fn start_over() {
+  catch_up()
   change_to(Sheet(@street))
   put_away()
 }
 
 pub fn undo() {
+  catch_up()
   var next = @sheet
   if @steps.undo(edit next) { show(next) }
 }
 
 pub fn redo() {
+  catch_up()
   var next = @sheet
   if @steps.redo(edit next) { show(next) }
 }
@@ -153,6 +163,7 @@ pub fn ask_for_hint() {
 }
 
 pub fn take_hint() {
+  catch_up()
   shown = @hint else return
   change_to(shown.taken(@sheet))
   put_away()
