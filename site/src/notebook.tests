@@ -63,6 +63,18 @@ test "a save is passed over if it overfills a pipe, changes a meter or opens a h
   expect state_of(tab, pipe("A1–B1")) == shown
 }
 
+test "one street's damaged sheet doesn't take the others with it" {
+  tab = open_tab("/?street=tap-lane")
+  tab.press_in(pipe("A1–B1"), "8")
+  tab.visit("/?street=meter-row")
+  tab.press_in(pipe("A1–B1"), "9")
+  tab.store(:local, key, (tab.stored(:local, key) else "").replace("[9,", "[10,"))
+  tab.reload()
+  expect state_of(tab, pipe("A1–B1")) == "blank"
+  tab.visit("/?street=tap-lane")
+  expect state_of(tab, pipe("A1–B1")) == "8 east"
+}
+
 test "a tab that slept through another's work doesn't write over it" {
   other = open_tab("/?street=tap-lane", browser: "other")
   other.press_in(pipe("A1–B1"), "8")
