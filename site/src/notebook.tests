@@ -75,6 +75,21 @@ test "one street's damaged sheet doesn't take the others with it" {
   expect state_of(tab, pipe("A1–B1")) == "8 east"
 }
 
+test "whichever part of a sheet is damaged, the other sheets and the ticks outlast the next save" {
+  shape = each(`?`, `{"flows":?}`, `{"flows":[?],"marks":[]}`, `{"flows":[],"marks":[?]}`)
+  damaged = shape.replace("?", each("null", "10", "0.5", `"ajar"`, "[[]]"))
+  whole = json.encode(Place.stop(0).load().answer)
+  sheets = `{"meter-row":` + damaged + `,"tap-lane":` + whole + `}`
+  tab = open_blank_tab()
+  tab.store(:local, key, `{"sheets":` + sheets + `,"solved":["tap-lane"],"latest":"meter-row"}`)
+  tab.visit("/")
+  tab.press_in(pipe("A1–B1"), "7")
+
+  book = json.decode<Notebook>(tab.stored(:local, key) else "")
+  expect book.sheets.get("tap-lane") == Place.stop(0).load().answer and book.solved == ["tap-lane"]
+  expect book.sheets.get("meter-row")?.flows == [7, none, none, 1, none, none]
+}
+
 test "a tab that slept through another's work doesn't write over it" {
   other = open_tab("/?street=tap-lane", browser: "other")
   other.press_in(pipe("A1–B1"), "8")
