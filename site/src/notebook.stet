@@ -8,7 +8,28 @@ import ./town/places { Place }
 data Notebook { sheets: Map<Text, Sheet> = Map(), solved: List<Text> = [], latest: Text = "" }
 Notebook is Json
 
-live saved = storage.slot("where-the-water-went", Notebook {})
+// A Notebook whose sheets haven't been read yet.
+data LooseNotebook {
+  sheets: Map<Text, json.RawJson> = Map(),
+  solved: List<Text> = [],
+  latest: Text = "",
+}
+
+LooseNotebook is Json
+
+// A damaged sheet is left out, so that it doesn't take the rest with it.
+fn read_notebook(text: Str) -> Notebook? {
+  if json.try_decode<Notebook>(text) is some(whole) { return whole }
+  loose = try json.try_decode<LooseNotebook>(text)
+  var book = Notebook { solved: loose.solved, latest: loose.latest }
+  for slug, raw in loose.sheets {
+    if json.try_decode<Sheet>(raw.text()) is some(sheet) { book.sheets[slug] = sheet }
+  }
+
+  book
+}
+
+live saved = storage.slot("where-the-water-went", Notebook {}, from_text: read_notebook)
 
 // The street that was last written on.
 pub live latest = Place.from_slug(@saved.value.latest)
