@@ -126,3 +126,18 @@ test "when two tabs show a hint, taking it in one puts it away in the other" {
   expect follow_hint(first).ends_with("So B1–C1 carries 1 east.")
   expect state_of(second, pipe("B1–C1")) == "1 east"
 }
+
+test "a hint's circle counts a wrongly opened hydrant, as the map does" {
+  tab = open_tab("/?street=narrow-way")
+  for _ in 0..6 { _ = follow_hint(tab) }
+  tab.press_in(hydrant("A2"), "enter")
+  tab.click("Hint")
+  expect state_of(tab, junction("A2")) == "3 short"
+  expect text_of(tab, "#tally h3, #tally output") == "1 circled | 3 short"
+  tab.click("Explain")
+  expect tab.texts(css("#advice p")) == [
+    "Without your mark on hydrant A2, A2 is even. No blank pipe crosses its boundary, which "
+      + "leaves 0 to spare, and a hydrant draws 3.",
+    "So hydrant A2 is shut, which isn't what you've marked.",
+  ]
+}
