@@ -45,6 +45,8 @@ live saved_sheet = notebook.sheet_for(@place, @street)
 tested claim @sheet.fits(@street)
 tested claim if @hint is not none { @hint == find_hint(@puzzle, @sheet) }
 tested claim if @hint is some(:step(step)) { @circle == step.group }
+tested claim @totals.drawn == @street.draw * @open_hydrants.count(junction => @circle[junction])
+tested claim @totals.unmarked == @circled.count(junction => @sheet.marks[junction] == :unmarked)
 
 tested claim @is_solved
   == (@standings.all(standing => standing == :balanced) and @looping_pipes.is_empty())

@@ -85,3 +85,25 @@ test "a conclusion names just what taking the hint changes, however the hydrants
 
   expect puzzle.is_solved_by(sheet)
 }
+
+test "an argument starts from the tally's own balance, or names each mark that it leaves out" {
+  puzzle = Place.stop(each(0..stops.size)).load()
+  (street, guess) = (puzzle.street, each(Mark.unmarked, Mark.open, Mark.shut))
+  var sheet = Sheet(street)
+  sheet.marks = sheet.marks.map(mark => if mark == :unmarked { guess } else { mark })
+  while find_hint(puzzle, sheet) is some(hint) and hint is :step(step) {
+    opening = argument(street, sheet, step).cut('.').0
+    preamble = opening.cut_last(',').0
+    var argued = copy sheet
+    for junction, mark in sheet.marks {
+      is_wrong = mark != :unmarked and mark != puzzle.answer.marks[junction]
+      is_named = preamble.contains(street.name_of(junction))
+      expect is_named == (is_wrong and step.group[junction])
+      if is_named { argued.marks[junction] = :unmarked }
+    }
+
+    balance = balance_words(Ledger.of(street, argued, step.group))
+    expect opening.ends_with(" is {balance.lower_ascii()}")
+    sheet = hint.taken(sheet)
+  }
+}
