@@ -30,13 +30,7 @@ pub live open_hydrants = @street.all_junctions().filter(j => @sheet.marks[j] == 
 pub live is_untouched = @sheet == Sheet(@street)
 pub live can_undo = @steps.can_undo()
 pub live can_redo = @steps.can_redo()
-
-// A hint passes over wrong marks, so while one is showing, the totals are the ones that it used.
-pub live totals = if @hint is some(:step(step)) {
-  step.ledger
-} else {
-  Ledger.of(@street, @sheet, @circle)
-}
+pub live totals = Ledger.of(@street, @sheet, @circle)
 
 live saved_sheet = notebook.sheet_for(@place, @street)
 

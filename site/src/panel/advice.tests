@@ -92,7 +92,7 @@ test "a wrong mark is corrected only by a boundary" {
   expect state_of(tab, hydrant("C1")) == "shut"
   for button in ["Hint", "Explain"] { tab.click(button) }
   expect tab.is_visible("So hydrant C1 is open, which isn't what you've marked.")
-  expect tab.is_visible("1 unmarked hydrant could draw 3.")
+  expect text_of(tab, "#tally p") == "1 blank pipe could carry up to 6 in or 6 out."
   tab.click("Write it in")
   expect state_of(tab, hydrant("C1")) == "open"
 }

@@ -19,8 +19,9 @@ pub fn question(street: Street, step: Deduction) -> Text {
 }
 
 pub fn argument(street: Street, sheet: Sheet, step: Deduction) -> Text {
+  balance = balance_words(step.ledger).lower_ascii()
   var sentences: List<Text> = [
-    "So far, {subject(street, step)} is {balance_words(step.ledger).lower_ascii()}.",
+    "{preamble(street, sheet, step)}, {subject(street, step)} is {balance}.",
   ]
   if step.verdict is not :last_pipe(_) { sentences += loop_notes(street, sheet, step.group) }
   sentences.push(match step.verdict {
@@ -36,7 +37,7 @@ pub fn argument(street: Street, sheet: Sheet, step: Deduction) -> Text {
 }
 
 pub fn conclusion(street: Street, sheet: Sheet, step: Deduction) -> Text {
-  var findings = List<Text>(), corrects_a_mark = false
+  var findings = List<Text>()
   for pipe, flow in step.after.flows {
     if flow == sheet.flows[pipe] { continue }
     verb = if flow == 0 { "is" } else { "carries" }
@@ -46,10 +47,27 @@ pub fn conclusion(street: Street, sheet: Sheet, step: Deduction) -> Text {
   for junction, mark in step.after.marks {
     if not step.group[junction] or mark == sheet.marks[junction] { continue }
     findings.push("hydrant {street.name_of(junction)} is {mark.name}")
-    if sheet.marks[junction] != Mark.unmarked { corrects_a_mark = true }
   }
 
+  corrects_a_mark = not corrected_hydrants(street, sheet, step).is_empty()
   "So {listed(findings)}{if corrects_a_mark { ", which isn't what you've marked" } else { "" }}."
+}
+
+// The names of the hydrants inside the boundary that the player has marked wrongly.
+fn corrected_hydrants(street: Street, sheet: Sheet, step: Deduction) -> List<Text> {
+  street.all_junctions()
+    .filter(j => step.group[j] and sheet.marks[j] != Mark.unmarked)
+    .filter(j => sheet.marks[j] != step.after.marks[j])
+    .map(j => street.name_of(j))
+}
+
+// A hint's figures leave out wrong marks and the tally's don't, so the hint says when they differ.
+fn preamble(street: Street, sheet: Sheet, step: Deduction) -> Text {
+  match corrected_hydrants(street, sheet, step) {
+    [] => "So far"
+    [name] => "Without your mark on hydrant {name}"
+    names => "Without your marks on hydrants {listed(names)}"
+  }
 }
 
 fn subject(street: Street, step: Deduction) -> Text {
