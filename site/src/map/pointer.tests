@@ -1,5 +1,5 @@
 import test_tabs { css, open_tab, wait }
-import ../helpers { drag_through, hydrant, pipe, state_of, text_of, write_tap_lane }
+import ../helpers { drag_through, hydrant, junction, pipe, state_of, text_of, write_tap_lane }
 
 with test_tabs
 
@@ -74,4 +74,11 @@ test "a tap that wobbles picks its pipe, and doesn't write it dry" {
   drag_through(tab, [(186.0, 100.0), (188.0, 101.0)])
   tab.pointer_up()
   expect text_of(tab, "#pad h3") == "Pipe A1–B1" and state_of(tab, pipe("A1–B1")) == "blank"
+}
+
+test "a click on a pipe's capacity picks the pipe, and keeps the circle" {
+  tab = open_tab("/?street=meter-row")
+  tab.click(junction("A1"))
+  tab.click(css("[data-pipe='B1–B2'] .capacity"))
+  expect text_of(tab, "#pad h3, #tally h3") == "Meter B1–B2 | 1 circled"
 }
