@@ -82,3 +82,29 @@ test "a click on a pipe's capacity picks the pipe, and keeps the circle" {
   tab.click(css("[data-pipe='B1–B2'] .capacity"))
   expect text_of(tab, "#pad h3, #tally h3") == "Meter B1–B2 | 1 circled"
 }
+
+test "a click on either end of any label picks the piece that it belongs to" {
+  set_time_limit(120s)
+  (piece, picked) = each(
+    (pipe("B1–B2"), "Pipe B1–B2 | 1 circled | unmarked"),
+    (pipe("A2–B2"), "Pipe A2–B2 | 1 circled | unmarked"),
+    (junction("A2"), "Write on the map | 2 circled | unmarked"),
+    (hydrant("B2"), "Write on the map | 1 circled | open"),
+  )
+  tab = open_tab("/?street=tap-lane")
+  for name in ["B1–B2", "A2–B2"] { tab.press_in(pipe(name), "2") }
+  map = tab.bounding_box(css("#map"))
+  pixel = 544.0 / map.width
+  for label in tab.bounding_boxes("{piece} text") {
+    for share in [0.1, 0.9] {
+      tab.press("escape")
+      tab.press_in(junction("C1"), "enter")
+      (x, y) = (label.x + label.width * share, label.y + label.height * 0.7)
+      drag_through(tab, [((x - map.x) * pixel, (y - map.y) * pixel)])
+      tab.pointer_up()
+      mark = state_of(tab, hydrant("B2"))
+      expect "{text_of(tab, "#pad h3, #tally h3")} | {mark}" == picked
+      if mark == "open" { tab.press("ctrl+z") }
+    }
+  }
+}
