@@ -6,7 +6,7 @@ import ../rules/street { Flow, Street }
 const tap_wobble = 8.0
 const pixels_per_unit = 16.0
 
-// A press counts for the nearest piece within this distance, which suits a fingertip.
+// A press that misses counts for the nearest piece within this distance, which suits a fingertip.
 const grab_distance = 44.0
 
 pub type Piece = junction(Size) | hydrant(Size) | pipe(Size)

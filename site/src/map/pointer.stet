@@ -10,6 +10,7 @@ import ../rules/street { Flow }
 const echo_milliseconds = 500.0
 
 var held: Gesture? = none
+var struck: Piece? = none
 var released_at = -echo_milliseconds
 
 pub live motion = @held?.motion
@@ -20,7 +21,11 @@ fn point_of(event: PointerEvent) -> Point {
   Point { x: event.x * pixel_size(event), y: event.y * pixel_size(event) }
 }
 
+// A piece hears a press on any part of it just before the map does, which then calls `press`.
+pub fn strike(piece: Piece) { @struck = piece }
+
 pub fn press(event: PointerEvent) {
+  under = @struck.take()
   is_second_finger = @held is some(first) and first.pointer != event.id
 
   // On a Mac, Control makes a click open a menu, and the release is then never heard.
@@ -29,7 +34,7 @@ pub fn press(event: PointerEvent) {
   @held = Gesture {
     pointer: event.id,
     start,
-    piece: piece_at(game.street, start),
+    piece: if under is none { piece_at(game.street, start) } else { under },
     may_pull: not game.is_solved,
   }
 }

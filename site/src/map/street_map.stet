@@ -114,13 +114,14 @@ view Corner(junction: Size) {
   }
 }
 
-// The map itself hears the pointer. This adds the keys, and a click that has no pointer behind it,
+// The map itself follows the pointer. This adds the keys, and a click that has no pointer behind it,
 // as from a screen reader.
 view Control(piece: Piece, children: view(), ...g) {
   <g
     class="piece"
     role="button"
     tabindex="0"
+    on.pointerdown={pointer.strike(piece)}
     on.click={pointer.click(event, piece)}
     on.keydown.enter.prevent={pointer.pick(piece)}
     on.keydown.space.prevent={pointer.pick(piece)}
