@@ -1,5 +1,5 @@
 import test_tabs { css, open_tab }
-import ../helpers { drag_through, hydrant, junction, text_of, write }
+import ../helpers { drag_through, hydrant, junction, pipe, state_of, text_of, write }
 
 with test_tabs
 
@@ -55,4 +55,15 @@ test "the tally leaves out room that would close a loop, and says so" {
     "1 blank pipe could carry up to 0 in or 7 out.",
     "A1–A2 can't run north without closing a loop.",
   ]
+}
+
+test "a ring that starts beside a pipe's tag circles, and leaves the pipe as it was" {
+  tab = open_tab("/?street=tap-lane")
+  write(tab, "A1–B1", "8 east")
+  drag_through(tab, [
+    (186.0, 60.0), (100.0, 20.0), (20.0, 100.0), (100.0, 180.0), (186.0, 140.0), (186.0, 62.0),
+  ])
+  tab.pointer_up()
+  expect state_of(tab, pipe("A1–B1")) == "8 east"
+  expect text_of(tab, "#tally h3, #tally output") == "1 circled | Even"
 }
