@@ -36,6 +36,7 @@ the page does this:
 - A hint points out a wrong pipe first, by comparing it with the answer. It never does that for a
   hydrant, since that would break rule 4. A wrong mark is passed over until a boundary settles it.
   The explanation then names the marks that its figures leave out. The tally always counts them.
+- A drag from a tag writes on its pipe, unless it goes right round a building, which makes it a ring.
 - A solved street takes no more writing until you undo or start over, and stays ticked in the list.
 - Two tabs on one street share its sheet, and a change in one clears the other's Undo. A tab that
   was asleep catches up at its next move.

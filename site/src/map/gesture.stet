@@ -1,5 +1,6 @@
 // Follows one press of the pointer, and works out whether it's a tap, a pull or a ring.
 import ./geometry { Point, hydrant_point, junction_point, pipe_point }
+import ./lasso { rings_a_building }
 import ../rules/street { Flow, Street }
 
 // These two are in screen pixels, so that a drag feels the same on any size of map.
@@ -19,6 +20,8 @@ pub data Gesture {
   piece: Piece?,
   may_pull: Bool,
   motion: Motion = :tap,
+  // Where the pointer has been since it left `start`.
+  trail: List<Point> = [],
 }
 
 pub fn piece_at(street: Street, point: Point) -> Piece? {
@@ -36,6 +39,11 @@ pub fn piece_at(street: Street, point: Point) -> Piece? {
 // `pixel` is the size of a screen pixel on the map.
 pub fn Gesture.move_to(edit self, street: Street, point: Point, pixel: F64) {
   if @motion == :tap and point.distance_to(@start) < tap_wobble * pixel { return }
+  @trail.push(point)
+  path = [@start] + @trail
+
+  // A boundary runs through the tags, so a drag from one is a pull only until it rings something.
+  if @may_pull and rings_a_building(street, path) { @may_pull = false }
   if @may_pull and @piece is some(:pipe(pipe)) and street.pipes[pipe].meter is none {
     along = if street.runs_east(street.pipes[pipe]) {
       point.x - @start.x
@@ -46,9 +54,7 @@ pub fn Gesture.move_to(edit self, street: Street, point: Point, pixel: F64) {
     units = (along / pixel / pixels_per_unit).round()
     capacity: Int = street.pipes[pipe].capacity
     @motion = :pull(pipe, units.to_int_clamped(-capacity, capacity))
-  } else if edit @motion is :ring(points) {
-    points.push(point)
   } else {
-    @motion = :ring([@start, point])
+    @motion = :ring(path)
   }
 }

@@ -8,6 +8,18 @@ pub fn junctions_inside(street: Street, ring: [Point]) -> List<Size> {
   street.all_junctions().filter(junction => encloses(ring, junction_point(street, junction)))
 }
 
+// About half of a house's width.
+const clearance = 25.0
+
+// A drag that wobbles back along a pipe may catch a junction's middle, but not its whole building.
+pub fn rings_a_building(street: Street, ring: [Point]) -> Bool {
+  junctions_inside(street, ring).any(junction => {
+    center = junction_point(street, junction)
+    sides = [(clearance, 0.0), (-clearance, 0.0), (0.0, clearance), (0.0, -clearance)]
+    sides.all(((dx, dy)) => encloses(ring, center.moved(dx, dy)))
+  })
+}
+
 // Seen from inside, a ring sweeps through whole turns. Seen from outside, its sweeps cancel out.
 fn encloses(ring: [Point], center: Point) -> Bool {
   var swept = 0.0
