@@ -107,3 +107,17 @@ test "so is one in the far corner of the largest street" {
     expect tab.count(css("#map .looping[d='{side}']")) == 1
   }
 }
+
+test "a pipe that has the focus still takes a digit after a hint" {
+  tab = open_tab("/?street=tap-lane")
+  tab.focus(pipe("A1–B1"))
+  for key in ["h", "8"] { tab.press(key) }
+  expect state_of(tab, pipe("A1–B1")) == "8 east"
+}
+
+test "Backspace on a hydrant doesn't erase the pipe before it" {
+  tab = open_tab("/?street=tap-lane")
+  tab.press_in(pipe("A2–B2"), "left")
+  for key in ["tab", "tab", "backspace"] { tab.press(key) }
+  expect tab.is_focused(hydrant("B2")) and state_of(tab, pipe("A2–B2")) == "1 west"
+}
