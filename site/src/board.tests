@@ -121,3 +121,21 @@ test "Backspace on a hydrant doesn't erase the pipe before it" {
   for key in ["tab", "tab", "backspace"] { tab.press(key) }
   expect tab.is_focused(hydrant("B2")) and state_of(tab, pipe("A2–B2")) == "1 west"
 }
+
+test "wherever Tab has got to, a digit writes on the pipe that has the focus and on no other" {
+  tab = open_tab("/?street=tap-lane")
+  pipes = ["A1–B1", "B1–C1", "B1–B2", "A2–B2", "B2–C2"].map(name => pipe(name))
+  keys_between = each("", "h", "h h", "escape", "enter", "2 escape ctrl+z")
+  tab.focus(junction("A1"))
+  for _ in 1..tab.count(css("#map .piece")) {
+    tab.press("tab")
+    for key in keys_between.words() { tab.press(key) }
+
+    tab.press("1")
+    expect pipes.filter(it => state_of(tab, it) != "blank")
+      == pipes.filter(it => tab.is_focused(it))
+    tab.press("backspace")
+  }
+
+  expect tab.is_focused(junction("C2"))
+}
