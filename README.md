@@ -37,6 +37,8 @@ the page does this:
   hydrant, since that would break rule 4. A wrong mark is passed over until a boundary settles it.
   The explanation then names the marks that its figures leave out. The tally always counts them.
 - A drag from a tag writes on its pipe, unless it goes right round a building, which makes it a ring.
+- Digits and arrows write on the highlighted pipe, or else on the one that has the focus. The
+  highlight goes when the focus moves to a junction or a hydrant. A hint highlights a wrong pipe.
 - A solved street takes no more writing until you undo or start over, and stays ticked in the list.
 - Two tabs on one street share its sheet, and a change in one clears the other's Undo. A tab that
   was asleep catches up at its next move.

@@ -131,9 +131,12 @@ test "wherever Tab has got to, a digit writes on the pipe that has the focus and
     tab.press("tab")
     for key in keys_between.words() { tab.press(key) }
 
+    before = pipes.map(it => state_of(tab, it))
     tab.press("1")
-    expect pipes.filter(it => state_of(tab, it) != "blank")
-      == pipes.filter(it => tab.is_focused(it))
+    for i, it in pipes {
+      expect (state_of(tab, it) != before[i]) == tab.is_focused(it)
+    }
+
     tab.press("backspace")
   }
 

@@ -110,6 +110,8 @@ pub fn select(pipe: Size) {
   if not @is_solved { @selected = pipe }
 }
 
+pub fn deselect() { @selected = none }
+
 // A solved street takes no more writing, so that a stray tap can't spoil it.
 pub fn write(pipe: Size, flow: Flow?) {
   catch_up()

@@ -102,7 +102,6 @@ view Corner(junction: Size) {
       data-pipe={pipe_name(street, pipe)}
       aria-label={pipe_label(street, pipe, flow)}
       piece={:pipe(pipe)}
-      on.focus={game.select(pipe)}
     >
       <Tag
         street={street}
@@ -114,15 +113,22 @@ view Corner(junction: Size) {
   }
 }
 
-// The map itself follows the pointer. This adds the keys, and a click that has no pointer behind it,
-// as from a screen reader.
+// The map itself follows the pointer. This adds the keys, and a click that has no pointer behind
+// it, as from a screen reader.
 view Control(piece: Piece, children: view(), ...g) {
+  // Digits and arrows go to the selected pipe, so the selection has to keep up with the focus.
+  fn aim_keys() {
+    if piece is :pipe(pipe) { game.select(pipe) } else { game.deselect() }
+  }
+
   <g
     class="piece"
     role="button"
     tabindex="0"
     on.pointerdown={pointer.strike(piece)}
     on.click={pointer.click(event, piece)}
+    on.focus={aim_keys()}
+    on.keydown={if game.selected is none { aim_keys() }}
     on.keydown.enter.prevent={pointer.pick(piece)}
     on.keydown.space.prevent={pointer.pick(piece)}
     ...
