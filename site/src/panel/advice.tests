@@ -50,10 +50,10 @@ test "a hint circles a group when no one junction will do" {
 
 test "a hint can open several hydrants at once" {
   tab = open_tab("/?street=ledger-square")
-  _ = follow_hint(tab)
+  expect follow_hint(tab).ends_with("So hydrant B3 is shut.")
   expect follow_hint(tab)
     == "So far, the circled group is 8 over. No blank pipe crosses its boundary, which leaves 8 "
-      + "with nowhere else to go. With one hydrant shut, only 4 could be drawn. "
+      + "with nowhere else to go. With another hydrant shut, only 4 could be drawn. "
       + "So hydrant B1 is open and hydrant A3 is open."
 }
 
