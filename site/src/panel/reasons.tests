@@ -107,3 +107,26 @@ test "an argument starts from the tally's own balance, or names each mark that i
     sheet = hint.taken(sheet)
   }
 }
+
+test "a hint speaks of another hydrant just when its circle has one that's marked that way" {
+  puzzle = Place.stop(each(0..stops.size)).load()
+  (street, known) = (puzzle.street, each(Mark.unmarked, Mark.open, Mark.shut))
+  hydrants = street.all_junctions().filter(j => street.junctions[j].has_hydrant)
+  var sheet = Sheet(street)
+  if hydrants.first_where(j => puzzle.answer.marks[j] == known) is some(j) {
+    sheet.marks[j] = known
+  }
+
+  while find_hint(puzzle, sheet) is some(hint) and hint is :step(step) {
+    marks = hydrants.filter(j => step.group[j]).map(j => sheet.marks[j])
+    (asked, argued) = (question(street, step), argument(street, sheet, step))
+    if step.verdict == :hydrants_open {
+      expect asked.contains("another hydrant shut") == marks.has(Mark.shut)
+      expect not argued.contains(if marks.has(Mark.shut) { "one hydrant" } else { "another" })
+    } else if step.verdict == :hydrants_shut {
+      expect asked.contains("another hydrant") == marks.has(Mark.open)
+    }
+
+    sheet = hint.taken(sheet)
+  }
+}
