@@ -8,7 +8,9 @@ import ../rules/street { Street }
 
 pub fn question(street: Street, step: Deduction) -> Text {
   asked = match step.verdict {
+    :hydrants_open if circles(street, step, :shut) => "Could it balance with another hydrant shut?"
     :hydrants_open => "Could it balance with a hydrant shut?"
+    :hydrants_shut if circles(street, step, :open) => "Could it spare enough for another hydrant?"
     :hydrants_shut => "Could it spare enough for a hydrant?"
     :last_pipe(_) => "How many of the pipes that cross its boundary are still blank?"
     :all_in => "How much can its blank pipes bring in?"
@@ -25,7 +27,7 @@ pub fn argument(street: Street, sheet: Sheet, step: Deduction) -> Text {
   ]
   if step.verdict is not :last_pipe(_) { sentences += loop_notes(street, sheet, step.group) }
   sentences.push(match step.verdict {
-    :hydrants_open => why_open(step.ledger, street.draw)
+    :hydrants_open => why_open(street, step)
     :hydrants_shut => why_shut(step.ledger, street.draw)
     :last_pipe(_) => "Only one pipe across its boundary is blank."
     :all_in => "{limit_words(step.ledger, "bring in", step.ledger.room_in)}, so there's no choice."
@@ -70,6 +72,12 @@ fn preamble(street: Street, sheet: Sheet, step: Deduction) -> Text {
   }
 }
 
+// Whether a hydrant inside the boundary has this mark once the step is written.
+fn circles(street: Street, step: Deduction, mark: Mark) -> Bool {
+  street.all_junctions()
+    .any(j => step.group[j] and street.junctions[j].has_hydrant and step.after.marks[j] == mark)
+}
+
 fn subject(street: Street, step: Deduction) -> Text {
   if step.group.count(is_inside => is_inside) == 1 and step.group.find(true) is some(junction) {
     return street.name_of(junction)
@@ -86,11 +94,13 @@ fn limit_words(totals: Ledger, verb: Str, room: Int) -> Text {
   }
 }
 
-fn why_open(totals: Ledger, draw: Int) -> Text {
+fn why_open(street: Street, step: Deduction) -> Text {
+  totals = step.ledger
   limit = limit_words(totals, "take away", totals.room_out)
   reason = "{limit}, which leaves {totals.surplus() - totals.room_out} with nowhere else to go."
   if totals.unmarked == 1 { return reason }
-  "{reason} With one hydrant shut, only {draw * (totals.unmarked - 1)} could be drawn."
+  which = if circles(street, step, :shut) { "another" } else { "one" }
+  "{reason} With {which} hydrant shut, only {street.draw * (totals.unmarked - 1)} could be drawn."
 }
 
 fn why_shut(totals: Ledger, draw: Int) -> Text {
