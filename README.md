@@ -19,6 +19,20 @@ The page is written in Stet, whose pages are experimental. It has only been trie
     stet prove --thorough
     stet test --thorough --scripts    # needs Chromium
 
+## Questions for the owner
+
+1. **May a hint rest on a lucky guess?** It does now. On a fresh Ledger Square, guess that B3 is
+   shut, and the hint opens B1 and A3, though but for that guess its boundary would balance with any
+   two. It also checks pipes against the answer, so hints can be used to try guesses. The stricter
+   reading of rule 4 is to argue only from what follows from the clues.
+2. **Must the innocent hydrants be marked shut?** They must now, though the brief only has the player
+   mark the open ones. The street could instead erupt once the pipes and the open marks are right.
+3. **Should Start over ask first?** It doesn't, since Undo brings the sheet back. But Undo is gone
+   after a reload, a visit to another street, or a change to this one in another tab.
+4. **Is the browser's ordinary storage enough?** A browser that's killed can lose a minute of moves,
+   and of two tabs that save within a few milliseconds, one can lose its move. Safer storage would
+   mean moving what people have saved.
+
 ## The rules
 
 1. At every junction, the whole units arriving equal those leaving or used.
@@ -36,12 +50,13 @@ the page does this:
 - A hint points out a wrong pipe first, by comparing it with the answer. It never does that for a
   hydrant, since that would break rule 4. A wrong mark is passed over until a boundary settles it.
   The explanation then names the marks that its figures leave out. The tally always counts them.
-- A drag from a tag writes on its pipe, unless it goes right round a building, which makes it a ring.
+- A drag from a tag writes on its pipe, unless it goes round a building and so becomes a ring.
 - Digits and arrows write on the highlighted pipe, or else on the one that has the focus. The
   highlight goes when the focus moves to a junction or a hydrant. A hint highlights a wrong pipe.
 - A solved street takes no more writing until you undo or start over, and stays ticked in the list.
 - Two tabs on one street share its sheet, and a change in one clears the other's Undo. A tab that
   was asleep catches up at its next move.
+- A saved sheet that's damaged is passed over, and the other streets keep theirs.
 
 ## What's proved
 
@@ -75,14 +90,19 @@ site/src/rules/balance.stet states rules 1 to 3, and the proofs take it as their
 - It writes just what that verdict says, which agrees with the solution.
 - Its boundary can't balance otherwise, however the blanks are filled in within the capacities and
   the rule against loops, even if the rest of the street needn't balance. For a hydrant that it
-  opens, that's rule 4.
+  opens, that's rule 4, taking as given whatever the player has written correctly.
 - Taking a hint always changes the sheet, and only for the better: it erases a wrong pipe, fills
   blank pipes rightly, or makes marks right inside its boundary.
 
-**Where the proofs stop.** They're about the functions in site/src/rules, and not about what the
-page passes them or draws from their answers. Apart from the search for loops, they cover only the
-calls that return. That a sheet or a group is the right size for its street, and that a meter is
-within its pipe's capacity, are checked at run time.
+**Saving**
+
+- No control saves a sheet without first reading what's in storage. That its move is then made on
+  what it read is only tested.
+
+**Where the proofs stop.** Apart from that one, they're about the functions in site/src/rules, and
+not about what the page passes them or draws from their answers. Apart from the search for loops,
+they cover only the calls that return. That a sheet or a group is the right size for its street, and
+that a meter is within its pipe's capacity, are checked at run time.
 
 ## What's only tested
 
@@ -90,8 +110,9 @@ within its pipe's capacity, are checked at run time.
   a sample of the smallest numbered ones, are also solved by a separate search that tries everything.
 - That there's always a hint until the street is solved, so that taking hints finishes it.
 - That the page's sheet keeps to the capacities and meters, that a hint on show is the one for that
-  sheet, with its own boundary circled, and that the street is solved just when every junction is
-  ticked and no loop is lit. These are checked after every event of every page test.
+  sheet, with its own boundary circled, that the tally counts the hydrants as they're marked, and
+  that the street is solved just when every junction is ticked and no loop is lit. These are checked
+  after every event of every page test.
 - A tally's two subtotals, "Arrives" and "Goes", and the order in which a hydrant's marks turn.
 - All that the page draws and says, including the sentences that a hint's verdict and totals are put
   into, as well as the gestures, the keys, Undo and saving. How the spray looks was only checked in
