@@ -36,3 +36,12 @@ pub fn write_tap_lane(tab: BrowserTab) {
   write(tab, "A2–B2", "1 west")
   write(tab, "B2–C2", "1 east")
 }
+
+// Leaves C1, which is open, and A2, which isn't. B2–C2 is written last, and is rightly 1 east.
+pub fn write_meter_row(tab: BrowserTab, last: Str = "1 east") {
+  write(tab, "A1–B1", "7 east")
+  write(tab, "B1–C1", "5 east")
+  write(tab, "A1–A2", "5 south")
+  write(tab, "A2–B2", "2 east")
+  write(tab, "B2–C2", last)
+}

@@ -1,5 +1,7 @@
 import test_tabs { css, open_tab }
-import ../helpers { drag_through, hydrant, junction, text_of, write, write_tap_lane }
+import ../helpers {
+  drag_through, hydrant, junction, state_of, text_of, write, write_meter_row, write_tap_lane,
+}
 
 with test_tabs
 
@@ -55,4 +57,19 @@ test "a street doesn't erupt while water circles, though every junction has its 
   for name in ["A2", "B2", "B2", "C2"] { tab.click(hydrant(name)) }
   expect tab.count(css("#map .stamp.balanced")) == 9 and tab.count(css(".fountain, #report")) == 0
   expect text_of(tab, "#progress") == "Water can't flow around a closed loop."
+}
+
+test "marking the open hydrant finishes a street, and the innocent one then shows as shut" {
+  tab = open_tab("/?street=meter-row")
+  write_meter_row(tab)
+  expect tab.count(css(".fountain, #report")) == 0
+  expect state_of(tab, hydrant("C1")) == "unmarked" and state_of(tab, hydrant("A2")) == "unmarked"
+  tab.click(hydrant("C1"))
+  for _ in ["before a reload", "and after"] {
+    expect tab.count(css(".fountain")) == 1 and state_of(tab, hydrant("A2")) == "shut"
+    expect text_of(tab, "#progress") == "6 of 6 balanced"
+    expect text_of(tab, "#report p")
+      == "The hydrant at C1 was open, and took 3 of the street's 12 units."
+    tab.reload()
+  }
 }
