@@ -43,6 +43,10 @@ tested claim @totals.drawn == @street.draw * @open_hydrants.count(junction => @c
 tested claim @totals.unmarked == @circled.count(junction => @sheet.marks[junction] == :unmarked)
 
 tested claim @is_solved
+  == (@sheet.flows == @puzzle.answer.flows
+    and @open_hydrants == @street.all_junctions().filter(j => @puzzle.answer.marks[j] == :open))
+
+tested claim @is_solved
   == (@standings.all(standing => standing == :balanced) and @looping_pipes.is_empty())
 
 task follow_address {

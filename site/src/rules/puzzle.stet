@@ -31,5 +31,11 @@ pub fn work_out(street: Street, reach: Int) -> Sheet {
 pub fn Puzzle.is_solved_by(self, sheet: Sheet) -> Bool {
   claim result == is_solution(@street, sheet)
 
+  // The player has to get every pipe right and find just the open hydrants, and no more than that.
+  claim result
+    == (sheet.flows == @answer.flows
+      and sheet.marks.size == @answer.marks.size
+      and every j, mark in sheet.marks { (mark == :open) == (@answer.marks[j] == :open) })
+
   sheet == @answer
 }
