@@ -6,7 +6,7 @@ Work out what every pipe carries, and which hydrants someone has opened.
 
 - **Write on a pipe** by picking it and then a direction and amount, or by dragging its tag the way
   the water runs. Digits and arrow keys work too.
-- **Pick a hydrant** to mark it open, and again to mark it shut.
+- **Pick a hydrant** to mark it open, and again to mark it shut. Only the open ones have to be marked.
 - **Draw a ring** round any junctions, or pick them one by one, to total what crosses their boundary.
 - **Ask for a hint.** It circles a boundary and asks a question, and explains only if you ask again.
 
@@ -25,11 +25,9 @@ The page is written in Stet, whose pages are experimental. It has only been trie
    shut, and the hint opens B1 and A3, though but for that guess its boundary would balance with any
    two. It also checks pipes against the answer, so hints can be used to try guesses. The stricter
    reading of rule 4 is to argue only from what follows from the clues.
-2. **Must the innocent hydrants be marked shut?** They must now, though the brief only has the player
-   mark the open ones. The street could instead erupt once the pipes and the open marks are right.
-3. **Should Start over ask first?** It doesn't, since Undo brings the sheet back. But Undo is gone
+2. **Should Start over ask first?** It doesn't, since Undo brings the sheet back. But Undo is gone
    after a reload, a visit to another street, or a change to this one in another tab.
-4. **Is the browser's ordinary storage enough?** A browser that's killed can lose a minute of moves,
+3. **Is the browser's ordinary storage enough?** A browser that's killed can lose a minute of moves,
    and of two tabs that save within a few milliseconds, one can lose its move. Safer storage would
    mean moving what people have saved.
 
@@ -44,8 +42,12 @@ The page is written in Stet, whose pages are experimental. It has only been trie
 A sheet may break the first two while you work, and the map shows where. Where the brief is silent,
 the page does this:
 
-- A meter gives a direction as well as an amount. A pipe that carries nothing has to be written as 0,
-  and a hydrant that isn't open has to be marked shut.
+- A meter gives a direction as well as an amount. A pipe that carries nothing has to be written as 0.
+- Innocent hydrants needn't be marked. A street is solved as soon as every pipe is written and the
+  sheet keeps rules 1 to 3 with its unmarked hydrants taken as shut, and they then show as shut. One
+  Undo takes back that move, and they're unmarked again.
+- Until the street is solved, an unmarked hydrant is undecided for a junction's tick, the tally and
+  the hints.
 - A hint reasons from the clues and from what you've written correctly, even if that was a guess.
 - A hint points out a wrong pipe first, by comparing it with the answer. It never does that for a
   hydrant, since that would break rule 4. A wrong mark is passed over until a boundary settles it.
@@ -65,7 +67,11 @@ site/src/rules/balance.stet states rules 1 to 3, and the proofs take it as their
 
 **The street and the sheet**
 
-- A sheet counts as solved exactly when it's complete and keeps rules 1 to 3.
+- A sheet counts as solved exactly when, with its unmarked hydrants taken as shut, it's complete and
+  keeps rules 1 to 3. That's exactly when every pipe is right and the hydrants marked open are just
+  the open ones.
+- The sheet that's shown is the player's own until it's solved, and then it's the solution. It never
+  has a hydrant open that the player's doesn't, and never overrules a mark.
 - Every street that can be played has exactly one solution.
 - A fresh sheet shows the meters, and gives away no other pipe and no hydrant.
 - Writing on a pipe changes just that pipe, and is refused exactly when it would exceed the capacity
@@ -111,8 +117,8 @@ that a meter is within its pipe's capacity, are checked at run time.
 - That there's always a hint until the street is solved, so that taking hints finishes it.
 - That the page's sheet keeps to the capacities and meters, that a hint on show is the one for that
   sheet, with its own boundary circled, that the tally counts the hydrants as they're marked, and
-  that the street is solved just when every junction is ticked and no loop is lit. These are checked
-  after every event of every page test.
+  that the street is solved just when the pipes and open hydrants on the map are right, and just when
+  every junction is ticked and no loop is lit. These are checked after every event of every page test.
 - A tally's two subtotals, "Arrives" and "Goes", and the order in which a hydrant's marks turn.
 - All that the page draws and says, including the sentences that a hint's verdict and totals are put
   into, as well as the gestures, the keys, Undo and saving. How the spray looks was only checked in

@@ -25,6 +25,7 @@ test "the help uses this street's draw, and keys pressed there don't reach the m
   tab.click(pipe("A1–B1"))
   tab.click("How to play")
   expect tab.has_text(role(:dialog), "An open one, which draws 4")
+  expect tab.has_text(role(:dialog), "Only the open ones have to be marked.")
   for key in ["3", "escape"] { tab.press(key) }
   expect tab.count(role(:dialog)) == 0 and state_of(tab, pipe("A1–B1")) == "blank"
 }

@@ -14,7 +14,9 @@ live addressed = Place.from_slug(router.query("street") else "")
 
 pub var place = @addressed else notebook.latest else Place.stop(0)
 var puzzle = @place.load()
-pub var sheet = notebook.sheet_for(@place, @puzzle.street)
+
+// The sheet as the player left it, which is what's saved and undone. The page draws `sheet`.
+var written = notebook.sheet_for(@place, @puzzle.street)
 var steps = history.History<Sheet>.new()
 pub var selected: Size? = none
 var circled: List<Size> = []
@@ -22,7 +24,8 @@ pub var hint: Hint? = none
 pub var is_hint_explained = false
 
 pub live street = @puzzle.street
-pub live is_solved = @puzzle.is_solved_by(@sheet)
+pub live is_solved = @puzzle.is_solved_by(@written)
+pub live sheet = @puzzle.as_shown(@written)
 pub live standings = List.filled_by(@street.junctions.size, j => standing_at(@street, @sheet, j))
 pub live looping_pipes = find_loop(@street, @sheet) else []
 pub live circle = List.filled_by(@street.junctions.size, junction => @circled.has(junction))
@@ -67,7 +70,7 @@ task follow_other_tabs {
 // Takes in what another tab has saved. The history is dropped, or Undo would erase that work.
 fn catch_up() {
   notebook.read_again()
-  if @saved_sheet != @sheet { begin_with(@saved_sheet) }
+  if @saved_sheet != @written { begin_with(@saved_sheet) }
 }
 
 // These vars change together, so that the page never draws one street with another's sheet.
@@ -78,22 +81,22 @@ fn go_to(take next: Place) {
 }
 
 fn begin_with(take first: Sheet) {
-  @sheet = first
+  @written = first
   @steps.clear()
   put_away()
 }
 
 // Every change that the player makes to the sheet comes through here.
 fn show(take next: Sheet) {
-  @sheet = next
+  @written = next
   @hint = none
   if @is_solved { put_away() }
-  notebook.keep(@place, @sheet, @is_solved)
+  notebook.keep(@place, @written, @is_solved)
 }
 
 fn change_to(take next: Sheet) {
-  if next == @sheet { return }
-  @steps.record(@sheet)
+  if next == @written { return }
+  @steps.record(@written)
   show(next)
 }
 
@@ -120,7 +123,7 @@ pub fn deselect() { @selected = none }
 pub fn write(pipe: Size, flow: Flow?) {
   catch_up()
   if @is_solved { return }
-  var next = @sheet
+  var next = @written
   next.write(@street, pipe, flow)
   change_to(next)
 }
@@ -128,7 +131,7 @@ pub fn write(pipe: Size, flow: Flow?) {
 pub fn turn_hydrant(junction: Size) {
   catch_up()
   if @is_solved { return }
-  var next = @sheet
+  var next = @written
   next.turn_hydrant(@street, junction)
   change_to(next)
 }
@@ -141,13 +144,13 @@ pub fn start_over() {
 
 pub fn undo() {
   catch_up()
-  var next = @sheet
+  var next = @written
   if @steps.undo(edit next) { show(next) }
 }
 
 pub fn redo() {
   catch_up()
-  var next = @sheet
+  var next = @written
   if @steps.redo(edit next) { show(next) }
 }
 
@@ -167,6 +170,6 @@ pub fn ask_for_hint() {
 pub fn take_hint() {
   catch_up()
   shown = @hint else return
-  change_to(shown.taken(@sheet))
+  change_to(shown.taken(@written))
   put_away()
 }

@@ -6,7 +6,7 @@ import ../map/legend { Legend }
 
 pub view Help() {
   <p>
-    "Someone has been opening hydrants. To find out which, write a direction and an amount on every pipe, and mark every hydrant open or shut."
+    "Someone has been opening hydrants. To find out which, write a direction and an amount on every pipe, and mark the hydrants that are open. Only the open ones have to be marked."
   </p>
   <Legend draw={game.street.draw}/>
   <ol>

@@ -35,10 +35,15 @@ test "hints give their figures" {
   expect follow_hint(tab)
     == "So far, C1 is 7 over. Its blank pipe can take away at most 6, which leaves 1 with "
       + "nowhere else to go. So hydrant C1 is open."
-  for _ in 0..3 { _ = follow_hint(tab) }
-  expect follow_hint(tab)
-    == "So far, A2 is even. No blank pipe crosses its boundary, which leaves 0 to spare, and a "
-      + "hydrant draws 3. So hydrant A2 is shut."
+}
+
+test "hints finish a street without shutting its innocent hydrant first" {
+  tab = open_tab("/?street=narrow-way")
+  for _ in 0..6 { _ = follow_hint(tab) }
+  expect tab.count(css(".fountain")) == 1 and tab.is_disabled("Hint")
+  expect state_of(tab, hydrant("C1")) == "open" and state_of(tab, hydrant("A2")) == "shut"
+  tab.click("Undo")
+  expect tab.count(css(".fountain")) == 0 and state_of(tab, hydrant("A2")) == "unmarked"
 }
 
 test "a hint circles a group when no one junction will do" {
@@ -129,8 +134,9 @@ test "when two tabs show a hint, taking it in one puts it away in the other" {
 
 test "a hint's circle counts a wrongly opened hydrant, as the map does" {
   tab = open_tab("/?street=narrow-way")
-  for _ in 0..6 { _ = follow_hint(tab) }
   tab.press_in(hydrant("A2"), "enter")
+  for _ in 0..6 { _ = follow_hint(tab) }
+  expect tab.count(css(".fountain")) == 0 and state_of(tab, hydrant("A2")) == "open"
   tab.click("Hint")
   expect state_of(tab, junction("A2")) == "3 short"
   expect text_of(tab, "#tally h3, #tally output") == "1 circled | 3 short"
@@ -140,4 +146,6 @@ test "a hint's circle counts a wrongly opened hydrant, as the map does" {
       + "leaves 0 to spare, and a hydrant draws 3.",
     "So hydrant A2 is shut, which isn't what you've marked.",
   ]
+  tab.click("Write it in")
+  expect tab.count(css(".fountain")) == 1 and state_of(tab, hydrant("A2")) == "shut"
 }

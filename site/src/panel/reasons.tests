@@ -60,6 +60,12 @@ test "the words for pipes that take away all they can" {
       + "so there's no choice. So A1–B1 is dry and B1–C1 carries 5 east."
 }
 
+test "the words for a shut hydrant whose pipes are all written" {
+  expect words_at_b1("[4] 9>4 (1H) 9>3 (3)")
+    == "Look at B1. Could it spare enough for a hydrant? So far, B1 is even. No blank pipe crosses "
+      + "its boundary, which leaves 0 to spare, and a hydrant draws 3. So hydrant B1 is shut."
+}
+
 test "a conclusion names just what taking the hint changes, however the hydrants were marked" {
   puzzle = Place.stop(each(0..stops.size)).load()
   (street, guess) = (puzzle.street, each(Mark.unmarked, Mark.open, Mark.shut))
@@ -83,7 +89,7 @@ test "a conclusion names just what taking the hint changes, however the hydrants
     sheet = next
   }
 
-  expect puzzle.is_solved_by(sheet)
+  expect sheet == puzzle.answer
 }
 
 test "an argument starts from the tally's own balance, or names each mark that it leaves out" {

@@ -48,7 +48,7 @@ test "hints finish any street, whatever is on the sheet" (
     expect sheet.fits(street)
   }
 
-  expect puzzle.is_solved_by(sheet)
+  expect sheet == puzzle.answer
 }
 
 // Writing a pipe changes which groups the search tries, so even a right one might lose a hint.
@@ -68,6 +68,6 @@ test "lucky guesses never leave a street of the round without a hint" (seed: u32
 
     while find_hint(puzzle, sheet) is some(hint) { sheet = hint.taken(sheet) }
 
-    expect puzzle.is_solved_by(sheet)
+    expect sheet == puzzle.answer
   }
 }

@@ -29,7 +29,7 @@ pub fn work_out(street: Street, reach: Int) -> Sheet {
 }
 
 pub fn Puzzle.is_solved_by(self, sheet: Sheet) -> Bool {
-  claim result == is_solution(@street, sheet)
+  claim result == is_solution(@street, sheet.with_unmarked_shut())
 
   // The player has to get every pipe right and find just the open hydrants, and no more than that.
   claim result
@@ -37,5 +37,16 @@ pub fn Puzzle.is_solved_by(self, sheet: Sheet) -> Bool {
       and sheet.marks.size == @answer.marks.size
       and every j, mark in sheet.marks { (mark == :open) == (@answer.marks[j] == :open) })
 
-  sheet == @answer
+  sheet.with_unmarked_shut() == @answer
+}
+
+// A solved street shows its unmarked hydrants as shut.
+pub fn Puzzle.as_shown(self, written: Sheet) -> Sheet {
+  claim result == if @is_solved_by(written) { @answer } else { written }
+
+  // Nothing is written or opened for the player, and none of their marks is overruled.
+  claim result.flows == written.flows and result.extends(written)
+  claim every j, mark in result.marks { (mark == :open) == (written.marks[j] == :open) }
+
+  if @is_solved_by(written) { written.with_unmarked_shut() } else { written }
 }

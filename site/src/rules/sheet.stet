@@ -37,6 +37,13 @@ pub fn Sheet.is_complete(self) -> Bool {
   @flows.all(flow => flow is not none) and @marks.all(mark => mark != :unmarked)
 }
 
+pub fn Sheet.with_unmarked_shut(self) -> Sheet {
+  Sheet {
+    flows: @flows,
+    marks: @marks.map(mark => if mark == :unmarked { Mark.shut } else { mark }),
+  }
+}
+
 pub fn Sheet.is_sized_for(self, street: Street) -> Bool {
   @flows.size == street.pipes.size and @marks.size == street.junctions.size
 }
