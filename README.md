@@ -56,6 +56,7 @@ the page does this:
 - Digits and arrows write on the highlighted pipe, or else on the one that has the focus. The
   highlight goes when the focus moves to a junction or a hydrant. A hint highlights a wrong pipe.
 - A solved street takes no more writing until you undo or start over, and stays ticked in the list.
+  A saved sheet that's solved but has no tick gets one when it's opened.
 - Two tabs on one street share its sheet, and a change in one clears the other's Undo. A tab that
   was asleep catches up at its next move.
 - A saved sheet that's damaged is passed over, and the other streets keep theirs.

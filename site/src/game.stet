@@ -71,6 +71,9 @@ task follow_other_tabs {
 fn catch_up() {
   notebook.read_again()
   if @saved_sheet != @written { begin_with(@saved_sheet) }
+
+  // A sheet that was saved when every hydrant had to be marked can be solved and have no tick.
+  if @is_solved and not notebook.has_solved(@place) { notebook.tick(@place) }
 }
 
 // These vars change together, so that the page never draws one street with another's sheet.

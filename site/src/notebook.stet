@@ -46,6 +46,11 @@ pub fn has_solved(place: Place) -> Bool { @saved.value.solved.has(place.slug()) 
 // A tab that's frozen, or in the back/forward cache, doesn't hear what other tabs save.
 pub fn read_again() { @saved.read_again() }
 
+pub fn tick(place: Place) {
+  slug = place.slug()
+  @saved.change(book => if not book.solved.has(slug) { book.solved.push(slug) })
+}
+
 pub fn keep(place: Place, sheet: Sheet, is_solved: Bool) {
   slug = place.slug()
   @saved.change(book => {

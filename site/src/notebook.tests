@@ -1,4 +1,4 @@
-import test_tabs { open_blank_tab, open_tab }
+import test_tabs { css, open_blank_tab, open_tab }
 import ./helpers { hydrant, pipe, state_of, text_of, write }
 
 with test_tabs
@@ -98,6 +98,41 @@ test "a tab that slept through another's work doesn't write over it" {
   tab.press_in(pipe("B1–C1"), "1")
   tab.reload()
   expect state_of(tab, pipe("A1–B1")) == "8 east" and state_of(tab, pipe("B1–C1")) == "1 east"
+}
+
+// Meter Row, as it was saved when its innocent A2 still had to be marked.
+const earlier_save = `{"sheets":{"meter-row":{"flows":[7,5,5,1,2,1],`
+  + `"marks":["shut","shut","open","unmarked","shut","shut"]}},"solved":[],"latest":"narrow-way"}`
+
+test "an earlier save with just its open hydrant marked opens as solved, and is ticked for good" {
+  tab = open_blank_tab()
+  tab.store(:local, key, earlier_save)
+  if each(true, false) {
+    tab.visit("/?street=meter-row")
+  } else {
+    tab.visit("/")
+    for target in ["Streets", "Meter Row"] { tab.click(target) }
+  }
+
+  expect tab.count(css(".fountain")) == 1 and state_of(tab, hydrant("A2")) == "shut"
+  tab.click("Streets")
+  expect text_of(tab, "a.solved") == "2. Meter Row"
+
+  // Looking at a street isn't writing on it, so the latest is as it was.
+  tab.visit("/")
+  expect tab.address() == "/?street=narrow-way"
+  tab.visit("/?street=meter-row")
+  for target in ["Start over", "Streets"] { tab.click(target) }
+  expect text_of(tab, "a.solved") == "2. Meter Row"
+}
+
+test "it still opens as solved when there's no room to save its tick" {
+  tab = open_blank_tab()
+  tab.store(:local, key, earlier_save)
+  tab.set_storage_full(true)
+  tab.visit("/?street=meter-row")
+  tab.click("Streets")
+  expect tab.count(css(".fountain")) == 1 and text_of(tab, "a.solved") == "2. Meter Row"
 }
 
 type Move = write | erase | mark | undo | redo | start_over | take_hint
