@@ -1,6 +1,12 @@
 // What a short window shows without scrolling.
+import json
 import test_tabs { BoundingBox, BrowserTab, css, open_tab }
-import ./helpers { pipe }
+import ./helpers { junction, pipe, text_of }
+import ./labels { pipe_name }
+import ./rules/sheet { Mark, Sheet }
+import ./town/builder { Scale }
+import ./town/places { Place }
+import ./town/round { stops }
 
 with test_tabs
 
@@ -44,4 +50,115 @@ test "a short window shows the whole map and a hint's explanation" {
   expect tab.texts(css("#advice :is(strong, button)"))
     == ["So A3–A4 carries 3 south.", "Write it in"]
   expect_in_view(tab, size, "#advice")
+}
+
+// Puts a sheet on the page, as another tab would.
+fn hand_over(tab: BrowserTab, place: Place, sheet: Sheet) {
+  tab.store(
+    :local,
+    "where-the-water-went",
+    `{"sheets":{"` + place.slug() + `":` + json.encode(sheet) + `}}`,
+  )
+}
+
+// The round, and each size of numbered street with its longest name.
+const every_shape: List<Place> =
+  List.filled_by(stops.size, i => Place.stop(i)) + Scale.all.map(scale => Place.numbered(scale, 8))
+
+test "on every street, a short window shows the board with each note that's called up" {
+  set_time_limit(120s)
+  (place, size) = (each(every_shape), each(short_windows))
+  puzzle = place.load()
+  tab = open_tab("/?street={place.slug()}")
+  tab.resize(size.0, size.1)
+  for _ in ["asks", "explains"] {
+    tab.press("h")
+    expect_in_view(tab, size, "#advice")
+  }
+
+  blank = puzzle.street.pipes.find_where(it => it.meter is none) else panic("all are metered")
+  tab.click(pipe(pipe_name(puzzle.street, blank)))
+  expect_in_view(tab, size, "#pad")
+  tab.press(if puzzle.answer.flows[blank] == 0 { "1" } else { "0" })
+  tab.click("Hint")
+  expect tab.is_visible("Erase it")
+  expect_in_view(tab, size, "#advice, #pad")
+  tab.click(junction("B2"))
+  expect_in_view(tab, size, "#tally")
+
+  hand_over(tab, place, puzzle.answer)
+  expect_in_view(tab, size, "#report")
+  tab.click(junction("B2"))
+  expect_in_view(tab, size, "#report, #tally")
+}
+
+table Call | note: Str {
+  pad      | "#pad"
+  hint     | "#advice"
+  tally    | "#tally"
+}
+
+fn call_up(tab: BrowserTab, call: Call) {
+  match call {
+    :pad => tab.click(pipe("B3–C3"))
+    :hint => tab.click("Hint")
+    :tally => tab.click(junction("E1"))
+  }
+}
+
+test "the latest note is in view, whatever was called up before and however far it was scrolled" {
+  set_time_limit(120s)
+  (size, earlier) = (each(short_windows), each(Call.all))
+  tab = open_tab("/?street=heatwave-hill")
+  tab.resize(size.0, size.1)
+  for latest in Call.all {
+    call_up(tab, earlier)
+    tab.scroll_by(css(".notes"), 0.0, 2000.0)
+    call_up(tab, latest)
+    expect_in_view(tab, size, latest.note)
+  }
+}
+
+// The next two were the wordiest that a random search found.
+test "a short window shows a hint that corrects four marks" {
+  size = each(short_windows)
+  tab = open_tab("/?street=heatwave-hill")
+  tab.resize(size.0, size.1)
+  hand_over(tab, Place.stop(11), Sheet {
+    flows: [
+      none, none, 3, 2, none, none, -1, none, none, 4, -3, none, 1, none, -8, none, none, none, 3,
+      none, none, 1, none, 0, none, none, none,
+    ],
+    marks: List.filled(20, Mark.shut),
+  })
+
+  for button in ["Hint", "Explain"] { tab.click(button) }
+  expect text_of(tab, "#advice p").starts_with("Without your marks on hydrants A2, B2, D3 and E3,")
+  expect_in_view(tab, size, "#advice")
+}
+
+test "and a tally with eleven warnings of a loop" {
+  set_time_limit(120s)
+  tab = open_tab("/?street=heatwave-hill")
+  hand_over(tab, Place.stop(11), Sheet {
+    ..Sheet(Place.stop(11).load().street),
+    flows: [
+      1, 1, 1, 1, -1, none, 1, none, -1, -1, -3, -1, 1, none, -8, none, 1, -1, none, -1, none, 1,
+      none, -1, -1, -1, 1,
+    ],
+  })
+
+  for name in "A1 C1 E1 B2 D2 A3 C3 E3 B4 D4".words() { tab.click(junction(name)) }
+  expect tab.texts(css("#tally p")).count(it => it.ends_with("closing a loop.")) == 11
+  for size in short_windows {
+    tab.resize(size.0, size.1)
+    expect_in_view(tab, size, "#tally")
+  }
+}
+
+test "an upright phone and a large window give the map all the room that they have" {
+  (size, width) = each(((360, 700), 340), ((390, 844), 370), ((1280, 800), 759))
+  tab = open_tab("/?street=heatwave-hill")
+  tab.resize(size.0, size.1)
+  expect tab.bounding_box(css("#map")).width.floor() == F64(width)
 }
