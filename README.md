@@ -57,6 +57,9 @@ the page does this:
   highlight goes when the focus moves to a junction or a hydrant. A hint highlights a wrong pipe.
 - A solved street takes no more writing until you undo or start over, and stays ticked in the list.
   A saved sheet that's solved but has no tick gets one when it's opened.
+- In a short window, such as 800 by 600 or a phone on its side, the notes stand beside the map and
+  scroll by themselves. The whole map and its tools stay in view, and so does the pad, hint, tally or
+  report that was last called up. Older notes may have to be scrolled to.
 - Two tabs on one street share its sheet, and a change in one clears the other's Undo. A tab that
   was asleep catches up at its next move.
 - A saved sheet that's damaged is passed over, and the other streets keep theirs.
@@ -121,6 +124,9 @@ that a meter is within its pipe's capacity, are checked at run time.
   that the street is solved just when the pipes and open hydrants on the map are right, and just when
   every junction is ticked and no loop is lit. These are checked after every event of every page test.
 - A tally's two subtotals, "Arrives" and "Goes", and the order in which a hydrant's marks turn.
+- That the board and the latest note fit in 800 by 600 and in 844 by 390. That's measured on the
+  twelve streets and a numbered one of each size, and for the wordiest hint and tally that a search
+  found.
 - All that the page draws and says, including the sentences that a hint's verdict and totals are put
   into, as well as the gestures, the keys, Undo and saving. How the spray looks was only checked in
   still pictures.

@@ -32,3 +32,79 @@ main { display: flex; gap: 2rem; align-items: start; justify-content: center }
   main { flex-direction: column; align-items: center; gap: 0.75rem }
   .notes { width: min(100%, 36rem) }
 }
+
+/* A short window has the board and the notes side by side, and only the notes scroll. This restyles
+   the other files' parts too, so that what counts as short is said once. */
+@media (orientation: landscape) and (width >= 35rem) and ((width <= 56rem) or (height <= 40rem)) {
+  .page {
+    /* The window's height, less all that's above and below the map. */
+    --map-height: calc(100dvh - 9.25rem);
+
+    display: grid;
+    grid-template:
+      "masthead masthead" auto
+      "board notes" minmax(0, 1fr) / minmax(0, 1fr) min(45%, 26rem);
+    gap: 0 0.6rem;
+    height: 100dvh;
+    padding: 0.25rem max(0.25rem, 50% - 34rem) 0 max(0.75rem, 50% - 34rem);
+  }
+  .masthead { grid-area: masthead; margin: 0 }
+  h1 { font-size: 1.5rem }
+  main { display: contents }
+
+  main :global(.board) {
+    grid-area: board;
+    justify-self: center;
+    width: min(100%, max(var(--map-height) * var(--shape), 25rem));
+  }
+  main :global(.frame) { max-width: calc(var(--map-height) * var(--shape)); margin-inline: auto }
+  main :global(.signpost) { gap: 0; height: 2.75rem; margin-bottom: 0.5rem }
+  main :global(.signpost h2) {
+    padding-inline: 0.75rem;
+    font-size: 0.9rem;
+    line-height: 1.1;
+    letter-spacing: 0;
+  }
+  main :global(.gauges) {
+    flex-wrap: nowrap;
+    height: 2rem;
+    margin-top: 0.4rem;
+    font-size: 0.85rem;
+    line-height: 1.15;
+  }
+  main :global(#draw) { flex: none }
+
+  .notes {
+    grid-area: notes;
+    gap: 0.4rem;
+    width: auto;
+    padding: 0.2rem 0.4rem 0.4rem;
+    overflow-y: auto;
+    font-size: 0.875rem;
+  }
+  .notes :global(.note) { flex: none; gap: 0.3rem; min-height: 0; padding: 0.5rem 0.7rem }
+  .notes :global(#report) { gap: 0.4rem; padding: 0.7rem; font-size: inherit }
+  .notes :global(#report h3) { font-size: 1.3rem }
+
+  /* A hint puts the pad away, and a circle puts away both. So this order has the latest first. */
+  .notes :global(#pad:not(.idle)) { order: -1 }
+  .notes :global(.note.idle) { order: 1 }
+
+  /* A tally can have a dozen sentences, so they run on. */
+  .notes :global(.remarks) { display: block; font-size: 0.8125rem; line-height: 1.3 }
+  .notes :global(.remarks p) { display: inline; line-height: inherit }
+  .notes :global(.remarks p)::after { content: " " }
+
+  /* On a phone, the masthead moves over the notes to leave the map the whole height. */
+  @media (height <= 28rem) {
+    .page {
+      --map-height: calc(100dvh - 6rem);
+
+      grid-template-areas: "board masthead" "board notes";
+      grid-template-columns: minmax(0, 1fr) clamp(45%, 100% - 24.5rem, 50%);
+    }
+    .masthead { margin-left: 0.4rem }
+    h1 { font-size: clamp(1rem, 2.5vw, 1.25rem) }
+    .wide-only { display: none }
+  }
+}

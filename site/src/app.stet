@@ -55,7 +55,14 @@ view Masthead() {
 }
 
 view Notes() {
-  <div class="notes" tabindex="-1">
+  // In a short window the notes scroll by themselves, and the latest one is at the top.
+  task show_latest {
+    restart on game.notes_called
+
+    Window.scroll("notes", 0, 0)
+  }
+
+  <div class="notes" id="notes" tabindex="-1">
     if game.is_solved {
       <Report/>
     } else {

@@ -23,6 +23,9 @@ var circled: List<Size> = []
 pub var hint: Hint? = none
 pub var is_hint_explained = false
 
+// This goes up whenever a note is called up or put away, even one that's already on show.
+pub var notes_called = 0
+
 pub live street = @puzzle.street
 pub live is_solved = @puzzle.is_solved_by(@written)
 pub live sheet = @puzzle.as_shown(@written)
@@ -109,6 +112,7 @@ pub fn draw_circle(junctions: [Size]) {
   @circled = junctions
   @hint = none
   @selected = none
+  @notes_called += 1
 }
 
 pub fn toggle_circled(junction: Size) {
@@ -117,7 +121,9 @@ pub fn toggle_circled(junction: Size) {
 }
 
 pub fn select(pipe: Size) {
-  if not @is_solved { @selected = pipe }
+  if @is_solved { return }
+  @selected = pipe
+  @notes_called += 1
 }
 
 pub fn deselect() { @selected = none }

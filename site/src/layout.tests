@@ -1,6 +1,6 @@
 // What a short window shows without scrolling.
 import json
-import test_tabs { BoundingBox, BrowserTab, css, open_tab }
+import test_tabs { BoundingBox, BrowserTab, css, open_blank_tab, open_tab }
 import ./helpers { junction, pipe, text_of }
 import ./labels { pipe_name }
 import ./rules/sheet { Mark, Sheet }
@@ -11,6 +11,15 @@ import ./town/round { stops }
 with test_tabs
 
 const short_windows = [(800, 600), (844, 390)]
+
+// Buttons are larger on a touch screen, which makes that the tighter fit.
+fn open_street(slug: Str, size: (Int, Int), has_touch: Bool = true) -> BrowserTab {
+  tab = open_blank_tab()
+  if has_touch { tab.add_touch_screen() }
+  tab.resize(size.0, size.1)
+  tab.visit("/?street={slug}")
+  tab
+}
 
 fn encloses(outer: BoundingBox, inner: BoundingBox) -> Bool {
   outer.x <= inner.x
@@ -34,8 +43,7 @@ fn expect_in_view(tab: BrowserTab, size: (Int, Int), notes: Str) {
 
 test "a short window shows the whole map and the widest pad" {
   size = each(short_windows)
-  tab = open_tab("/?street=ledger-square")
-  tab.resize(size.0, size.1)
+  tab = open_street("ledger-square", size, has_touch: each(false, true))
   tab.click(pipe("A2–B2"))
   expect tab.count(css("#pad .amounts button")) == 18
   expect tab.texts(css("#pad header button")) == ["0, dry", "Erase"]
@@ -44,8 +52,7 @@ test "a short window shows the whole map and the widest pad" {
 
 test "a short window shows the whole map and a hint's explanation" {
   size = each(short_windows)
-  tab = open_tab("/?street=heatwave-hill")
-  tab.resize(size.0, size.1)
+  tab = open_street("heatwave-hill", size, has_touch: each(false, true))
   for button in ["Hint", "Explain"] { tab.click(button) }
   expect tab.texts(css("#advice :is(strong, button)"))
     == ["So A3–A4 carries 3 south.", "Write it in"]
@@ -69,8 +76,7 @@ test "on every street, a short window shows the board with each note that's call
   set_time_limit(120s)
   (place, size) = (each(every_shape), each(short_windows))
   puzzle = place.load()
-  tab = open_tab("/?street={place.slug()}")
-  tab.resize(size.0, size.1)
+  tab = open_street(place.slug(), size)
   for _ in ["asks", "explains"] {
     tab.press("h")
     expect_in_view(tab, size, "#advice")
@@ -109,8 +115,7 @@ fn call_up(tab: BrowserTab, call: Call) {
 test "the latest note is in view, whatever was called up before and however far it was scrolled" {
   set_time_limit(120s)
   (size, earlier) = (each(short_windows), each(Call.all))
-  tab = open_tab("/?street=heatwave-hill")
-  tab.resize(size.0, size.1)
+  tab = open_street("heatwave-hill", size)
   for latest in Call.all {
     call_up(tab, earlier)
     tab.scroll_by(css(".notes"), 0.0, 2000.0)
@@ -122,8 +127,7 @@ test "the latest note is in view, whatever was called up before and however far 
 // The next two were the wordiest that a random search found.
 test "a short window shows a hint that corrects four marks" {
   size = each(short_windows)
-  tab = open_tab("/?street=heatwave-hill")
-  tab.resize(size.0, size.1)
+  tab = open_street("heatwave-hill", size)
   hand_over(tab, Place.stop(11), Sheet {
     flows: [
       none, none, 3, 2, none, none, -1, none, none, 4, -3, none, 1, none, -8, none, none, none, 3,
@@ -139,7 +143,8 @@ test "a short window shows a hint that corrects four marks" {
 
 test "and a tally with eleven warnings of a loop" {
   set_time_limit(120s)
-  tab = open_tab("/?street=heatwave-hill")
+  size = each(short_windows)
+  tab = open_street("heatwave-hill", size)
   hand_over(tab, Place.stop(11), Sheet {
     ..Sheet(Place.stop(11).load().street),
     flows: [
@@ -150,10 +155,7 @@ test "and a tally with eleven warnings of a loop" {
 
   for name in "A1 C1 E1 B2 D2 A3 C3 E3 B4 D4".words() { tab.click(junction(name)) }
   expect tab.texts(css("#tally p")).count(it => it.ends_with("closing a loop.")) == 11
-  for size in short_windows {
-    tab.resize(size.0, size.1)
-    expect_in_view(tab, size, "#tally")
-  }
+  expect_in_view(tab, size, "#tally")
 }
 
 test "an upright phone and a large window give the map all the room that they have" {

@@ -22,3 +22,5 @@ dl > div:first-child {
   border-bottom: 1.5px solid var(--ink);
   font-weight: 700;
 }
+
+.remarks { display: contents }

@@ -26,8 +26,10 @@ pub view Tally() {
         </button>
       </header>
       <Sums totals={game.totals}/>
-      for sentence in loose_ends(game.totals, game.street.draw) { <p>{sentence}</p> }
-      for sentence in loop_notes(game.street, game.sheet, game.circle) { <p>{sentence}</p> }
+      <div class="remarks">
+        for sentence in loose_ends(game.totals, game.street.draw) { <p>{sentence}</p> }
+        for sentence in loop_notes(game.street, game.sheet, game.circle) { <p>{sentence}</p> }
+      </div>
     }
   </section>
 }
