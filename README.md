@@ -6,7 +6,7 @@ Work out what every pipe carries, and which hydrants someone has opened.
 
 - **Write on a pipe** by picking it and then a direction and amount, or by dragging its tag the way
   the water runs. Digits and arrow keys work too.
-- **Pick a hydrant** to mark it open, and again to mark it shut. Only the open ones have to be marked.
+- **Pick a hydrant** to mark it open, and again to mark it shut. Only the open ones need a mark.
 - **Draw a ring** round any junctions, or pick them one by one, to total what crosses their boundary.
 - **Ask for a hint.** It circles a boundary and asks a question, and explains only if you ask again.
 
@@ -18,18 +18,6 @@ The page is written in Stet, whose pages are experimental. It has only been trie
     stet run --watch                  # serves the page, and needs Node 22.15 or later
     stet prove --thorough
     stet test --thorough --scripts    # needs Chromium
-
-## Questions for the owner
-
-1. **May a hint rest on a lucky guess?** It does now. On a fresh Ledger Square, guess that B3 is
-   shut, and the hint opens B1 and A3, though but for that guess its boundary would balance with any
-   two. It also checks pipes against the answer, so hints can be used to try guesses. The stricter
-   reading of rule 4 is to argue only from what follows from the clues.
-2. **Should Start over ask first?** It doesn't, since Undo brings the sheet back. But Undo is gone
-   after a reload, a visit to another street, or a change to this one in another tab.
-3. **Is the browser's ordinary storage enough?** A browser that's killed can lose a minute of moves,
-   and of two tabs that save within a few milliseconds, one can lose its move. Safer storage would
-   mean moving what people have saved.
 
 ## The rules
 
@@ -48,7 +36,7 @@ the page does this:
   Undo takes back that move, and they're unmarked again.
 - Until the street is solved, an unmarked hydrant is undecided for a junction's tick, the tally and
   the hints.
-- A hint reasons from the clues and from what you've written correctly, even if that was a guess.
+- A hint may rest on the clues and on whatever you've written correctly, even if that was a guess.
 - A hint points out a wrong pipe first, by comparing it with the answer. It never does that for a
   hydrant, since that would break rule 4. A wrong mark is passed over until a boundary settles it.
   The explanation then names the marks that its figures leave out. The tally always counts them.
@@ -57,11 +45,15 @@ the page does this:
   highlight goes when the focus moves to a junction or a hydrant. A hint highlights a wrong pipe.
 - A solved street takes no more writing until you undo or start over, and stays ticked in the list.
   A saved sheet that's solved but has no tick gets one when it's opened.
+- Start over doesn't ask first, since Undo brings the sheet back. Undo is gone after a reload, a
+  visit to another street, or a change to this one in another tab.
 - In a short window, such as 800 by 600 or a phone on its side, the notes stand beside the map and
   scroll by themselves. The whole map and its tools stay in view, and so does the pad, hint, tally or
   report that was last called up. Older notes may have to be scrolled to.
 - Two tabs on one street share its sheet, and a change in one clears the other's Undo. A tab that
   was asleep catches up at its next move.
+- Sheets are kept in the browser's ordinary storage. A browser that's killed can lose a minute of
+  moves, and of two tabs that save within a few milliseconds, one can lose its move.
 - A saved sheet that's damaged is passed over, and the other streets keep theirs.
 
 ## What's proved
