@@ -49,7 +49,7 @@ the page does this:
   visit to another street, or a change to this one in another tab.
 - In a short window, such as 800 by 600 or a phone on its side, the notes stand beside the map and
   scroll by themselves. The whole map and its tools stay in view, and so does the pad, hint, tally or
-  report that was last called up. Older notes may have to be scrolled to.
+  report that was last called up. What's under it, such as a long hint's tally, may need a scroll.
 - Two tabs on one street share its sheet, and a change in one clears the other's Undo. A tab that
   was asleep catches up at its next move.
 - Sheets are kept in the browser's ordinary storage. A browser that's killed can lose a minute of
