@@ -6,6 +6,7 @@ Work out what every pipe carries, and which hydrants someone has opened.
 
 - **Write on a pipe** by picking it and then a direction and amount, or by dragging its tag the way
   the water runs. Digits and arrow keys work too.
+- **Pencil in what a pipe might carry,** such as 8 to 9 west, with the pad's bottom row or the P key.
 - **Pick a hydrant** to mark it open, and again to mark it shut. Only the open ones need a mark.
 - **Draw a ring** round any junctions, or pick them one by one, to total what crosses their boundary.
 - **Ask for a hint.** It circles a boundary and asks a question, and explains only if you ask again.
@@ -36,13 +37,16 @@ the page does this:
   Undo takes back that move, and they're unmarked again.
 - Until the street is solved, an unmarked hydrant is undecided for a junction's tick, the tally and
   the hints.
+- Once every pipe is written, the page says "Now mark the open hydrants." if any hydrant is unmarked,
+  but gives the count instead while a junction is over or short.
 - A hint may rest on the clues and on whatever you've written correctly, even if that was a guess.
 - A hint points out a wrong pipe first, by comparing it with the answer. It never does that for a
   hydrant, since that would break rule 4. A wrong mark is passed over until a boundary settles it.
   The explanation then names the marks that its figures leave out. The tally always counts them.
 - A drag from a tag writes on its pipe, unless it goes round a building and so becomes a ring.
 - Digits and arrows write on the highlighted pipe, or else on the one that has the focus. The
-  highlight goes when the focus moves to a junction or a hydrant. A hint highlights a wrong pipe.
+  highlight goes when the focus moves to a junction or a hydrant. A hint highlights a wrong pipe
+  or range.
 - A solved street takes no more writing until you undo or start over, and stays ticked in the list.
   A saved sheet that's solved but has no tick gets one when it's opened.
 - Start over doesn't ask first, since Undo brings the sheet back. Undo is gone after a reload, a
@@ -54,7 +58,38 @@ the page does this:
   was asleep catches up at its next move.
 - Sheets are kept in the browser's ordinary storage. A browser that's killed can lose a minute of
   moves, and of two tabs that save within a few milliseconds, one can lose its move.
-- A saved sheet that's damaged is passed over, and the other streets keep theirs.
+- A saved sheet that's damaged is passed over, and the other streets keep theirs. If only its
+  ranges are damaged, it opens without them.
+
+### Ranges
+
+- A blank pipe can have one pencilled range within its capacity. Both ends are included, and may be
+  equal. The whole capacity is the same as no range, so pencilling it rubs out what was there.
+- A pencilled pipe is still blank. Pencilling never writes on a pipe, marks a hydrant or solves a
+  street.
+- Any amount can still be written, which covers the range until it's erased. A covered range counts
+  for nothing, and can't be changed or rubbed out.
+- On the pad, one press pencils just a direction, which is from 1 up to the capacity. After "Range",
+  the next two amounts are a range's ends, in either order, and then the pad writes again. Picking
+  anything on the map, or any change to the sheet, gives up a range that's half made.
+- P does what "Range" does. An arrow then says which way the digits go, the same arrow twice pencils
+  just that direction, and Backspace rubs out. With no arrow, digits go the way that the pipe's range
+  does, or else east or south.
+- Each change to a range is one step of Undo, and Start over clears them all. They're saved with the
+  sheet, and shared between tabs.
+- A range that excludes 0 is one-way. It counts as water running that way, so a loop of written
+  water and one-way ranges is lit.
+- A blank pipe's *possible amounts* are those in its range, or else its capacity, that wouldn't
+  close a loop with the written water and one-way ranges. Each pipe is taken by itself.
+- Where ranges narrow the least or the most that a boundary's blank pipes could bring in all, the
+  tally gives both, unless one of those pipes has no possible amount. Its other figures, and its
+  warnings of a loop, take no account of ranges.
+- The tally says "This boundary can't balance." exactly when no choice of those pipes' possible
+  amounts, and of open or shut for its unmarked hydrants, balances it, even on a sheet with no
+  ranges. Where nothing is left to settle, it says just that. It never looks at the answer.
+- After a wrong pipe, a hint points out a range that excludes its pipe's true amount, and taking it
+  rubs out just that range. Any other hint is the one that the sheet would get with no ranges, and
+  taking it keeps them all.
 
 ## What's proved
 
