@@ -50,14 +50,17 @@ view Tools() {
 
 view Gauges() {
   live balanced = game.standings.count(standing => standing == :balanced)
+  live is_any_out = game.standings.any(standing => standing is :over(_) | :short(_))
 
   <div class="gauges">
     <p id="draw">"An open hydrant draws " <strong>"{game.street.draw}"</strong></p>
     <p id="progress" role="status" class.looping={not game.looping_pipes.is_empty()}>
       if not game.looping_pipes.is_empty() {
         "Water can't flow around a closed loop."
-      } else if not game.sheet.flows.has(none) and game.sheet.marks.has(:unmarked) {
-        "Now mark each hydrant open or shut."
+      } else if not game.sheet.flows.has(none)
+          and game.sheet.marks.has(:unmarked)
+          and not @is_any_out {
+        "Now mark the open hydrants."
       } else {
         "{@balanced} of {game.standings.size} balanced"
       }

@@ -1,5 +1,5 @@
 import test_tabs { css, open_tab }
-import ./helpers { hydrant, junction, pipe, state_of, text_of, write }
+import ./helpers { hydrant, junction, pipe, state_of, text_of, write, write_meter_row }
 
 with test_tabs
 
@@ -141,4 +141,21 @@ test "wherever Tab has got to, a digit writes on the pipe that has the focus and
   }
 
   expect tab.is_focused(junction("C2"))
+}
+
+test "the page asks for the open hydrants only while no junction is over or short" {
+  tab = open_tab("/?street=meter-row")
+  write_meter_row(tab, last: "1 west")
+  expect text_of(tab, "#progress") == "2 of 6 balanced"
+  tab.click("1 east")
+  expect text_of(tab, "#progress") == "Now mark the open hydrants."
+}
+
+test "it gives the count when it's a mark that leaves a junction over or short" {
+  (clicks, name, standing) = each((1, "A2", "3 short"), (2, "C1", "3 over"))
+  tab = open_tab("/?street=meter-row")
+  for _ in 0..clicks { tab.click(hydrant(name)) }
+  write_meter_row(tab)
+  expect state_of(tab, junction(name)) == standing
+  expect text_of(tab, "#progress") == "4 of 6 balanced"
 }

@@ -8,7 +8,7 @@ with test_tabs
 test "the street erupts once the last mark is made, and a stray touch can't spoil it" {
   tab = open_tab("/?street=tap-lane")
   write_tap_lane(tab)
-  expect text_of(tab, "#progress") == "Now mark each hydrant open or shut."
+  expect text_of(tab, "#progress") == "Now mark the open hydrants."
   expect tab.count(css(".fountain")) == 0
   tab.click(hydrant("B2"))
   expect text_of(tab, "#report p")
