@@ -13,6 +13,8 @@
   --water: #2aa3e6;
   --deep-water: #1268b3;
   --chalk: #7a3fc4;
+  --graphite: #3b3a36;
+  --scrap: #e4f3d8;
   --trouble: #c62f2a;
 }
 

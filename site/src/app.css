@@ -90,6 +90,10 @@ main { display: flex; gap: 2rem; align-items: start; justify-content: center }
   .notes :global(#pad:not(.idle)) { order: -1 }
   .notes :global(.note.idle) { order: 1 }
 
+  /* A hint that highlights a pipe has to fit under that pipe's pad. */
+  .notes :global(.correction) { display: flex; gap: 0.5rem; justify-content: space-between }
+  .notes :global(.correction footer) { flex: none }
+
   /* A tally can have a dozen sentences, so they run on. */
   .notes :global(.remarks) { display: block; font-size: 0.8125rem; line-height: 1.3 }
   .notes :global(.remarks p) { display: inline; line-height: inherit }

@@ -8,6 +8,7 @@ import ./rules/ledger { Ledger }
 import ./rules/loops { find_loop }
 import ./rules/sheet { Sheet }
 import ./rules/street { Flow }
+import ./rules/worksheet { Range, Worksheet }
 import ./town/places { Place }
 
 live addressed = Place.from_slug(router.query("street") else "")
@@ -15,9 +16,9 @@ live addressed = Place.from_slug(router.query("street") else "")
 pub var place = @addressed else notebook.latest else Place.stop(0)
 var puzzle = @place.load()
 
-// The sheet as the player left it, which is what's saved and undone. The page draws `sheet`.
-var written = notebook.sheet_for(@place, @puzzle.street)
-var steps = history.History<Sheet>.new()
+// The worksheet as the player left it, which is what's saved and undone. The page draws `work`.
+var written = notebook.work_for(@place, @puzzle.street)
+var steps = history.History<Worksheet>.new()
 pub var selected: Size? = none
 var circled: List<Size> = []
 pub var hint: Hint? = none
@@ -27,22 +28,23 @@ pub var is_hint_explained = false
 pub var notes_called = 0
 
 pub live street = @puzzle.street
-pub live is_solved = @puzzle.is_solved_by(@written)
-pub live sheet = @puzzle.as_shown(@written)
+pub live is_solved = @puzzle.is_solved_by(@written.sheet)
+pub live sheet = @puzzle.as_shown(@written.sheet)
+pub live work = Worksheet { ..@written, sheet: @sheet }
 pub live standings = List.filled_by(@street.junctions.size, j => standing_at(@street, @sheet, j))
 pub live looping_pipes = find_loop(@street, @sheet) else []
 pub live circle = List.filled_by(@street.junctions.size, junction => @circled.has(junction))
 pub live open_hydrants = @street.all_junctions().filter(j => @sheet.marks[j] == :open)
-pub live is_untouched = @sheet == Sheet(@street)
+pub live is_untouched = @work == Worksheet(Sheet(@street))
 pub live can_undo = @steps.can_undo()
 pub live can_redo = @steps.can_redo()
 pub live totals = Ledger.of(@street, @sheet, @circle)
 
-live saved_sheet = notebook.sheet_for(@place, @street)
+live saved_work = notebook.work_for(@place, @street)
 
 // The proofs in rules/ only help if the page hands them the right values, so page tests check these
 // after every event.
-tested claim @sheet.fits(@street)
+tested claim @work.fits(@street)
 tested claim if @hint is not none { @hint == find_hint(@puzzle, @sheet) }
 tested claim if @hint is some(:step(step)) { @circle == step.group }
 tested claim @totals.drawn == @street.draw * @open_hydrants.count(junction => @circle[junction])
@@ -65,7 +67,7 @@ task follow_address {
 }
 
 task follow_other_tabs {
-  restart on @saved_sheet
+  restart on @saved_work
 
   catch_up()
 }
@@ -73,7 +75,7 @@ task follow_other_tabs {
 // Takes in what another tab has saved. The history is dropped, or Undo would erase that work.
 fn catch_up() {
   notebook.read_again()
-  if @saved_sheet != @written { begin_with(@saved_sheet) }
+  if @saved_work != @written { begin_with(@saved_work) }
 
   // A sheet that was saved when every hydrant had to be marked can be solved and have no tick.
   if @is_solved and not notebook.has_solved(@place) { notebook.tick(@place) }
@@ -83,24 +85,24 @@ fn catch_up() {
 fn go_to(take next: Place) {
   @place = next
   @puzzle = @place.load()
-  begin_with(@saved_sheet)
+  begin_with(@saved_work)
 }
 
-fn begin_with(take first: Sheet) {
+fn begin_with(take first: Worksheet) {
   @written = first
   @steps.clear()
   put_away()
 }
 
 // Every change that the player makes to the sheet comes through here.
-fn show(take next: Sheet) {
+fn show(take next: Worksheet) {
   @written = next
   @hint = none
   if @is_solved { put_away() }
   notebook.keep(@place, @written, @is_solved)
 }
 
-fn change_to(take next: Sheet) {
+fn change_to(take next: Worksheet) {
   if next == @written { return }
   @steps.record(@written)
   show(next)
@@ -133,21 +135,33 @@ pub fn write(pipe: Size, flow: Flow?) {
   catch_up()
   if @is_solved { return }
   var next = @written
-  next.write(@street, pipe, flow)
+  next.sheet.write(@street, pipe, flow)
   change_to(next)
+}
+
+pub fn pencil(pipe: Size, range: Range?) {
+  catch_up()
+  var next = @written
+  next.pencil(@street, pipe, range)
+  change_to(next)
+}
+
+// A direction by itself means from 1 up to the capacity.
+pub fn pencil_direction(pipe: Size, sign: Flow) {
+  pencil(pipe, Range.between(sign, sign * @street.pipes[pipe].capacity))
 }
 
 pub fn turn_hydrant(junction: Size) {
   catch_up()
   if @is_solved { return }
   var next = @written
-  next.turn_hydrant(@street, junction)
+  next.sheet.turn_hydrant(@street, junction)
   change_to(next)
 }
 
 pub fn start_over() {
   catch_up()
-  change_to(Sheet(@street))
+  change_to(Worksheet(Sheet(@street)))
   put_away()
 }
 
@@ -179,6 +193,6 @@ pub fn ask_for_hint() {
 pub fn take_hint() {
   catch_up()
   shown = @hint else return
-  change_to(shown.taken(@written))
+  change_to(Worksheet { ..@written, sheet: shown.taken(@written.sheet) })
   put_away()
 }

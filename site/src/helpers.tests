@@ -45,3 +45,9 @@ pub fn write_meter_row(tab: BrowserTab, last: Str = "1 east") {
   write(tab, "A2–B2", "2 east")
   write(tab, "B2–C2", last)
 }
+
+// Pencils just a direction with the pad, as in `pencil_way(tab, "A1–B1", "west")`.
+pub fn pencil_way(tab: BrowserTab, name: Str, way: Str) {
+  tab.press_in(pipe(name), "enter")
+  tab.click("Pencil {way}")
+}

@@ -1,6 +1,7 @@
 // What the pieces of the map are called, on the page and by a screen reader.
 import ./rules/balance { Standing }
 import ./rules/street { Flow, Street }
+import ./rules/worksheet { Range }
 
 pub table Heading | degrees: Int {
   east            | 0
@@ -26,10 +27,32 @@ pub fn flow_words(street: Street, pipe: Size, flow: Flow?) -> Text {
   if amount == 0 { "dry" } else { "{amount.abs()} {heading_of(street, pipe, amount).name}" }
 }
 
-pub fn pipe_label(street: Street, pipe: Size, flow: Flow?) -> Text {
+// `back` is the word for amounts below 0, and `forth` for those above.
+pub fn span_words(least: Int, most: Int, back: Str, forth: Str) -> Text {
+  if least < 0 < most { return "{-least} {back} to {most} {forth}" }
+  if least < 0 { return "{-most} to {-least} {back}" }
+  if most > 0 { "{least} to {most} {forth}" } else { "0 to 0" }
+}
+
+test span_words {
+  7, 8, "west", "east"   => "7 to 8 east"
+  0, 1, "west", "east"   => "0 to 1 east"
+  -9, -8, "west", "east" => "8 to 9 west"
+  -5, 0, "west", "east"  => "0 to 5 west"
+  -2, 3, "west", "east"  => "2 west to 3 east"
+  0, 0, "west", "east"   => "0 to 0"
+}
+
+pub fn range_words(street: Street, pipe: Size, range: Range) -> Text {
+  (back, forth) = (heading_of(street, pipe, -1), heading_of(street, pipe, 1))
+  span_words(range.least, range.most, back.name, forth.name)
+}
+
+pub fn pipe_label(street: Street, pipe: Size, flow: Flow?, range: Range?) -> Text {
   kind = if street.pipes[pipe].meter is none { "Pipe" } else { "Meter" }
   capacity = street.pipes[pipe].capacity
-  "{kind} {pipe_name(street, pipe)}, holds {capacity}, {flow_words(street, pipe, flow)}"
+  label = "{kind} {pipe_name(street, pipe)}, holds {capacity}, {flow_words(street, pipe, flow)}"
+  if range is some(known) { "{label}, pencilled {range_words(street, pipe, known)}" } else { label }
 }
 
 pub fn standing_words(standing: Standing) -> Text {

@@ -1,5 +1,5 @@
 import test_tabs { css, open_blank_tab, open_tab }
-import ./helpers { hydrant, pipe, state_of, text_of, write }
+import ./helpers { hydrant, pencil_way, pipe, state_of, text_of, write }
 
 with test_tabs
 
@@ -135,7 +135,49 @@ test "it still opens as solved when there's no room to save its tick" {
   expect tab.count(css(".fountain")) == 1 and text_of(tab, "a.solved") == "2. Meter Row"
 }
 
-type Move = write | erase | mark | undo | redo | start_over | take_hint
+test "a covered range is saved too, and each street keeps its own" {
+  tab = open_tab("/?street=meter-row")
+  pencil_way(tab, "A1–B1", "west")
+  tab.click("7 east")
+  tab.visit("/?street=narrow-way")
+  expect state_of(tab, pipe("A1–B1")) == "blank"
+  pencil_way(tab, "A1–B1", "east")
+  tab.visit("/?street=meter-row")
+  write(tab, "A1–B1", "Erase")
+  expect state_of(tab, pipe("A1–B1")) == "pencilled 1 to 9 west"
+}
+
+test "a sheet that was saved before there were ranges opens with its pipes and marks" {
+  tab = open_blank_tab()
+  tab.store(:local, key, earlier_save.replace("7,5,5", "7,null,5"))
+  tab.visit("/?street=meter-row")
+  expect state_of(tab, pipe("A1–B1")) == "7 east" and state_of(tab, hydrant("C1")) == "open"
+  expect state_of(tab, pipe("B1–C1")) == "blank" and tab.count(css("#map .range")) == 0
+}
+
+test "damaged ranges are passed over, and their sheet and other streets' ranges are kept" {
+  tab = open_tab("/?street=tap-lane")
+  pencil_way(tab, "A1–B1", "east")
+  tab.visit("/?street=meter-row")
+  tab.press_in(pipe("A1–B1"), "7")
+  pencil_way(tab, "B1–C1", "east")
+  damaged = each(
+    `{"least":1,"most":7}`,
+    `{"least":1,"most":10}`,
+    `{"least":2,"most":1}`,
+    `{"least":-6,"most":6}`,
+    `"east"`,
+    `null,null`,
+  )
+  tab.store(:local, key, (tab.stored(:local, key) else "").replace(`{"least":1,"most":6}`, damaged))
+  tab.reload()
+  expect state_of(tab, pipe("A1–B1")) == "7 east" and state_of(tab, pipe("B1–C1")) == "blank"
+  tab.press_in(hydrant("A2"), "enter")
+  tab.visit("/?street=tap-lane")
+  expect state_of(tab, pipe("A1–B1")) == "pencilled 1 to 9 east"
+}
+
+type Move = write | erase | pencil | mark | undo | redo | start_over | take_hint
 
 // Gets a tab ready for any move, has another tab save `theirs`, and then tries the move. It returns
 // what's saved after that, and what the map shows after an Undo.
@@ -146,6 +188,7 @@ fn outcome_of(move: Move, theirs: Sheet, is_heard: Bool) -> (Text?, Text) {
 
   var book = Notebook {}
   book.sheets["meter-row"] = theirs
+  book.ranges["meter-row"] = [none, Range.between(3, 4), none, none, none, none]
   tab.store(:local, key, json.encode(book), is_heard: is_heard)
   match move {
     :write => {
@@ -153,6 +196,10 @@ fn outcome_of(move: Move, theirs: Sheet, is_heard: Bool) -> (Text?, Text) {
       tab.click("7 east")
     }
     :erase => tab.press_in(pipe("A1–A2"), "backspace")
+    :pencil => {
+      tab.focus(pipe("A1–B1"))
+      if tab.is_enabled("Pencil east") { tab.click("Pencil east") }
+    }
     :mark => tab.press_in(hydrant("A2"), "enter")
     :undo => tab.press("ctrl+z")
     :redo => tab.press("ctrl+shift+z")

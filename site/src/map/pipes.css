@@ -27,6 +27,11 @@
   paint-order: stroke;
 }
 
+.range rect { fill: var(--scrap); stroke: var(--graphite); stroke-width: 2; stroke-dasharray: 5 3.5 }
+.range path, .range text { fill: var(--graphite) }
+.range text { font-size: 27px; font-style: italic }
+.range + .capacity { font-size: 22px }
+
 .metered .arrow { fill: #f6c445; stroke: #7c5410; stroke-width: 3 }
 .metered .amount { fill: #442c03 }
 

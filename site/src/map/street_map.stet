@@ -100,13 +100,14 @@ view Corner(junction: Size) {
     if street.pipes[pipe].from != junction { continue }
     <Control
       data-pipe={pipe_name(street, pipe)}
-      aria-label={pipe_label(street, pipe, flow)}
+      aria-label={pipe_label(street, pipe, flow, game.work.range_on(pipe))}
       piece={:pipe(pipe)}
     >
       <Tag
         street={street}
         pipe={pipe}
         flow={pointer.shown_flow(pipe)}
+        range={game.work.range_on(pipe)}
         is_crossing={crosses(street, game.circle, pipe)}
       />
     </Control>

@@ -28,8 +28,10 @@ view WrongPipe(pipe: Size) {
   written = flow_words(game.street, pipe, game.sheet.flows[pipe])
 
   <h3><Icon name={icons.lightbulb}/>"Hint"</h3>
-  <p>"The street can't be solved with {pipe_name(game.street, pipe)} as {written}."</p>
-  <footer><button class="primary" on.click={game.take_hint()}>"Erase it"</button></footer>
+  <div class="correction">
+    <p>"The street can't be solved with {pipe_name(game.street, pipe)} as {written}."</p>
+    <footer><button class="primary" on.click={game.take_hint()}>"Erase it"</button></footer>
+  </div>
 }
 
 view Reasoning(step: Deduction) {

@@ -17,7 +17,12 @@
 }
 .choice[aria-pressed="true"] { background: var(--deep-water); color: #fff }
 
+footer button { flex: auto; padding-inline: 0.3rem }
+footer button:not(.ghost) { border: 1.5px dashed var(--graphite); background: var(--scrap) }
+.pencil { display: grid; color: var(--graphite); font-size: 1.35rem }
+.prompt { color: var(--graphite); font-size: 0.875rem; font-style: italic }
+
 /* The pad keeps its height, so that what's below it doesn't jump when a pipe is picked. */
 @media (width > 56rem) {
-  .note { min-height: 9.75rem }
+  .note { min-height: 13.75rem }
 }

@@ -1,7 +1,8 @@
-// The buttons that write on the selected pipe. Each gives a direction and an amount in one press.
+// The buttons that write on the selected pipe, each of which gives a direction and an amount in one
+// press, and those that pencil on it.
 import icons { Icon }
 import ../game
-import ../labels { flow_words, heading_of, pipe_name }
+import ../labels { flow_words, heading_of, pipe_name, range_words }
 import ../rules/street { Flow }
 
 pub view Pad() {
@@ -60,4 +61,37 @@ view Choices(pipe: Size) {
       }
     </div>
   }
+  <Pencils pipe={pipe}/>
+}
+
+view Pencils(pipe: Size) {
+  live is_written = game.sheet.flows[pipe] is not none
+  live range = game.work.range_on(pipe)
+
+  <footer role="group" aria-label="Pencil">
+    <span class="pencil"><Icon name={icons.pencil_line}/></span>
+    for sign in [1, -1] {
+      way = heading_of(game.street, pipe, sign).name
+      <button
+        class="small"
+        aria-label="Pencil {way}"
+        disabled={@is_written}
+        on.click={game.pencil_direction(pipe, sign)}
+      >
+        {way}
+      </button>
+    }
+    <button class="small ghost" disabled={@range is none} on.click={game.pencil(pipe, none)}>
+      "Rub out"
+    </button>
+  </footer>
+  <p class="prompt" role="status">
+    if @is_written {
+      "Erase it to use the pencil."
+    } else if @range is some(range) {
+      "Pencilled {range_words(game.street, pipe, range)}."
+    } else {
+      "Not sure? Pencil in what it might carry."
+    }
+  </p>
 }
