@@ -11,6 +11,9 @@ import ./rules/street { Flow }
 import ./rules/worksheet { Range, Worksheet }
 import ./town/places { Place }
 
+// A range that's being pencilled on the selected pipe, and the end of it that has been given.
+pub data Stroke { first: Flow? = none }
+
 live addressed = Place.from_slug(router.query("street") else "")
 
 pub var place = @addressed else notebook.latest else Place.stop(0)
@@ -20,6 +23,7 @@ var puzzle = @place.load()
 var written = notebook.work_for(@place, @puzzle.street)
 var steps = history.History<Worksheet>.new()
 pub var selected: Size? = none
+pub var stroke: Stroke? = none
 var circled: List<Size> = []
 pub var hint: Hint? = none
 pub var is_hint_explained = false
@@ -45,6 +49,7 @@ live saved_work = notebook.work_for(@place, @street)
 // The proofs in rules/ only help if the page hands them the right values, so page tests check these
 // after every event.
 tested claim @work.fits(@street)
+tested claim if @stroke is not none { @selected is not none }
 tested claim if @hint is not none { @hint == find_hint(@puzzle, @sheet) }
 tested claim if @hint is some(:step(step)) { @circle == step.group }
 tested claim @totals.drawn == @street.draw * @open_hydrants.count(junction => @circle[junction])
@@ -98,6 +103,7 @@ fn begin_with(take first: Worksheet) {
 fn show(take next: Worksheet) {
   @written = next
   @hint = none
+  @stroke = none
   if @is_solved { put_away() }
   notebook.keep(@place, @written, @is_solved)
 }
@@ -113,7 +119,7 @@ pub fn put_away() { draw_circle([]) }
 pub fn draw_circle(junctions: [Size]) {
   @circled = junctions
   @hint = none
-  @selected = none
+  deselect()
   @notes_called += 1
 }
 
@@ -125,10 +131,14 @@ pub fn toggle_circled(junction: Size) {
 pub fn select(pipe: Size) {
   if @is_solved { return }
   @selected = pipe
+  @stroke = none
   @notes_called += 1
 }
 
-pub fn deselect() { @selected = none }
+pub fn deselect() {
+  @selected = none
+  @stroke = none
+}
 
 // A solved street takes no more writing, so that a stray tap can't spoil it.
 pub fn write(pipe: Size, flow: Flow?) {
@@ -141,6 +151,7 @@ pub fn write(pipe: Size, flow: Flow?) {
 
 pub fn pencil(pipe: Size, range: Range?) {
   catch_up()
+  @stroke = none
   var next = @written
   next.pencil(@street, pipe, range)
   change_to(next)
@@ -149,6 +160,22 @@ pub fn pencil(pipe: Size, range: Range?) {
 // A direction by itself means from 1 up to the capacity.
 pub fn pencil_direction(pipe: Size, sign: Flow) {
   pencil(pipe, Range.between(sign, sign * @street.pipes[pipe].capacity))
+}
+
+pub fn toggle_stroke() {
+  if @selected is none { return }
+  @stroke = if @stroke is none { Stroke {} } else { none }
+  @notes_called += 1
+}
+
+// The player gives an amount for a pipe. That writes it, unless they're giving a range's ends.
+pub fn give(pipe: Size, flow: Flow) {
+  begun = @stroke else return write(pipe, flow)
+  if begun.first is some(first) {
+    pencil(pipe, Range.between(first, flow))
+  } else {
+    @stroke = Stroke { ..begun, first: flow }
+  }
 }
 
 pub fn turn_hydrant(junction: Size) {

@@ -51,3 +51,16 @@ pub fn pencil_way(tab: BrowserTab, name: Str, way: Str) {
   tab.press_in(pipe(name), "enter")
   tab.click("Pencil {way}")
 }
+
+// Pencils a range with the pad, as in `pencil(tab, "A1–B1", "2 west", "3 east")`.
+pub fn pencil(tab: BrowserTab, name: Str, one: Str, other: Str) {
+  tab.press_in(pipe(name), "enter")
+  for button in ["Range", one, other] { tab.click(button) }
+}
+
+// These are "the tower's ranges" on Ledger Square.
+pub fn pencil_tower(tab: BrowserTab) {
+  pencil(tab, "A2–B2", "8 west", "9 west")
+  pencil(tab, "B2–C2", "7 east", "8 east")
+  pencil(tab, "B2–B3", "7 south", "8 south")
+}

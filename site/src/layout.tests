@@ -1,7 +1,7 @@
 // What a short window shows without scrolling.
 import json
 import test_tabs { BoundingBox, BrowserTab, css, open_blank_tab, open_tab }
-import ./helpers { junction, pipe, text_of }
+import ./helpers { junction, pipe, state_of, text_of }
 import ./labels { pipe_name }
 import ./rules/sheet { Mark, Sheet }
 import ./town/builder { Scale }
@@ -163,4 +163,15 @@ test "an upright phone and a large window give the map all the room that they ha
   tab = open_tab("/?street=heatwave-hill")
   tab.resize(size.0, size.1)
   expect tab.bounding_box(css("#map")).width.floor() == F64(width)
+}
+
+test "a short window shows the whole map and every control while a range is pencilled" {
+  size = each(short_windows)
+  tab = open_street("ledger-square", size, has_touch: each(false, true))
+  for target in [pipe("A2–B2"), "Range", "8 west", "9 west"] {
+    tab.click(target)
+    expect_in_view(tab, size, "#pad")
+  }
+
+  expect state_of(tab, pipe("A2–B2")) == "pencilled 8 to 9 west"
 }

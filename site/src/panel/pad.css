@@ -18,7 +18,12 @@
 .choice[aria-pressed="true"] { background: var(--deep-water); color: #fff }
 
 footer button { flex: auto; padding-inline: 0.3rem }
-footer button:not(.ghost) { border: 1.5px dashed var(--graphite); background: var(--scrap) }
+footer button:not(.ghost), .pencilling .choice {
+  border: 1px dashed var(--graphite);
+  background: var(--scrap);
+}
+.pencilling .choice { font-style: italic }
+#pad.pencilling [aria-pressed="true"] { background: var(--graphite); color: #fff }
 .pencil { display: grid; color: var(--graphite); font-size: 1.35rem }
 .prompt { color: var(--graphite); font-size: 0.875rem; font-style: italic }
 

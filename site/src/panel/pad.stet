@@ -6,7 +6,13 @@ import ../labels { flow_words, heading_of, pipe_name, range_words }
 import ../rules/street { Flow }
 
 pub view Pad() {
-  <section class="note" class.idle={game.selected is none} id="pad" aria-label="Pipe">
+  <section
+    class="note"
+    class.idle={game.selected is none}
+    class.pencilling={game.stroke is not none}
+    id="pad"
+    aria-label="Pipe"
+  >
     if game.selected is some(pipe) {
       if game.street.pipes[pipe].meter is some(reading) {
         <h3>"Meter {pipe_name(game.street, pipe)}"</h3>
@@ -25,13 +31,11 @@ pub view Pad() {
 }
 
 view Choices(pipe: Size) {
+  live chosen = if game.stroke is some(stroke) { stroke.first } else { game.sheet.flows[pipe] }
+
   <header>
     <h3>"Pipe {pipe_name(game.street, pipe)}"</h3>
-    <button
-      class="small choice"
-      aria-pressed={game.sheet.flows[pipe] == 0}
-      on.click={game.write(pipe, 0)}
-    >
+    <button class="small choice" aria-pressed={@chosen == 0} on.click={game.give(pipe, 0)}>
       "0, dry"
     </button>
     <button
@@ -53,8 +57,8 @@ view Choices(pipe: Size) {
         <button
           class="choice"
           aria-label={flow_words(game.street, pipe, flow)}
-          aria-pressed={game.sheet.flows[pipe] == flow}
-          on.click={game.write(pipe, flow)}
+          aria-pressed={@chosen == flow}
+          on.click={game.give(pipe, flow)}
         >
           "{amount}"
         </button>
@@ -81,6 +85,14 @@ view Pencils(pipe: Size) {
         {way}
       </button>
     }
+    <button
+      class="small"
+      aria-pressed={game.stroke is not none}
+      disabled={@is_written}
+      on.click={game.toggle_stroke()}
+    >
+      "Range"
+    </button>
     <button class="small ghost" disabled={@range is none} on.click={game.pencil(pipe, none)}>
       "Rub out"
     </button>
@@ -88,6 +100,12 @@ view Pencils(pipe: Size) {
   <p class="prompt" role="status">
     if @is_written {
       "Erase it to use the pencil."
+    } else if game.stroke is some(stroke) {
+      if stroke.first is none {
+        "Pick one end of the range."
+      } else {
+        "From {flow_words(game.street, pipe, stroke.first)} to what?"
+      }
     } else if @range is some(range) {
       "Pencilled {range_words(game.street, pipe, range)}."
     } else {

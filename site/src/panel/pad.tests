@@ -1,5 +1,7 @@
 import test_tabs { css, open_tab }
-import ../helpers { junction, pencil_way, pipe, state_of, text_of }
+import ../helpers {
+  hydrant, junction, pencil, pencil_way, pipe, state_of, text_of, write, write_meter_row,
+}
 
 with test_tabs
 
@@ -56,4 +58,77 @@ test "Start over clears a covered range too" {
   pencil_way(tab, "B1–C1", "east")
   for button in ["5 east", "Start over"] { tab.click(button) }
   expect state_of(tab, pipe("B1–C1")) == "blank" and tab.is_disabled("Start over")
+}
+
+test "after Range, two amounts are its ends, and one Undo takes it back" {
+  (one, other, words, figures, arrows) = each(
+    ("3 east", "4 east", "3 to 4 east", "3–4", 1),
+    ("5 west", "0, dry", "0 to 5 west", "0–5", 1),
+    ("3 east", "2 west", "2 west to 3 east", "2 | 3", 2),
+    ("1 west", "1 west", "1 to 1 west", "1–1", 1),
+    ("0, dry", "0, dry", "0 to 0", "0–0", 0),
+  )
+  tab = open_tab("/?street=meter-row")
+  pencil(tab, "B1–C1", one, other)
+  expect state_of(tab, pipe("B1–C1")) == "pencilled {words}"
+  expect text_of(tab, "#map .range text") == figures
+    and tab.count(css("#map .range path")) == arrows
+  tab.click("Undo")
+  expect state_of(tab, pipe("B1–C1")) == "blank" and tab.is_disabled("Undo")
+}
+
+test "the pad says which end it's waiting for, and writes again once it has both" {
+  tab = open_tab("/?street=meter-row")
+  tab.focus(pipe("B1–C1"))
+  for (button, prompt) in [
+    ("Range", "Pick one end of the range."),
+    ("3 east", "From 3 east to what?"),
+    ("4 east", "Pencilled 3 to 4 east."),
+    ("5 east", "Erase it to use the pencil."),
+  ] {
+    tab.click(button)
+    expect text_of(tab, "#pad .prompt") == prompt
+  }
+
+  expect state_of(tab, pipe("B1–C1")) == "5 east"
+}
+
+test "the whole capacity is no range" {
+  tab = open_tab("/?street=meter-row")
+  pencil(tab, "B1–C1", "6 west", "6 east")
+  expect tab.is_disabled("Undo") and tab.attribute("Range", "aria-pressed") == "false"
+  pencil(tab, "B1–C1", "3 east", "4 east")
+  pencil(tab, "B1–C1", "6 east", "6 west")
+  expect state_of(tab, pipe("B1–C1")) == "blank" and tab.is_disabled("Start over")
+}
+
+test "a range that's half made is given up, and writing then takes no more presses" {
+  tab = open_tab("/?street=meter-row")
+  pencil_way(tab, "A1–B1", "east")
+  tab.focus(pipe("B1–C1"))
+  for button in ["Range", "3 east"] { tab.click(button) }
+  tab.click(each("Range", "Undo", pipe("B1–C1"), pipe("A2–B2")))
+  tab.click("2 east")
+  expect text_of(tab, "#map .tag:not(.metered) .amount") == "2"
+  expect not tab.name_of(pipe("B1–C1")).contains("pencilled")
+}
+
+test "a range of just the true amount doesn't solve a street" {
+  tab = open_tab("/?street=meter-row")
+  pencil(tab, "B1–C1", "3 east", "4 east")
+  write_meter_row(tab, last: "1 west")
+  tab.click(hydrant("C1"))
+  expect text_of(tab, "#progress") == "3 of 6 balanced"
+  write(tab, "B2–C2", "Erase")
+  pencil(tab, "B2–C2", "1 east", "1 east")
+  expect tab.count(css(".fountain, #report")) == 0
+    and text_of(tab, "#progress") == "3 of 6 balanced"
+  tab.click("1 east")
+  expect tab.count(css(".fountain")) == 1 and tab.count(css("#map .range")) == 0
+}
+
+test "a meter's pad has no pencil" {
+  tab = open_tab("/?street=ledger-square")
+  tab.focus(pipe("A3–B3"))
+  expect text_of(tab, "#pad h3") == "Meter A3–B3" and tab.count(css("#pad button")) == 0
 }
