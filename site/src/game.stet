@@ -11,8 +11,9 @@ import ./rules/street { Flow }
 import ./rules/worksheet { Range, Worksheet }
 import ./town/places { Place }
 
-// A range that's being pencilled on the selected pipe, and the end of it that has been given.
-pub data Stroke { first: Flow? = none }
+// A range that's being pencilled on the selected pipe. It has the end that's been given, if any,
+// and the sign that an arrow key has chosen for digits.
+pub data Stroke { first: Flow? = none, sign: Flow? = none }
 
 live addressed = Place.from_slug(router.query("street") else "")
 
@@ -166,6 +167,10 @@ pub fn toggle_stroke() {
   if @selected is none { return }
   @stroke = if @stroke is none { Stroke {} } else { none }
   @notes_called += 1
+}
+
+pub fn aim_stroke(sign: Flow) {
+  if edit @stroke is some(begun) { begun.sign = sign }
 }
 
 // The player gives an amount for a pipe. That writes it, unless they're giving a range's ends.

@@ -1,14 +1,15 @@
 // What the keys do.
 import widgets/shortcuts { Command }
-import ./game
+import ./game { Stroke }
 import ./labels { Heading, heading_of }
 import ./map/pointer
 import ./rules/street { Flow }
 
-pub type Shortcut = hint | undo | redo | put_away
+pub type Shortcut = pencil | hint | undo | redo | put_away
 
 // This isn't a const, since the claim in app.stet then can't be proved of `press`.
 pub live commands: List<Command<Shortcut>> = [
+  Command { id: :pencil, label: "Pencil a range", keys: "p" },
   Command { id: :hint, label: "Ask for a hint", keys: "h" },
   Command { id: :undo, label: "Undo", keys: "mod+z" },
   Command { id: :redo, label: "Redo", keys: "mod+shift+z" },
@@ -17,8 +18,12 @@ pub live commands: List<Command<Shortcut>> = [
 
 var listener = shortcuts.Listener()
 
+// The key that ends a range may be held down, and mustn't go on to write.
+var is_pencil_key = false
+
 pub fn press(event: KeyEvent) {
   match @listener.press(event, @commands) {
+    some(:pencil) => game.toggle_stroke()
     some(:hint) => game.ask_for_hint()
     some(:undo) => game.undo()
     some(:redo) => game.redo()
@@ -26,7 +31,17 @@ pub fn press(event: KeyEvent) {
       pointer.cancel()
       game.put_away()
     }
-    none => if game.selected is some(pipe) { write_by_key(pipe, event) }
+    none => if game.selected is some(pipe) { press_on(pipe, event) }
+  }
+}
+
+fn press_on(pipe: Size, event: KeyEvent) {
+  if event.ctrl or event.meta or event.alt { return }
+  if not event.repeat { @is_pencil_key = game.stroke is not none }
+  if game.stroke is some(stroke) {
+    if not event.repeat { pencil_by_key(pipe, stroke, event) }
+  } else if not @is_pencil_key {
+    write_by_key(pipe, event)
   }
 }
 
@@ -38,8 +53,13 @@ table heading_of_key(key: Str) -> Heading? {
   else         => none
 }
 
+// Which way an arrow key points along a pipe.
+fn sign_of_key(pipe: Size, key: Str) -> Flow? {
+  if heading_of_key(key) == heading_of(game.street, pipe, 1) { return 1 }
+  if heading_of_key(key) == heading_of(game.street, pipe, -1) { -1 } else { none }
+}
+
 fn write_by_key(pipe: Size, event: KeyEvent) {
-  if event.ctrl or event.meta or event.alt { return }
   if event.key is "Backspace" | "Delete" {
     event.prevent_default()
     game.write(pipe, none)
@@ -53,8 +73,24 @@ fn write_by_key(pipe: Size, event: KeyEvent) {
 // that's already there, which turns the flow round.
 fn amount_after(pipe: Size, key: Str) -> Int? {
   flow: Int = game.sheet.flow(pipe)
-  if heading_of_key(key) == heading_of(game.street, pipe, 1) { return flow + 1 }
-  if heading_of_key(key) == heading_of(game.street, pipe, -1) { return flow - 1 }
+  if sign_of_key(pipe, key) is some(sign) { return flow + sign }
   digit = try key.to_int()
   if digit == flow.abs() { -flow } else if flow < 0 { -digit } else { digit }
+}
+
+// An arrow says which way the digits go, or pencils just that direction if it's pressed twice.
+// Without one, they go the way that the pipe's range does.
+fn pencil_by_key(pipe: Size, stroke: Stroke, event: KeyEvent) {
+  if event.key is "Backspace" | "Delete" {
+    event.prevent_default()
+    game.pencil(pipe, none)
+  } else if sign_of_key(pipe, event.key) is some(sign) {
+    event.prevent_default()
+    is_repeated = stroke.sign == sign and stroke.first is none
+    if is_repeated { game.pencil_direction(pipe, sign) } else { game.aim_stroke(sign) }
+  } else if event.key.to_int() is some(digit) and digit <= game.street.pipes[pipe].capacity {
+    event.prevent_default()
+    runs_back = game.work.range_on(pipe) is some(range) and range.least < 0 and range.most <= 0
+    game.give(pipe, digit * (stroke.sign else if runs_back { -1 } else { 1 }))
+  }
 }

@@ -29,5 +29,5 @@ footer button:not(.ghost), .pencilling .choice {
 
 /* The pad keeps its height, so that what's below it doesn't jump when a pipe is picked. */
 @media (width > 56rem) {
-  .note { min-height: 13.75rem }
+  .note { min-height: 13rem }
 }

@@ -106,6 +106,7 @@ view Pencils(pipe: Size) {
       } else {
         "From {flow_words(game.street, pipe, stroke.first)} to what?"
       }
+      if stroke.sign is some(sign) { " Digits go {heading_of(game.street, pipe, sign).name}." }
     } else if @range is some(range) {
       "Pencilled {range_words(game.street, pipe, range)}."
     } else {
