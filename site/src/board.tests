@@ -1,5 +1,7 @@
 import test_tabs { css, open_tab }
-import ./helpers { hydrant, junction, pipe, state_of, text_of, write, write_meter_row }
+import ./helpers {
+  hydrant, junction, pencil, pencil_way, pipe, state_of, text_of, write, write_meter_row,
+}
 
 with test_tabs
 
@@ -105,6 +107,30 @@ test "so is one in the far corner of the largest street" {
   expect tab.count(css("#map .looping")) == 4
   for side in ["M616 444L788 444", "M616 444L616 616", "M788 444L788 616", "M616 616L788 616"] {
     expect tab.count(css("#map .looping[d='{side}']")) == 1
+  }
+}
+
+test "a loop of written water and one-way ranges is lit, but not one that may be dry" {
+  tab = open_tab("/?street=meter-row")
+  tab.press_in(pipe("A1–B1"), "7")
+  pencil_way(tab, "A2–B2", "west")
+  expect tab.count(css("#map .looping")) == 0
+  pencil_way(tab, "A1–A2", "north")
+  expect text_of(tab, "#progress") == "Water can't flow around a closed loop."
+  expect tab.count(css("#map .looping")) == 4 and tab.count(css("#map .lit .range")) == 2
+  pencil(tab, "A2–B2", each("0, dry", "1 east"), "5 west")
+  expect tab.count(css("#map :is(.looping, .lit)")) == 0
+}
+
+test "a covered range is no part of a loop" {
+  tab = open_tab("/?street=meter-row")
+  for (name, way) in [("A1–B1", "east"), ("A2–B2", "west"), ("A1–A2", "north")] {
+    pencil_way(tab, name, way)
+  }
+
+  for (button, lit) in [("0, dry", 0), ("5 south", 0), ("Erase", 4)] {
+    tab.click(button)
+    expect tab.count(css("#map .looping")) == lit
   }
 }
 

@@ -37,7 +37,7 @@ pub live is_solved = @puzzle.is_solved_by(@written.sheet)
 pub live sheet = @puzzle.as_shown(@written.sheet)
 pub live work = Worksheet { ..@written, sheet: @sheet }
 pub live standings = List.filled_by(@street.junctions.size, j => standing_at(@street, @sheet, j))
-pub live looping_pipes = find_loop(@street, @sheet) else []
+pub live looping_pipes = find_loop(@street, @work.currents()) else []
 pub live circle = List.filled_by(@street.junctions.size, junction => @circled.has(junction))
 pub live open_hydrants = @street.all_junctions().filter(j => @sheet.marks[j] == :open)
 pub live is_untouched = @work == Worksheet(Sheet(@street))

@@ -32,6 +32,9 @@
 .range text { font-size: 27px; font-style: italic }
 .range + .capacity { font-size: 22px }
 
+/* A slip hides most of a loop's halo, so it takes that color itself. */
+.lit .range rect { fill: #ffb9af; stroke: var(--trouble) }
+
 .metered .arrow { fill: #f6c445; stroke: #7c5410; stroke-width: 3 }
 .metered .amount { fill: #442c03 }
 

@@ -109,6 +109,7 @@ view Corner(junction: Size) {
         flow={pointer.shown_flow(pipe)}
         range={game.work.range_on(pipe)}
         is_crossing={crosses(street, game.circle, pipe)}
+        is_looping={game.looping_pipes.has(pipe)}
       />
     </Control>
   }

@@ -34,6 +34,27 @@ pub fn Worksheet.range_on(self, pipe: Int) -> Range? {
   if @sheet.flows[pipe] is none { @ranges[pipe] } else { none }
 }
 
+// The water that the rule against loops counts. That's what is written, and on each one-way range,
+// which is one that excludes 0, the least that it could carry.
+pub fn Worksheet.currents(self) -> Sheet {
+  require @ranges.size == @sheet.flows.size
+  claim result.flows.size == @sheet.flows.size and result.marks == @sheet.marks
+  claim every pipe, flow in @sheet.flows {
+    if flow is none and @ranges[pipe] is some(range) {
+      (result.flow(pipe) > 0) == (range.least > 0) and (result.flow(pipe) < 0) == (range.most < 0)
+    } else {
+      result.flow(pipe) == @sheet.flow(pipe)
+    }
+  }
+
+  Sheet { ..@sheet, flows: List.filled_by(@ranges.size, pipe => @current_in(pipe)) }
+}
+
+fn Worksheet.current_in(self, pipe: Int) -> Flow? {
+  range = @range_on(pipe) else return @sheet.flows[pipe]
+  if range.least > 0 { range.least } else if range.most < 0 { range.most } else { none }
+}
+
 pub fn Worksheet.is_sized_for(self, street: Street) -> Bool {
   @sheet.is_sized_for(street) and @ranges.size == street.pipes.size
 }
