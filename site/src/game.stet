@@ -51,7 +51,7 @@ live saved_work = notebook.work_for(@place, @street)
 // after every event.
 tested claim @work.fits(@street)
 tested claim if @stroke is not none { @selected is not none }
-tested claim if @hint is not none { @hint == find_hint(@puzzle, @sheet) }
+tested claim if @hint is not none { @hint == find_hint(@puzzle, @work) }
 tested claim if @hint is some(:step(step)) { @circle == step.group }
 tested claim @totals.drawn == @street.draw * @open_hydrants.count(junction => @circle[junction])
 tested claim @totals.unmarked == @circled.count(junction => @sheet.marks[junction] == :unmarked)
@@ -212,10 +212,10 @@ pub fn redo() {
 // The first call shows where to look, and the second explains it.
 pub fn ask_for_hint() {
   @is_hint_explained = @hint is not none
-  found = find_hint(@puzzle, @sheet) else return
+  found = find_hint(@puzzle, @work) else return
   put_away()
   match found {
-    :wrong_pipe(pipe) => select(pipe)
+    :wrong_pipe(pipe) | :wrong_range(pipe) => select(pipe)
     :step(step) => draw_circle(@street.all_junctions().filter(junction => step.group[junction]))
   }
 
@@ -225,6 +225,6 @@ pub fn ask_for_hint() {
 pub fn take_hint() {
   catch_up()
   shown = @hint else return
-  change_to(Worksheet { ..@written, sheet: shown.taken(@written.sheet) })
+  change_to(shown.taken(@written))
   put_away()
 }

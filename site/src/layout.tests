@@ -175,3 +175,11 @@ test "a short window shows the whole map and every control while a range is penc
 
   expect state_of(tab, pipe("A2–B2")) == "pencilled 8 to 9 west"
 }
+
+test "and a hint about a range, under that pipe's pad" {
+  size = each(short_windows)
+  tab = open_street("heatwave-hill", size)
+  for target in [pipe("B2–B3"), "Range", "1 north", "9 south", "Hint"] { tab.click(target) }
+  expect text_of(tab, "#advice p").ends_with("B2–B3 as 1 north to 9 south.")
+  expect_in_view(tab, size, "#advice, #pad")
+}

@@ -2,7 +2,7 @@
 import icons { Icon }
 import ./reasons { argument, conclusion, question }
 import ../game
-import ../labels { flow_words, pipe_name }
+import ../labels { flow_words, pipe_name, range_words }
 import ../rules/deduction { Deduction }
 
 pub view Advice() {
@@ -18,19 +18,27 @@ pub view Advice() {
         <h3>{game.place.caption()}</h3>
         <p>{game.place.advice()}</p>
       }
-      some(:wrong_pipe(pipe)) => <WrongPipe pipe={pipe}/>
+      some(:wrong_pipe(pipe)) => {
+        written = flow_words(game.street, pipe, game.sheet.flows[pipe])
+        <Correction pipe={pipe} mistake={written} remedy="Erase it"/>
+      }
+      some(:wrong_range(pipe)) => if game.work.range_on(pipe) is some(range) {
+        <Correction
+          pipe={pipe}
+          mistake={range_words(game.street, pipe, range)}
+          remedy="Rub it out"
+        />
+      }
       some(:step(step)) => <Reasoning step={step}/>
     }
   </section>
 }
 
-view WrongPipe(pipe: Size) {
-  written = flow_words(game.street, pipe, game.sheet.flows[pipe])
-
+view Correction(pipe: Size, mistake: Str, remedy: Str) {
   <h3><Icon name={icons.lightbulb}/>"Hint"</h3>
   <div class="correction">
-    <p>"The street can't be solved with {pipe_name(game.street, pipe)} as {written}."</p>
-    <footer><button class="primary" on.click={game.take_hint()}>"Erase it"</button></footer>
+    <p>"The street can't be solved with {pipe_name(game.street, pipe)} as {mistake}."</p>
+    <footer><button class="primary" on.click={game.take_hint()}>{remedy}</button></footer>
   </div>
 }
 

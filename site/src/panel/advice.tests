@@ -1,5 +1,5 @@
 import test_tabs { BrowserTab, css, open_tab }
-import ../helpers { hydrant, junction, pipe, state_of, text_of, write }
+import ../helpers { hydrant, junction, pencil, pencil_tower, pipe, state_of, text_of, write }
 
 with test_tabs
 
@@ -148,4 +148,36 @@ test "a hint's circle counts a wrongly opened hydrant, as the map does" {
   ]
   tab.click("Write it in")
   expect tab.count(css(".fountain")) == 1 and state_of(tab, hydrant("A2")) == "shut"
+}
+
+test "a wrong pipe comes first, then a wrong range, and then the hint for a sheet with no ranges" {
+  tab = open_tab("/?street=ledger-square")
+  pencil_tower(tab)
+  pencil(tab, "A2–B2", "1 west", "8 west")
+  tab.press_in(pipe("B3–C3"), "left")
+  for button in ["Hint", "Erase it", "Hint"] { tab.click(button) }
+  expect state_of(tab, pipe("B3–C3")) == "blank" and text_of(tab, "#pad h3") == "Pipe A2–B2"
+  expect text_of(tab, "#advice p") == "The street can't be solved with A2–B2 as 1 to 8 west."
+  tab.click("Rub it out")
+  expect state_of(tab, pipe("A2–B2")) == "blank"
+  expect follow_hint(tab)
+    == "So far, B3 is 6 short. Its blank pipes can bring in at most 9, which leaves 3 to spare, "
+      + "and a hydrant draws 4. So hydrant B3 is shut."
+  expect state_of(tab, pipe("B2–C2")) == "pencilled 7 to 8 east"
+  expect state_of(tab, pipe("B2–B3")) == "pencilled 7 to 8 south"
+}
+
+test "no hint speaks of a covered range, and taking hints keeps it" {
+  tab = open_tab("/?street=meter-row")
+  pencil(tab, "B1–C1", "3 east", "4 east")
+  tab.click("5 east")
+  for _ in 0..2 { expect not follow_hint(tab).contains("3 to 4") }
+  tab.press_in(pipe("B1–C1"), "backspace")
+  expect state_of(tab, pipe("B1–C1")) == "pencilled 3 to 4 east"
+  tab.click("Hint")
+  expect text_of(tab, "#advice p") == "The street can't be solved with B1–C1 as 3 to 4 east."
+
+  // The hint goes once the range is put right.
+  pencil(tab, "B1–C1", "3 east", "5 east")
+  expect text_of(tab, "#advice h3") == "Street 2 of 12"
 }

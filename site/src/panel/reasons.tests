@@ -2,6 +2,7 @@ import ../rules/deduction { deduce }
 import ../rules/hint { find_hint }
 import ../rules/leeway { find_leeways }
 import ../rules/plan { read_plan }
+import ../rules/worksheet { Worksheet }
 import ../town/places { Place }
 import ../town/round { stops }
 
@@ -71,8 +72,8 @@ test "a conclusion names just what taking the hint changes, however the hydrants
   (street, guess) = (puzzle.street, each(Mark.unmarked, Mark.open, Mark.shut))
   var sheet = Sheet(street)
   sheet.marks = sheet.marks.map(mark => if mark == :unmarked { guess } else { mark })
-  while find_hint(puzzle, sheet) is some(hint) and hint is :step(step) {
-    (words, next) = (conclusion(street, sheet, step), hint.taken(sheet))
+  while find_hint(puzzle, Worksheet(sheet)) is some(hint) and hint is :step(step) {
+    (words, next) = (conclusion(street, sheet, step), hint.taken(Worksheet(sheet)).sheet)
     for pipe, flow in next.flows {
       expect words.contains(pipe_name(street, pipe)) == (flow != sheet.flows[pipe])
     }
@@ -97,7 +98,7 @@ test "an argument starts from the tally's own balance, or names each mark that i
   (street, guess) = (puzzle.street, each(Mark.unmarked, Mark.open, Mark.shut))
   var sheet = Sheet(street)
   sheet.marks = sheet.marks.map(mark => if mark == :unmarked { guess } else { mark })
-  while find_hint(puzzle, sheet) is some(hint) and hint is :step(step) {
+  while find_hint(puzzle, Worksheet(sheet)) is some(hint) and hint is :step(step) {
     opening = argument(street, sheet, step).cut('.').0
     preamble = opening.cut_last(',').0
     var argued = copy sheet
@@ -110,7 +111,7 @@ test "an argument starts from the tally's own balance, or names each mark that i
 
     balance = balance_words(Ledger.of(street, argued, step.group))
     expect opening.ends_with(" is {balance.lower_ascii()}")
-    sheet = hint.taken(sheet)
+    sheet = hint.taken(Worksheet(sheet)).sheet
   }
 }
 
@@ -123,7 +124,7 @@ test "a hint speaks of another hydrant just when its circle has one that's marke
     sheet.marks[j] = known
   }
 
-  while find_hint(puzzle, sheet) is some(hint) and hint is :step(step) {
+  while find_hint(puzzle, Worksheet(sheet)) is some(hint) and hint is :step(step) {
     marks = hydrants.filter(j => step.group[j]).map(j => sheet.marks[j])
     (asked, argued) = (question(street, step), argument(street, sheet, step))
     if step.verdict == :hydrants_open {
@@ -133,6 +134,6 @@ test "a hint speaks of another hydrant just when its circle has one that's marke
       expect asked.contains("another hydrant") == marks.has(Mark.open)
     }
 
-    sheet = hint.taken(sheet)
+    sheet = hint.taken(Worksheet(sheet)).sheet
   }
 }

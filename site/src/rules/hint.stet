@@ -4,39 +4,70 @@ import ./leeway { completes }
 import ./puzzle { Puzzle }
 import ./search { next_step }
 import ./sheet { Mark, Sheet }
+import ./worksheet { Worksheet }
 
-pub type Hint = wrong_pipe(Size) | step(Deduction)
+pub type Hint = wrong_pipe(Size) | wrong_range(Size) | step(Deduction)
 
 spec fn is_wrong_pipe(puzzle: Puzzle, sheet: Sheet, pipe: Int) -> Bool {
   sheet.flows[pipe] is not none and sheet.flows[pipe] != puzzle.answer.flows[pipe]
 }
 
-// A wrong pipe is pointed out first, so that no reasoning rests on it. A wrong mark is not, since
-// "that one isn't shut" would declare a hydrant open with no boundary to show for it. The mark is
-// passed over instead, until a boundary settles that hydrant.
-pub fn find_hint(puzzle: Puzzle, sheet: Sheet) -> Hint? {
-  require sheet.is_sized_for(puzzle.street)
+// A range is wrong if it's showing, and excludes its pipe's true amount.
+spec fn is_wrong_range(puzzle: Puzzle, work: Worksheet, pipe: Int) -> Bool {
+  work.sheet.flows[pipe] is none
+    and work.ranges[pipe] is some(range)
+    and puzzle.answer.flows[pipe] is some(amount)
+    and (amount < range.least or amount > range.most)
+}
+
+// A wrong pipe is pointed out first, so that no reasoning rests on it, and then a wrong range. A
+// wrong mark is not, since "that one isn't shut" would declare a hydrant open with no boundary to
+// show for it. The mark is passed over instead, until a boundary settles that hydrant.
+pub fn find_hint(puzzle: Puzzle, work: Worksheet) -> Hint? {
+  require work.is_sized_for(puzzle.street)
+
+  // A step is argued from the sheet alone, and so never rests on a range.
   claim if result is some(:step(step)) {
-    step.is_sound(puzzle.street, without_wrong_marks(puzzle, sheet))
+    step.is_sound(puzzle.street, without_wrong_marks(puzzle, work.sheet))
   }
 
   // Whatever the player has written, a hint never misleads them.
   claim if result is some(:step(step)) { puzzle.answer.extends(step.after) }
   claim if result is some(:wrong_pipe(pipe)) {
-    pipe < sheet.flows.size and is_wrong_pipe(puzzle, sheet, pipe)
+    pipe < work.sheet.flows.size and is_wrong_pipe(puzzle, work.sheet, pipe)
   }
 
-  claim every pipe in 0..sheet.flows.size {
-    if is_wrong_pipe(puzzle, sheet, pipe) { result is some(:wrong_pipe(_)) }
+  claim if result is some(:wrong_range(pipe)) {
+    pipe < work.ranges.size and is_wrong_range(puzzle, work, pipe)
   }
 
-  for pipe, flow in sheet.flows {
+  claim every pipe in 0..work.sheet.flows.size {
+    if is_wrong_pipe(puzzle, work.sheet, pipe) { result is some(:wrong_pipe(_)) }
+  }
+
+  claim every pipe in 0..work.ranges.size {
+    if is_wrong_range(puzzle, work, pipe) { result is some(:wrong_pipe(_) | :wrong_range(_)) }
+  }
+
+  for pipe, flow in work.sheet.flows {
     if flow is not none and flow != puzzle.answer.flows[pipe] { return :wrong_pipe(pipe) }
   }
 
-  trusted = without_wrong_marks(puzzle, sheet)
+  for pipe in 0..work.ranges.size {
+    range = work.range_on(pipe) else continue
+    if not range.has(puzzle.answer.flow(pipe)) { return :wrong_range(pipe) }
+  }
+
+  trusted = without_wrong_marks(puzzle, work.sheet)
   prove completes(puzzle.street, trusted, puzzle.answer)
   :step(try next_step(puzzle.street, trusted))
+}
+
+// Unless a hint calls a range wrong, it's the one that the sheet would get with no ranges.
+pub proof fn ranges_change_no_other_hint(puzzle: Puzzle, work: Worksheet, bare: Worksheet) {
+  require work.is_sized_for(puzzle.street), bare == Worksheet(work.sheet)
+  claim find_hint(puzzle, work) is some(:wrong_range(_))
+    or find_hint(puzzle, work) == find_hint(puzzle, bare)
 }
 
 // A hint argues from this sheet, so nothing may get onto it from the answer.
@@ -54,29 +85,36 @@ fn without_wrong_marks(puzzle: Puzzle, sheet: Sheet) -> Sheet {
   Sheet { flows: sheet.flows, marks }
 }
 
-// The sheet once the hint has been taken. Marks outside its boundary stay as the player left them.
-pub fn Hint.taken(self, sheet: Sheet) -> Sheet {
+// The worksheet once the hint has been taken. Marks outside its boundary stay as the player left
+// them.
+pub fn Hint.taken(self, work: Worksheet) -> Worksheet {
   require if self is :step(step) {
-    step.group.size == sheet.marks.size and step.after.marks.size == sheet.marks.size
+    step.group.size == work.sheet.marks.size and step.after.marks.size == work.sheet.marks.size
   }
 
+  spec sheet = work.sheet
   claim match self {
-    :wrong_pipe(pipe) =>
-      result.flows == sheet.flows.with_item_at(pipe, none) and result.marks == sheet.marks
-    :step(step) => result.flows == step.after.flows
-      and result.marks.size == sheet.marks.size
-      and every j, mark in result.marks {
+    :wrong_pipe(pipe) => result.sheet.flows == sheet.flows.with_item_at(pipe, none)
+      and result.sheet.marks == sheet.marks
+    :wrong_range(_) => result.sheet == sheet
+    :step(step) => result.sheet.flows == step.after.flows
+      and result.sheet.marks.size == sheet.marks.size
+      and every j, mark in result.sheet.marks {
         mark == if step.group[j] { step.after.marks[j] } else { sheet.marks[j] }
       }
   }
 
-  var next = sheet
+  claim result.ranges
+    == if self is :wrong_range(pipe) { work.ranges.with_item_at(pipe, none) } else { work.ranges }
+
+  var next = work
   match self {
-    :wrong_pipe(pipe) => next.flows[pipe] = none
+    :wrong_pipe(pipe) => next.sheet.flows[pipe] = none
+    :wrong_range(pipe) => next.ranges[pipe] = none
     :step(step) => {
-      next.flows = step.after.flows
+      next.sheet.flows = step.after.flows
       for junction, is_inside in step.group {
-        if is_inside { next.marks[junction] = step.after.marks[junction] }
+        if is_inside { next.sheet.marks[junction] = step.after.marks[junction] }
       }
     }
   }
@@ -84,23 +122,31 @@ pub fn Hint.taken(self, sheet: Sheet) -> Sheet {
   next
 }
 
-// What asking for a hint and taking it does to the player's own sheet, mistakes and all.
-pub proof fn taking_a_hint_helps(puzzle: Puzzle, sheet: Sheet, hint: Hint, next: Sheet) {
-  require sheet.fits(puzzle.street), find_hint(puzzle, sheet) == hint, hint.taken(sheet) == next
-  claim next.fits(puzzle.street) and next != sheet
+// What asking for a hint and taking it does to the player's own worksheet, mistakes and all.
+pub proof fn taking_a_hint_helps(puzzle: Puzzle, work: Worksheet, hint: Hint, next: Worksheet) {
+  require work.fits(puzzle.street), find_hint(puzzle, work) == hint, hint.taken(work) == next
+  claim next.fits(puzzle.street) and next != work
 
-  // It fills a blank pipe rightly or erases a wrong one, and any mark that it changes becomes
-  // right.
-  claim every pipe, flow in next.flows {
+  // It fills a blank pipe rightly or erases a wrong one, any mark that it changes becomes right,
+  // and any range that it changes is a wrong one that's rubbed out.
+  spec sheet = work.sheet
+  claim every pipe, flow in next.sheet.flows {
     flow == sheet.flows[pipe]
       or (sheet.flows[pipe] is none and flow == puzzle.answer.flows[pipe])
       or (is_wrong_pipe(puzzle, sheet, pipe) and flow is none and hint == :wrong_pipe(pipe))
   }
 
-  claim every j, mark in next.marks { mark == sheet.marks[j] or mark == puzzle.answer.marks[j] }
+  claim every j, mark in next.sheet.marks {
+    mark == sheet.marks[j] or mark == puzzle.answer.marks[j]
+  }
+
+  claim every pipe, range in next.ranges {
+    range == work.ranges[pipe]
+      or (is_wrong_range(puzzle, work, pipe) and range is none and hint == :wrong_range(pipe))
+  }
 
   // This is rule 4, for a hydrant that was unmarked or was wrongly marked shut.
-  claim every j, mark in next.marks {
+  claim every j, mark in next.sheet.marks {
     if mark == :open and sheet.marks[j] != :open {
       hint is :step(step)
         and step.verdict == :hydrants_open

@@ -1,6 +1,7 @@
 import random
 import ./plan { read_plan }
 import ./street { Flow }
+import ./worksheet { Range }
 import ../town/builder { Scale, build }
 import ../town/places { Place }
 import ../town/round { stops }
@@ -11,19 +12,34 @@ fn lane() -> Puzzle {
 
 test "a wrong pipe is pointed out before anything else" {
   sheet = Sheet { ..Sheet(lane().street), flows: [none, -4, 2] }
-  expect find_hint(lane(), sheet) == Hint.wrong_pipe(1)
+  expect find_hint(lane(), Worksheet(sheet)) == Hint.wrong_pipe(1)
+  expect find_hint(lane(), Worksheet { sheet, ranges: [Range.between(0, 1), none, none] })
+    == Hint.wrong_pipe(1)
+}
+
+test "a range is wrong only if it's showing and excludes the true amount, which is 4" {
+  (one, other, is_wrong) =
+    each((4, 4, false), (-9, 4, false), (4, 9, false), (5, 9, true), (-4, 3, true))
+  var work = Worksheet {
+    sheet: Sheet(lane().street),
+    ranges: [none, Range.between(one, other), none],
+  }
+
+  expect (find_hint(lane(), work) == Hint.wrong_range(1)) == is_wrong
+  work.sheet.flows[1] = 4
+  expect find_hint(lane(), work) is some(:step(_))
 }
 
 test "a hydrant that's wrongly shut is opened by its boundary, and other marks are left alone" {
   sheet = Sheet { flows: [8, 4, 2], marks: [:shut, :shut, :shut, :open] }
-  some(:step(step)) = find_hint(lane(), sheet) else panic("no step")
+  some(:step(step)) = find_hint(lane(), Worksheet(sheet)) else panic("no step")
   expect step.verdict == :hydrants_open and step.group == [false, true, false, false]
-  expect Hint.step(step).taken(sheet).marks == [:shut, :open, :shut, :open]
+  expect Hint.step(step).taken(Worksheet(sheet)).sheet.marks == [:shut, :open, :shut, :open]
 }
 
-expect find_hint(lane(), lane().answer) is none
+expect find_hint(lane(), Worksheet(lane().answer)) is none
 
-type Scribble = right(u8) | guess(u8, Flow) | turn(u8)
+type Scribble = right(u8) | guess(u8, Flow) | turn(u8) | pencil(u8, Flow, Flow)
 
 test "hints finish any street, whatever is on the sheet" (
   scale: Scale,
@@ -32,23 +48,26 @@ test "hints finish any street, whatever is on the sheet" (
 ) {
   puzzle = build(scale, number)
   street = puzzle.street
-  var sheet = Sheet(street)
+  var work = Worksheet(Sheet(street))
   for scribble in scribbles {
     match scribble {
       :right(n) =>
-        sheet.write(street, n % street.pipes.size, puzzle.answer.flows[n % street.pipes.size])
-      :guess(n, flow) => sheet.write(street, n % street.pipes.size, flow)
-      :turn(n) => sheet.turn_hydrant(street, n % street.junctions.size)
+        work.sheet.write(street, n % street.pipes.size, puzzle.answer.flows[n % street.pipes.size])
+      :guess(n, flow) => work.sheet.write(street, n % street.pipes.size, flow)
+      :turn(n) => work.sheet.turn_hydrant(street, n % street.junctions.size)
+      :pencil(n, one, other) =>
+        work.pencil(street, n % street.pipes.size, Range.between(one, other))
     }
   }
 
-  while find_hint(puzzle, sheet) is some(hint) {
-    expect hint.taken(sheet) != sheet
-    sheet = hint.taken(sheet)
-    expect sheet.fits(street)
+  while find_hint(puzzle, work) is some(hint) {
+    expect hint is :wrong_range(_) or find_hint(puzzle, Worksheet(work.sheet)) == hint
+    expect hint.taken(work) != work
+    work = hint.taken(work)
+    expect work.fits(street)
   }
 
-  expect sheet == puzzle.answer
+  expect work.sheet == puzzle.answer
 }
 
 // Writing a pipe changes which groups the search tries, so even a right one might lose a hint.
@@ -66,8 +85,9 @@ test "lucky guesses never leave a street of the round without a hint" (seed: u32
       if rng.below(10) < tenths { sheet.marks[junction] = mark }
     }
 
-    while find_hint(puzzle, sheet) is some(hint) { sheet = hint.taken(sheet) }
+    var work = Worksheet(sheet)
+    while find_hint(puzzle, work) is some(hint) { work = hint.taken(work) }
 
-    expect sheet == puzzle.answer
+    expect work.sheet == puzzle.answer
   }
 }
