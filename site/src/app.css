@@ -95,6 +95,7 @@ main { display: flex; gap: 2rem; align-items: start; justify-content: center }
   .notes :global(.correction footer) { flex: none }
 
   /* A tally can have a dozen sentences, so they run on. */
+  .notes :global(.sums dl > div) { line-height: 1.25 }
   .notes :global(.remarks) { display: block; font-size: 0.8125rem; line-height: 1.3 }
   .notes :global(.remarks p) { display: inline; line-height: inherit }
   .notes :global(.remarks p)::after { content: " " }

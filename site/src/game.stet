@@ -6,6 +6,7 @@ import ./rules/balance { standing_at }
 import ./rules/hint { Hint, find_hint }
 import ./rules/ledger { Ledger }
 import ./rules/loops { find_loop }
+import ./rules/outlook
 import ./rules/sheet { Sheet }
 import ./rules/street { Flow }
 import ./rules/worksheet { Range, Worksheet }
@@ -44,6 +45,8 @@ pub live is_untouched = @work == Worksheet(Sheet(@street))
 pub live can_undo = @steps.can_undo()
 pub live can_redo = @steps.can_redo()
 pub live totals = Ledger.of(@street, @sheet, @circle)
+pub live narrowed_inflow = outlook.narrowed_inflow(@street, @work, @circle)
+pub live can_balance = outlook.can_balance(@street, @work, @circle)
 
 live saved_work = notebook.work_for(@place, @street)
 

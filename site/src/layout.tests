@@ -156,6 +156,16 @@ test "and a tally with eleven warnings of a loop" {
   for name in "A1 C1 E1 B2 D2 A3 C3 E3 B4 D4".words() { tab.click(junction(name)) }
   expect tab.texts(css("#tally p")).count(it => it.ends_with("closing a loop.")) == 11
   expect_in_view(tab, size, "#tally")
+
+  // Ranges can add two more sentences.
+  for (name, keys) in [("A2–B2", "p 7 8"), ("A3–A4", "p 0 1")] {
+    tab.focus(pipe(name))
+    for key in keys.words() { tab.press(key) }
+  }
+
+  tab.focus(junction("A1"))
+  expect tab.has_text(css("#tally"), "Your ranges make that") and tab.count(css(".stuck")) == 1
+  expect_in_view(tab, size, "#tally")
 }
 
 test "an upright phone and a large window give the map all the room that they have" {

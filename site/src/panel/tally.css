@@ -24,3 +24,4 @@ dl > div:first-child {
 }
 
 .remarks { display: contents }
+.stuck { color: var(--trouble); font-weight: 700 }

@@ -6,6 +6,7 @@ import ../rules/ledger { Ledger }
 
 pub view Tally() {
   live circled = game.circle.count(is_inside => is_inside)
+  live is_unsettled = game.totals.blanks > 0 or game.totals.unmarked > 0
 
   <section class="note" class.idle={@circled == 0} id="tally" aria-label="Boundary">
     if @circled == 0 {
@@ -27,7 +28,12 @@ pub view Tally() {
       </header>
       <Sums totals={game.totals}/>
       <div class="remarks">
-        for sentence in loose_ends(game.totals, game.street.draw) { <p>{sentence}</p> }
+        for sentence in loose_ends(game.totals, game.street.draw, game.narrowed_inflow) {
+          <p>{sentence}</p>
+        }
+        if @is_unsettled and not game.can_balance {
+          <p class="stuck">"This boundary can't balance."</p>
+        }
         for sentence in loop_notes(game.street, game.sheet, game.circle) { <p>{sentence}</p> }
       </div>
     }

@@ -1,5 +1,7 @@
-import test_tabs { css, open_tab }
-import ../helpers { drag_through, hydrant, junction, pipe, state_of, text_of, write }
+import test_tabs { BrowserTab, css, open_tab }
+import ../helpers {
+  drag_through, hydrant, junction, pencil, pencil_tower, pencil_way, pipe, state_of, text_of, write,
+}
 
 with test_tabs
 
@@ -66,4 +68,80 @@ test "a ring that starts beside a pipe's tag circles, and leaves the pipe as it 
   tab.pointer_up()
   expect state_of(tab, pipe("A1–B1")) == "8 east"
   expect text_of(tab, "#tally h3, #tally output") == "1 circled | Even"
+}
+
+const stuck = "This boundary can't balance."
+
+// Circles just these junctions, and returns all that the tally says of them.
+fn remarks_on(tab: BrowserTab, names: Str) -> List<Text> {
+  tab.press("escape")
+  for name in names.words() { tab.press_in(junction(name), "enter") }
+  tab.texts(css("#tally :is(output, p)"))
+}
+
+test "the tally adds the least and the most where ranges narrow them" {
+  tab = open_tab("/?street=ledger-square")
+  pencil_tower(tab)
+  expect text_of(tab, "#progress") == "0 of 9 balanced"
+  expect remarks_on(tab, "B2") == [
+    "24 over",
+    "3 blank pipes could carry up to 25 in or 25 out.",
+    "Your ranges make that 22 to 25 out.",
+  ]
+  expect remarks_on(tab, "A2") == [
+    "2 short",
+    "3 blank pipes could carry up to 18 in or 18 out.",
+    "Your ranges make that 1 out to 18 in.",
+  ]
+  expect remarks_on(tab, "A2 B2") == [
+    "22 over",
+    "4 blank pipes could carry up to 25 in or 25 out.",
+    "Your ranges make that 5 to 25 out.",
+  ]
+  expect remarks_on(tab, "A1") == ["2 short", "2 blank pipes could carry up to 10 in or 10 out."]
+}
+
+test "a boundary can't balance if no possible amount suits its hydrant, open or shut" {
+  tab = open_tab("/?street=meter-row")
+  pencil(tab, "B1–C1", "3 east", "4 east")
+  expect remarks_on(tab, "C1") == [
+    "2 short",
+    "1 blank pipe could carry up to 6 in or 6 out.",
+    "Your ranges make that 3 to 4 in.",
+    "1 unmarked hydrant could draw 3.",
+    stuck,
+  ]
+  pencil(tab, "B1–C1", "3 east", "5 east")
+  for (mark, is_stuck) in [("unmarked", false), ("open", false), ("shut", true)] {
+    expect state_of(tab, hydrant("C1")) == mark and tab.is_visible(stuck) == is_stuck
+    tab.press_in(hydrant("C1"), "enter")
+  }
+}
+
+test "the tally says so on a sheet with no ranges too" {
+  tab = open_tab("/?street=ledger-square")
+  tab.press_in(hydrant("B3"), "enter")
+  expect remarks_on(tab, "B3")
+    == ["10 short", "2 blank pipes could carry up to 9 in or 9 out.", stuck]
+}
+
+test "and where only a hydrant is left to settle, but not where nothing is" {
+  tab = open_tab("/?street=meter-row")
+  tab.press_in(pipe("B1–C1"), "4")
+  expect remarks_on(tab, "C1") == ["2 over", "1 unmarked hydrant could draw 3.", stuck]
+  tab.press_in(hydrant("C1"), "enter")
+  expect remarks_on(tab, "C1")
+    == ["1 short", "Nothing is left to settle, so a pipe or a mark is wrong."]
+}
+
+test "one-way ranges rule out what would close a loop, but leave the old figures as they were" {
+  room = "1 blank pipe could carry up to 7 in or 7 out."
+  tab = open_tab("/?street=meter-row")
+  tab.press_in(pipe("A1–B1"), "7")
+  pencil_way(tab, "A2–B2", "west")
+  expect remarks_on(tab, "A1") == ["5 over", room, "Your ranges make that 0 to 7 out."]
+  pencil_way(tab, "A1–A2", "north")
+  expect remarks_on(tab, "A1") == ["5 over", room, stuck]
+  pencil(tab, "A2–B2", "0, dry", "5 west")
+  expect remarks_on(tab, "A1") == ["5 over", room, "Your ranges make that 1 to 7 in.", stuck]
 }

@@ -1,7 +1,8 @@
 // Puts a boundary's ledger into sentences.
-import ../labels { heading_of, pipe_name }
+import ../labels { heading_of, pipe_name, span_words }
 import ../rules/ledger { Ledger, is_blank_crossing }
 import ../rules/leeway { find_leeways }
+import ../rules/outlook { Inflow }
 import ../rules/sheet { Sheet }
 import ../rules/street { Street }
 
@@ -11,11 +12,15 @@ pub fn balance_words(totals: Ledger) -> Text {
 }
 
 // Says what could still change a boundary's balance.
-pub fn loose_ends(totals: Ledger, draw: Int) -> List<Text> {
+pub fn loose_ends(totals: Ledger, draw: Int, narrowed: Inflow?) -> List<Text> {
   var sentences = List<Text>()
   if totals.blanks > 0 {
     pipes = totals.blanks.with_noun("blank pipe", "blank pipes")
     sentences.push("{pipes} could carry up to {totals.room_in} in or {totals.room_out} out.")
+  }
+
+  if narrowed is some(inflow) {
+    sentences.push("Your ranges make that {span_words(inflow.least, inflow.most, "out", "in")}.")
   }
 
   if totals.unmarked == 1 { sentences.push("1 unmarked hydrant could draw {draw}.") }
