@@ -30,6 +30,16 @@ test "the help uses this street's draw, and keys pressed there don't reach the m
   expect tab.count(role(:dialog)) == 0 and state_of(tab, pipe("A1–B1")) == "blank"
 }
 
+test "the legend and the help explain a range" {
+  tab = open_tab("/")
+  expect tab.texts(css("[aria-label='Key'] li:has(.range) .range text")) == ["3–4", "2", "3"]
+  expect tab.has_text(css("[aria-label='Key']"), "Pencilled as 2 west to 3 east")
+  tab.click("How to play")
+  for words in ["Pencilled as 3 to 4 east", "press Range and then the two ends", "Pencil a range"] {
+    expect tab.has_text(role(:dialog), words)
+  }
+}
+
 test "on a phone the widest street fits, with its pad in view" {
   tab = open_tab("/?street=lemonade-market")
   tab.resize(360, 700)

@@ -1,9 +1,10 @@
-// What a short window shows without scrolling.
+// What a short window shows without scrolling, and that ranges fit the map in any window.
 import json
 import test_tabs { BoundingBox, BrowserTab, css, open_blank_tab, open_tab }
 import ./helpers { junction, pipe, state_of, text_of }
 import ./labels { pipe_name }
 import ./rules/sheet { Mark, Sheet }
+import ./rules/worksheet { Range }
 import ./town/builder { Scale }
 import ./town/places { Place }
 import ./town/round { stops }
@@ -60,11 +61,16 @@ test "a short window shows the whole map and a hint's explanation" {
 }
 
 // Puts a sheet on the page, as another tab would.
-fn hand_over(tab: BrowserTab, place: Place, sheet: Sheet) {
+fn hand_over(tab: BrowserTab, place: Place, sheet: Sheet, ranges: [Range?] = []) {
+  filed = `{"` + place.slug() + `":?}`
   tab.store(
     :local,
     "where-the-water-went",
-    `{"sheets":{"` + place.slug() + `":` + json.encode(sheet) + `}}`,
+    `{"sheets":`
+      + filed.replace("?", json.encode(sheet))
+      + `,"ranges":`
+      + filed.replace("?", json.encode(ranges))
+      + `}`,
   )
 }
 
@@ -192,4 +198,35 @@ test "and a hint about a range, under that pipe's pad" {
   for target in [pipe("B2–B3"), "Range", "1 north", "9 south", "Hint"] { tab.click(target) }
   expect text_of(tab, "#advice p").ends_with("B2–B3 as 1 north to 9 south.")
   expect_in_view(tab, size, "#advice, #pad")
+}
+
+test "with every pipe pencilled, each range can be read and covers nothing else" {
+  set_time_limit(120s)
+  size = each((1280, 800), (390, 844), (800, 600), (844, 390))
+  street = Place.stop(11).load().street
+  tab = open_street("heatwave-hill", size)
+
+  // A slip is longest when it goes both ways, and widest when it goes one.
+  for least in [-2, 1] {
+    ranges = street.pipes.map(it => if it.meter is none {
+      some(Range.between(max(least, 1 - it.capacity), min(3, it.capacity)))
+    } else {
+      none
+    })
+
+    hand_over(tab, Place.stop(11), Sheet(street), ranges: ranges)
+    slips = tab.bounding_boxes(css("#map .range rect"))
+    others = tab.bounding_boxes(css("#map :is(.units, .hydrant, .capacity, .amount)"))
+    expect slips.size == 23 and tab.count(css("#map .capacity")) == 27
+    for i, slip in slips {
+      expect not slips[..i].any(it => it.overlaps(slip))
+      expect not others.any(it => it.overlaps(slip))
+    }
+
+    // Its figures are on its slip, and no smaller than those on the buildings.
+    smallest = tab.bounding_box(css("[data-junction='A1'] .units")).height
+    for figure in tab.bounding_boxes(css("#map .range text")) {
+      expect slips.any(slip => encloses(slip, figure)) and figure.height >= smallest - 0.5
+    }
+  }
 }

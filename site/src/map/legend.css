@@ -14,5 +14,5 @@ li {
   line-height: 1.25;
   text-wrap: balance;
 }
-svg { flex: none; width: 3.1rem }
+svg { flex: none; width: 3.1rem; overflow: visible }
 svg :global(.capacity) { display: none }
