@@ -66,6 +66,11 @@ tested claim @is_solved
 tested claim @is_solved
   == (@standings.all(standing => standing == :balanced) and @looping_pipes.is_empty())
 
+// Only a mistake can light a loop, or leave a boundary unable to balance.
+tested claim (@can_balance and @looping_pipes.is_empty())
+  or find_hint(@puzzle, @work) is some(:wrong_pipe(_) | :wrong_range(_))
+  or any j, mark in @sheet.marks { mark != :unmarked and mark != @puzzle.answer.marks[j] }
+
 task follow_address {
   restart on @addressed
 

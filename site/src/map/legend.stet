@@ -14,8 +14,12 @@ pub view Legend(draw: Int) {
     <Entry meaning="A house that uses 2"><Building junction={sample.junctions[1]}/></Entry>
     <Entry meaning="A pipe that carries up to 5"><SampleTag pipe={0}/></Entry>
     <Entry meaning="A meter that reads 4 east"><SampleTag pipe={1}/></Entry>
-    <Entry meaning="Pencilled as 3 to 4 east"><SampleTag pipe={0} range={Range.between(3, 4)}/></Entry>
-    <Entry meaning="Pencilled as 2 west to 3 east"><SampleTag pipe={0} range={Range.between(-2, 3)}/></Entry>
+    <Entry meaning="Pencilled as 3 to 4 east">
+      <SampleTag pipe={0} range={Range.between(3, 4)}/>
+    </Entry>
+    <Entry meaning="Pencilled as 2 west to 3 east">
+      <SampleTag pipe={0} range={Range.between(-2, 3)}/>
+    </Entry>
     <Entry meaning="A hydrant that may be open"><Hydrant mark={:unmarked} draw={draw}/></Entry>
     <Entry meaning="An open one, which draws {draw}"><Hydrant mark={:open} draw={draw}/></Entry>
   </ul>

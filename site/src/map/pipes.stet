@@ -31,7 +31,12 @@ pub view Tag(
   capacity = street.pipes[pipe].capacity
   is_metered = street.pipes[pipe].meter is not none
 
-  <g class="tag" class.metered={is_metered} class.lit={is_looping} transform={pipe_point(street, pipe).translation()}>
+  <g
+    class="tag"
+    class.metered={is_metered}
+    class.lit={is_looping}
+    transform={pipe_point(street, pipe).translation()}
+  >
     if is_crossing {
       <circle class="crossing" r={if range is none { 32 } else { 37 }}/>
     }

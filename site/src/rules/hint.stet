@@ -49,6 +49,16 @@ pub fn find_hint(puzzle: Puzzle, work: Worksheet) -> Hint? {
     if is_wrong_range(puzzle, work, pipe) { result is some(:wrong_pipe(_) | :wrong_range(_)) }
   }
 
+  // Which wrong pipe it is, or which step, depends on the sheet alone.
+  claim match result {
+    some(:wrong_pipe(pipe)) => every earlier in 0..pipe {
+      not is_wrong_pipe(puzzle, work.sheet, earlier)
+    }
+    some(:wrong_range(_)) => true
+    some(:step(step)) => next_step(puzzle.street, without_wrong_marks(puzzle, work.sheet)) == step
+    none => next_step(puzzle.street, without_wrong_marks(puzzle, work.sheet)) is none
+  }
+
   for pipe, flow in work.sheet.flows {
     if flow is not none and flow != puzzle.answer.flows[pipe] { return :wrong_pipe(pipe) }
   }
@@ -64,10 +74,16 @@ pub fn find_hint(puzzle: Puzzle, work: Worksheet) -> Hint? {
 }
 
 // Unless a hint calls a range wrong, it's the one that the sheet would get with no ranges.
-pub proof fn ranges_change_no_other_hint(puzzle: Puzzle, work: Worksheet, bare: Worksheet) {
+pub proof fn ranges_change_no_other_hint(
+  puzzle: Puzzle,
+  work: Worksheet,
+  bare: Worksheet,
+  hint: Hint?,
+  bare_hint: Hint?,
+) {
   require work.is_sized_for(puzzle.street), bare == Worksheet(work.sheet)
-  claim find_hint(puzzle, work) is some(:wrong_range(_))
-    or find_hint(puzzle, work) == find_hint(puzzle, bare)
+  require find_hint(puzzle, work) == hint, find_hint(puzzle, bare) == bare_hint
+  claim hint is some(:wrong_range(_)) or hint == bare_hint
 }
 
 // A hint argues from this sheet, so nothing may get onto it from the answer.

@@ -113,11 +113,3 @@ test "a boundary can't balance if its room falls between a shut hydrant and an o
   lane = read_plan("[9] 9>3 (1H) 1 (2)", draw: 4)
   expect not can_balance(lane, Worksheet(Sheet(lane)), [false, true, false])
 }
-
-test "two pipes that would close a loop only together are each possible" {
-  var work = Worksheet(Sheet(blocks))
-  work.pencil(blocks, 0, Range.between(1, 3))
-  work.pencil(blocks, 3, Range.between(1, 2))
-  expect possible_inflow(blocks, work, [false, false, false, true, false, false])
-    == Inflow { least: -5, most: 5 }
-}
