@@ -185,7 +185,6 @@ pub proof fn right_work_raises_no_alarm(
   }
 
   solution_balances(street, answer, group)
-  prove is_choice(street, work, group, answer)
   prove every tour: Tour {
     if is_loop(street, work.currents(), tour) { is_loop(street, answer, tour) }
   }
