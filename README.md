@@ -71,7 +71,8 @@ the page does this:
   for nothing, and can't be changed or rubbed out.
 - On the pad, one press pencils just a direction, which is from 1 up to the capacity. After "Range",
   the next two amounts are a range's ends, in either order, and then the pad writes again. Picking
-  anything on the map, or any change to the sheet, gives up a range that's half made.
+  anything on the map, asking for a hint or making another move gives up a range that's half made.
+  A move in another tab doesn't.
 - P does what "Range" does. An arrow then says which way the digits go, the same arrow twice pencils
   just that direction, and Backspace rubs out. With no arrow, digits go the way that the pipe's range
   does, or else east or south.

@@ -89,7 +89,16 @@ task follow_other_tabs {
 // Takes in what another tab has saved. The history is dropped, or Undo would erase that work.
 fn catch_up() {
   notebook.read_again()
-  if @saved_work != @written { begin_with(@saved_work) }
+  if @saved_work != @written {
+    (pipe, begun) = (@selected, @stroke)
+    begin_with(@saved_work)
+
+    // A range that's half made is kept, or its other end would be written on the pipe.
+    if begun is not none and not @is_solved {
+      @selected = pipe
+      @stroke = begun
+    }
+  }
 
   // A sheet that was saved when every hydrant had to be marked can be solved and have no tick.
   if @is_solved and not notebook.has_solved(@place) { notebook.tick(@place) }

@@ -95,3 +95,16 @@ test "ranges by keys alone reach a second tab, outlast a reload, and come back w
   tab.press("ctrl+z")
   expect tower_states(tab) == pencilled and tower_states(second) == pencilled
 }
+
+test "a range that's half made outlasts a move in another tab, and the focus coming back" {
+  (tab, second) = (open_tab("/?street=meter-row"), open_tab("/?street=meter-row"))
+  tab.focus(pipe("B1–C1"))
+  press_all(tab, "p 3")
+  second.press_in(pipe("A1–B1"), "7")
+  tab.fire_event(pipe("B1–C1"), "focus")
+  tab.press("4")
+  for it in [tab, second] {
+    expect state_of(it, pipe("B1–C1")) == "pencilled 3 to 4 east"
+    expect state_of(it, pipe("A1–B1")) == "7 east"
+  }
+}

@@ -120,7 +120,10 @@ view Corner(junction: Size) {
 view Control(piece: Piece, children: view(), ...g) {
   // Digits and arrows go to the selected pipe, so the selection has to keep up with the focus.
   fn aim_keys() {
-    if piece is :pipe(pipe) { game.select(pipe) } else { game.deselect() }
+    :pipe(pipe) = piece else return game.deselect()
+
+    // The focus comes back with the window, which mustn't give up a range that's half made.
+    if game.stroke is none or game.selected != pipe { game.select(pipe) }
   }
 
   <g

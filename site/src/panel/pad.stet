@@ -25,6 +25,7 @@ pub view Pad() {
       <p>
         "Pick a pipe to give it a direction and an amount, or drag its tag the way the water runs."
       </p>
+      <p>"If you only know what it might carry, pencil in a range."</p>
       <p>"Pick a hydrant once to mark it open, and again to mark it shut."</p>
     }
   </section>
