@@ -93,6 +93,7 @@ main { display: flex; gap: 2rem; align-items: start; justify-content: center }
   /* A hint that highlights a pipe has to fit under that pipe's pad. */
   .notes :global(.correction) { display: flex; gap: 0.5rem; justify-content: space-between }
   .notes :global(.correction footer) { flex: none }
+  .notes:has(:global(.correction)) :global(#pad:not(.pencilling) .prompt) { display: none }
 
   /* A tally can have a dozen sentences, so they run on. */
   .notes :global(.sums dl > div) { line-height: 1.25 }

@@ -193,7 +193,7 @@ test "a short window shows the whole map and every control while a range is penc
 }
 
 test "and a hint about a range, under that pipe's pad" {
-  size = each(short_windows)
+  size = each((800, 600), (844, 390), (740, 360), (667, 375))
   tab = open_street("heatwave-hill", size)
   for target in [pipe("B2–B3"), "Range", "1 north", "9 south", "Hint"] { tab.click(target) }
   expect text_of(tab, "#advice p").ends_with("B2–B3 as 1 north to 9 south.")
@@ -229,4 +229,10 @@ test "with every pipe pencilled, each range can be read and covers nothing else"
       expect slips.any(slip => encloses(slip, figure)) and figure.height >= smallest - 0.5
     }
   }
+}
+
+test "the pencil's buttons fit the pad on the smallest phone, either way up" {
+  tab = open_street("ledger-square", each((320, 568), (568, 320)))
+  tab.press_in(pipe("B2–B3"), "p")
+  expect not tab.overflows_horizontally(css("#pad footer"))
 }

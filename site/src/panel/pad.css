@@ -17,15 +17,20 @@
 }
 .choice[aria-pressed="true"] { background: var(--deep-water); color: #fff }
 
-footer button { flex: auto; padding-inline: 0.3rem }
+#pad footer { gap: 3px }
+footer button { flex: auto; padding-inline: 0.2rem }
 footer button:not(.ghost), .pencilling .choice {
   border: 1px dashed var(--graphite);
   background: var(--scrap);
 }
 .pencilling .choice { font-style: italic }
 #pad.pencilling [aria-pressed="true"] { background: var(--graphite); color: #fff }
-.pencil { display: grid; color: var(--graphite); font-size: 1.35rem }
+.pencil { display: grid; margin-right: 3px; color: var(--graphite); font-size: 1.35rem }
 .prompt { color: var(--graphite); font-size: 0.875rem; font-style: italic }
+
+@media (orientation: landscape) and (width <= 40rem) {
+  .pencil { display: none }
+}
 
 /* The pad keeps its height, so that what's below it doesn't jump when a pipe is picked. */
 @media (width > 56rem) {
