@@ -6,9 +6,11 @@ Work out what every pipe carries, and which hydrants someone has opened.
 
 - **Write on a pipe** by picking it and then a direction and amount, or by dragging its tag the way
   the water runs. Digits and arrow keys work too.
-- **Pencil in what a pipe might carry,** such as 8 to 9 west, with the pad's bottom row or the P key.
+- **Pencil in what a pipe might carry,** such as 8 to 9 west, with the pad's bottom row or the P
+  key.
 - **Pick a hydrant** to mark it open, and again to mark it shut. Only the open ones need a mark.
-- **Draw a ring** round any junctions, or pick them one by one, to total what crosses their boundary.
+- **Draw a ring** round any junctions, or pick them one by one, to total what crosses their
+  boundary.
 - **Ask for a hint.** It circles a boundary and asks a question, and explains only if you ask again.
 
 There are twelve streets that get harder, and then numbered streets in three sizes, which you can
@@ -31,14 +33,15 @@ The page is written in Stet, whose pages are experimental. It has only been trie
 A sheet may break the first two while you work, and the map shows where. Where the brief is silent,
 the page does this:
 
-- A meter gives a direction as well as an amount. A pipe that carries nothing has to be written as 0.
+- A meter gives a direction as well as an amount. A pipe that carries nothing has to be written as
+  0.
 - Innocent hydrants needn't be marked. A street is solved as soon as every pipe is written and the
   sheet keeps rules 1 to 3 with its unmarked hydrants taken as shut, and they then show as shut. One
   Undo takes back that move, and they're unmarked again.
 - Until the street is solved, an unmarked hydrant is undecided for a junction's tick, the tally and
   the hints.
-- Once every pipe is written, the page says "Now mark the open hydrants." if any hydrant is unmarked,
-  but gives the count instead while a junction is over or short.
+- Once every pipe is written, the page says "Now mark the open hydrants." if any hydrant is
+  unmarked, but gives the count instead while a junction is over or short.
 - A hint may rest on the clues and on whatever you've written correctly, even if that was a guess.
 - A hint points out a wrong pipe first, by comparing it with the answer. It never does that for a
   hydrant, since that would break rule 4. A wrong mark is passed over until a boundary settles it.
@@ -52,8 +55,9 @@ the page does this:
 - Start over doesn't ask first, since Undo brings the sheet back. Undo is gone after a reload, a
   visit to another street, or a change to this one in another tab.
 - In a short window, such as 800 by 600 or a phone on its side, the notes stand beside the map and
-  scroll by themselves. The whole map and its tools stay in view, and so does the pad, hint, tally or
-  report that was last called up. What's under it, such as a long hint's tally, may need a scroll.
+  scroll by themselves. The whole map and its tools stay in view, and so does the pad, hint, tally
+  or report that was last called up. What's under it, such as a long hint's tally, may need a
+  scroll.
 - Two tabs on one street share its sheet, and a change in one clears the other's Undo. A tab that
   was asleep catches up at its next move.
 - Sheets are kept in the browser's ordinary storage. A browser that's killed can lose a minute of
@@ -74,8 +78,8 @@ the page does this:
   anything on the map, asking for a hint or making another move gives up a range that's half made.
   A move in another tab doesn't.
 - P does what "Range" does. An arrow then says which way the digits go, the same arrow twice pencils
-  just that direction, and Backspace rubs out. With no arrow, digits go the way that the pipe's range
-  does, or else east or south.
+  just that direction, and Backspace rubs out. With no arrow, digits go the way that the pipe's
+  range does, or else east or south.
 - Each change to a range is one step of Undo, and Start over clears them all. They're saved with the
   sheet, and shared between tabs.
 - A range that excludes 0 is one-way. It counts as water running that way, so a loop of written
@@ -108,29 +112,41 @@ site/src/rules/balance.stet states rules 1 to 3, and the proofs take it as their
 - A fresh sheet shows the meters, and gives away no other pipe and no hydrant.
 - Writing on a pipe changes just that pipe, and is refused exactly when it would exceed the capacity
   or change a meter. Picking a hydrant changes just its mark, and only a hydrant can be marked.
+- Pencilling changes just that pipe's range, and so writes nothing, marks nothing and solves
+  nothing. It's refused exactly when the pipe is written or metered, or the range exceeds its
+  capacity.
 
 **The figures**
 
 - A junction is judged exactly when its pipes are written and its hydrant is marked. Its tick,
   "over" or "short" is then right, and so is the amount.
-- A loop is found whenever the written water has one, and what's found really is one. That search
-  always ends, and never panics.
+- A loop is found whenever the written water and the one-way ranges have one, and what's found
+  really is one. That search always ends, and never panics.
 - Each of a tally's "Piped in", "Towers", "Piped out", "Houses" and "Open hydrants" is right. So are
   its net balance, and its counts of blank pipes and unmarked hydrants.
 - A tally's room in and out is the whole capacity of the blank pipes that cross, except in a
   direction that would close a loop with the written water.
+- A tally's least and most are just the least and the most that any choice of possible amounts
+  brings in. They're given exactly when there's such a choice and the ranges change one of them.
+- A boundary is found unable to balance exactly when no choice of possible amounts and of marks
+  balances it. That never happens, and no loop is found, while all that's written, marked and
+  pencilled is right. Leaving the sentence out where nothing is left to settle is only tested.
 
 **Hints**
 
 - If a pipe is wrong, the hint points one out, and a pipe that it calls wrong is wrong.
-- Any other hint has a boundary. Its totals are that boundary's, on the player's sheet without its
-  wrong marks, and they bear out its verdict.
+- Otherwise, if a range that's showing excludes its pipe's true amount, the hint points one out. It
+  calls no other range wrong.
+- Unless it calls a range wrong, a hint is the one that the sheet would get with no ranges.
+- Any hint that isn't about a wrong pipe or range has a boundary. Its totals are that boundary's, on
+  the player's sheet without its wrong marks, and they bear out its verdict.
 - It writes just what that verdict says, which agrees with the solution.
 - Its boundary can't balance otherwise, however the blanks are filled in within the capacities and
   the rule against loops, even if the rest of the street needn't balance. For a hydrant that it
   opens, that's rule 4, taking as given whatever the player has written correctly.
-- Taking a hint always changes the sheet, and only for the better: it erases a wrong pipe, fills
-  blank pipes rightly, or makes marks right inside its boundary.
+- Taking a hint always changes the sheet, and only for the better: it erases a wrong pipe, rubs out
+  just a wrong range, fills blank pipes rightly, or makes marks right inside its boundary. It keeps
+  every other range.
 
 **Saving**
 
@@ -144,17 +160,20 @@ that a meter is within its pipe's capacity, are checked at run time.
 
 ## What's only tested
 
-- That the twelve streets can be played, and that a number always yields a street. The twelve, and
-  a sample of the smallest numbered ones, are also solved by a separate search that tries everything.
+- That the twelve streets can be played, and that a number always yields a street. The twelve, and a
+  sample of the smallest numbered ones, are also solved by a separate search that tries everything.
 - That there's always a hint until the street is solved, so that taking hints finishes it.
-- That the page's sheet keeps to the capacities and meters, that a hint on show is the one for that
-  sheet, with its own boundary circled, that the tally counts the hydrants as they're marked, and
-  that the street is solved just when the pipes and open hydrants on the map are right, and just when
-  every junction is ticked and no loop is lit. These are checked after every event of every page test.
+- That the page's sheet and ranges keep to the capacities and meters, that a hint on show is the one
+  for that sheet, with its own boundary circled, that the tally counts the hydrants as they're
+  marked, that only a mistake lights a loop or leaves a boundary unable to balance, and that the
+  street is solved just when the pipes and open hydrants on the map are right, and just when every
+  junction is ticked and no loop is lit. These are checked after every event of every page test.
 - A tally's two subtotals, "Arrives" and "Goes", and the order in which a hydrant's marks turn.
 - That the board and the latest note fit in 800 by 600 and in 844 by 390. That's measured on the
   twelve streets and a numbered one of each size, and for the wordiest hint and tally that a search
   found.
+- That every range on Heatwave Hill can be read and covers nothing else, at four sizes of window.
+- That the pad and the keys pencil when they should, and don't write then.
 - All that the page draws and says, including the sentences that a hint's verdict and totals are put
   into, as well as the gestures, the keys, Undo and saving. How the spray looks was only checked in
   still pictures.
@@ -163,12 +182,14 @@ that a meter is within its pipe's capacity, are checked at run time.
 
 | In site/src | What it has |
 |-|-|
-| rules/ | Streets, sheets, ledgers and hints, with their claims. It has no vars or views. |
-| rules/proofs/ | The lemmas about ledgers and the search for loops |
+| rules/ | Streets, sheets, ranges, ledgers and hints, with their claims. It has no vars or views. |
+| rules/proofs/ | The lemmas about ledgers, what ranges leave possible, and the search for loops |
 | town/ | The twelve streets, and the builder of numbered ones |
 | game.stet, notebook.stet, keyboard.stet | The state, what's saved, and the keys |
 | app.stet, board.stet, map/, panel/, dialogs/ | The views, with their gestures and wording |
 
 The page uses Stet's look, icons, dialog, tooltips, shortcuts and extra/undo. It leaves out
 extra/zoomable, because dragging on the map already draws a ring or pulls a pipe, and
-extra/data_table, because a tally is two fixed sums with no rows to sort or filter.
+extra/data_table, because a tally is two fixed sums with no rows to sort or filter. It also leaves
+out widgets/range_slider, whose thumbs would give "8 west" as -8, lie across a pipe that runs down
+the map, and have 19 stops to hit on a phone.
