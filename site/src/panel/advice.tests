@@ -97,7 +97,8 @@ test "a wrong mark is corrected only by a boundary" {
   expect state_of(tab, hydrant("C1")) == "shut"
   for button in ["Hint", "Explain"] { tab.click(button) }
   expect tab.is_visible("So hydrant C1 is open, which isn't what you've marked.")
-  expect text_of(tab, "#tally p") == "1 blank pipe could carry up to 6 in or 6 out."
+  expect text_of(tab, "#tally p")
+    == "1 blank pipe could carry up to 6 in or 6 out. | This boundary can't balance."
   tab.click("Write it in")
   expect state_of(tab, hydrant("C1")) == "open"
 }
