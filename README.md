@@ -91,7 +91,8 @@ the page does this:
   warnings of a loop, take no account of ranges.
 - The tally says "This boundary can't balance." exactly when no choice of those pipes' possible
   amounts, and of open or shut for its unmarked hydrants, balances it, even on a sheet with no
-  ranges. Where nothing is left to settle, it says just that. It never looks at the answer.
+  ranges. It never looks at the answer. Where nothing is left to settle, it only says that a pipe or
+  a mark is wrong.
 - After a wrong pipe, a hint points out a range that excludes its pipe's true amount, and taking it
   rubs out just that range. Any other hint is the one that the sheet would get with no ranges, and
   taking it keeps them all.
