@@ -43,9 +43,8 @@ the page does this:
 - Once every pipe is written, the page says "Now mark the open hydrants." if any hydrant is
   unmarked, but gives the count instead while a junction is over or short.
 - A hint may rest on the clues and on whatever you've written correctly, even if that was a guess.
-- A hint points out a wrong pipe first, by comparing it with the answer. It never does that for a
-  hydrant, since that would break rule 4. A wrong mark is passed over until a boundary settles it.
-  The explanation then names the marks that its figures leave out. The tally always counts them.
+- A hint points out a wrong pipe first, by comparing it with the answer, then a wrong range, and
+  then a wrong mark. Only after those does it go on to anything new.
 - A drag from a tag writes on its pipe, unless it goes round a building and so becomes a ring.
 - Digits and arrows write on the highlighted pipe, or else on the one that has the focus. The
   highlight goes when the focus moves to a junction or a hydrant. A hint highlights a wrong pipe
@@ -96,6 +95,22 @@ the page does this:
 - After a wrong pipe, a hint points out a range that excludes its pipe's true amount, and taking it
   rubs out just that range. Any other hint is the one that the sheet would get with no ranges, and
   taking it keeps them all.
+
+### Wrong marks
+
+- A hint calls a mark wrong only if it is, and an unmarked hydrant is never wrong.
+- A hydrant that's wrongly marked open can always be pointed out.
+- To say that a hydrant can't be shut is to declare it open, so rule 4 applies. One that's wrongly
+  marked shut can be pointed out only once a boundary can't balance that way. The hint then circles
+  that boundary and gives its figures, naming the marks that they leave out. Until then the mark is
+  passed over, and no hint rests on it.
+- The boundaries tried for that are the ones that any hint tries: up to six junctions that blank
+  pipes join, or all that they join.
+- Of the marks that it can point out, a hint takes the first by row, and then by column. It names
+  the hydrant, and highlights it for as long as the hint is on show.
+- "Unmark it" unmarks that one hydrant, and keeps every pipe, range and other mark. It's one step of
+  Undo, is saved like any other move, and can solve the street.
+- The tally and the junctions' ticks count the marks as they stand, right or wrong.
 
 ## What's proved
 
