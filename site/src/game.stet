@@ -233,6 +233,7 @@ pub fn ask_for_hint() {
   put_away()
   match found {
     :wrong_pipe(pipe) | :wrong_range(pipe) => select(pipe)
+    :wrongly_open(_) => {}
     :step(step) => draw_circle(@street.all_junctions().filter(junction => step.group[junction]))
   }
 

@@ -64,3 +64,9 @@ pub fn pencil_tower(tab: BrowserTab) {
   pencil(tab, "B2–C2", "7 east", "8 east")
   pencil(tab, "B2–B3", "7 south", "8 south")
 }
+
+// The hydrant that a hint highlights, if any.
+pub fn spotlit(tab: BrowserTab) -> Text? {
+  if tab.count(css(".spotlight")) == 0 { return none }
+  tab.attribute(css(".spotlight"), "data-spotlight")
+}

@@ -1,7 +1,7 @@
 // What a short window shows without scrolling, and that ranges fit the map in any window.
 import json
 import test_tabs { BoundingBox, BrowserTab, css, open_blank_tab, open_tab }
-import ./helpers { junction, pipe, state_of, text_of }
+import ./helpers { hydrant, junction, pipe, spotlit, state_of, text_of }
 import ./labels { pipe_name }
 import ./rules/sheet { Mark, Sheet }
 import ./rules/worksheet { Range }
@@ -58,6 +58,22 @@ test "a short window shows the whole map and a hint's explanation" {
   expect tab.texts(css("#advice :is(strong, button)"))
     == ["So A3–A4 carries 3 south.", "Write it in"]
   expect_in_view(tab, size, "#advice")
+}
+
+test "a short window shows the whole map, a wrong mark's highlight and its hint" {
+  size = each(short_windows)
+  tab = open_street("heatwave-hill", size, has_touch: each(false, true))
+  tab.click(hydrant("E2"))
+  tab.press("h")
+  expect tab.texts(css("#advice :is(p, button)"))
+    == ["The street can't be solved with hydrant E2 open.", "Unmark it"]
+  expect_in_view(tab, size, "#advice")
+  spotlight = tab.bounding_box(css(".spotlight"))
+  expect encloses(tab.bounding_box(css("#map")), spotlight)
+  expect encloses(spotlight, tab.bounding_box(css("[data-hydrant='E2'] .iron")))
+  tab.press("escape")
+  expect spotlit(tab) is none and not tab.is_visible("Unmark it")
+  expect state_of(tab, hydrant("E2")) == "open"
 }
 
 // Puts a sheet on the page, as another tab would.

@@ -19,6 +19,7 @@
 .halo { fill: none; stroke-linecap: round; stroke-width: 52 }
 .halo.selected { stroke: #ffd23f }
 .halo.looping { stroke: #ff8d7e; stroke-width: 40 }
+.spotlight { fill: #ffd23f; stroke: var(--ink); stroke-width: 4 }
 
 .piece { cursor: pointer; outline: none }
 .piece:hover { filter: drop-shadow(0 0 4px #fff) }

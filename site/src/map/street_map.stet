@@ -54,6 +54,14 @@ view Plumbing() {
   if game.selected is some(pipe) {
     <path class="halo selected" d={pipe_path(game.street, pipe)}/>
   }
+  if game.hint?.hydrant() is some(junction) {
+    <circle
+      class="spotlight"
+      data-spotlight={game.street.name_of(junction)}
+      r="36"
+      transform={hydrant_point(game.street, junction).moved(4.0, -4.0).translation()}
+    />
+  }
   for pipe in game.looping_pipes {
     <path class="halo looping" d={pipe_path(game.street, pipe)}/>
   }

@@ -20,24 +20,25 @@ pub view Advice() {
       }
       some(:wrong_pipe(pipe)) => {
         written = flow_words(game.street, pipe, game.sheet.flows[pipe])
-        <Correction pipe={pipe} mistake={written} remedy="Erase it"/>
+        <Correction mistake="{pipe_name(game.street, pipe)} as {written}" remedy="Erase it"/>
       }
       some(:wrong_range(pipe)) => if game.work.range_on(pipe) is some(range) {
-        <Correction
-          pipe={pipe}
-          mistake={range_words(game.street, pipe, range)}
-          remedy="Rub it out"
-        />
+        pencilled = range_words(game.street, pipe, range)
+        <Correction mistake="{pipe_name(game.street, pipe)} as {pencilled}" remedy="Rub it out"/>
       }
+      some(:wrongly_open(junction)) => <Correction
+        mistake="hydrant {game.street.name_of(junction)} open"
+        remedy="Unmark it"
+      />
       some(:step(step)) => <Reasoning step={step}/>
     }
   </section>
 }
 
-view Correction(pipe: Size, mistake: Str, remedy: Str) {
+view Correction(mistake: Str, remedy: Str) {
   <h3><Icon name={icons.lightbulb}/>"Hint"</h3>
   <div class="correction">
-    <p>"The street can't be solved with {pipe_name(game.street, pipe)} as {mistake}."</p>
+    <p>"The street can't be solved with {mistake}."</p>
     <footer><button class="primary" on.click={game.take_hint()}>{remedy}</button></footer>
   </div>
 }

@@ -1,5 +1,7 @@
 import test_tabs { BrowserTab, css, open_tab }
-import ../helpers { hydrant, junction, pencil, pencil_tower, pipe, state_of, text_of, write }
+import ../helpers {
+  hydrant, junction, pencil, pencil_tower, pipe, spotlit, state_of, text_of, write, write_meter_row,
+}
 
 with test_tabs
 
@@ -133,21 +135,17 @@ test "when two tabs show a hint, taking it in one puts it away in the other" {
   expect state_of(second, pipe("B1–C1")) == "1 east"
 }
 
-test "a hint's circle counts a wrongly opened hydrant, as the map does" {
+test "the tally and the ticks count a wrongly opened hydrant until it's unmarked" {
   tab = open_tab("/?street=narrow-way")
+  for _ in 0..5 { _ = follow_hint(tab) }
   tab.press_in(hydrant("A2"), "enter")
-  for _ in 0..6 { _ = follow_hint(tab) }
+  write(tab, "A2–B2", "2 east")
   expect tab.count(css(".fountain")) == 0 and state_of(tab, hydrant("A2")) == "open"
+  tab.press_in(junction("A2"), "enter")
+  expect text_of(tab, "#tally h3, #tally output") == "1 circled | 3 short"
   tab.click("Hint")
   expect state_of(tab, junction("A2")) == "3 short"
-  expect text_of(tab, "#tally h3, #tally output") == "1 circled | 3 short"
-  tab.click("Explain")
-  expect tab.texts(css("#advice p")) == [
-    "Without your mark on hydrant A2, A2 is even. No blank pipe crosses its boundary, which "
-      + "leaves 0 to spare, and a hydrant draws 3.",
-    "So hydrant A2 is shut, which isn't what you've marked.",
-  ]
-  tab.click("Write it in")
+  tab.click("Unmark it")
   expect tab.count(css(".fountain")) == 1 and state_of(tab, hydrant("A2")) == "shut"
 }
 
@@ -181,4 +179,104 @@ test "no hint speaks of a covered range, and taking hints keeps it" {
   // The hint goes once the range is put right.
   pencil(tab, "B1–C1", "3 east", "5 east")
   expect text_of(tab, "#advice h3") == "Street 2 of 12"
+}
+
+test "a hydrant that's wrongly open is pointed out, and unmarking it is one step of Undo" {
+  tab = open_tab("/?street=meter-row")
+  tab.click(hydrant("A2"))
+  expect spotlit(tab) is none
+  tab.click("Hint")
+  expect text_of(tab, "#advice p") == "The street can't be solved with hydrant A2 open."
+  expect spotlit(tab) == "A2" and state_of(tab, hydrant("A2")) == "open"
+  tab.click("Unmark it")
+  expect spotlit(tab) is none and state_of(tab, hydrant("A2")) == "unmarked"
+  tab.click("Hint")
+  expect text_of(tab, "#advice p")
+    == "Look at C2. How many of the pipes that cross its boundary are still blank?"
+  tab.click("Undo")
+  expect state_of(tab, hydrant("A2")) == "open"
+}
+
+test "wrong marks are taken by row, and a right one is kept and saved" {
+  tab = open_tab("/?street=lemonade-market")
+  for name in ["E4", "E1", "D1"] { tab.click(hydrant(name)) }
+  for name in ["D1", "E4"] {
+    tab.click("Hint")
+    expect text_of(tab, "#advice p") == "The street can't be solved with hydrant {name} open."
+    tab.click("Unmark it")
+    expect state_of(tab, hydrant(name)) == "unmarked" and state_of(tab, hydrant("E1")) == "open"
+  }
+
+  tab.reload()
+  expect ["D1", "E1", "E4"].map(name => state_of(tab, hydrant(name)))
+    == ["unmarked", "open", "unmarked"]
+  expect follow_hint(tab).ends_with("So D1–E1 carries 1 east.")
+}
+
+test "a wrong mark comes after a wrong pipe and a wrong range" {
+  tab = open_tab("/?street=ledger-square")
+  tab.click(hydrant("B3"))
+  pencil(tab, "A2–B2", "1 west", "8 west")
+  pencil(tab, "B2–C2", "7 east", "8 east")
+  write(tab, "B3–C3", "1 west")
+  for (remedy, piece, state) in [
+    ("Erase it", pipe("B3–C3"), "blank"),
+    ("Rub it out", pipe("A2–B2"), "blank"),
+    ("Unmark it", hydrant("B3"), "unmarked"),
+  ] {
+    tab.click("Hint")
+    expect state_of(tab, piece) != state
+    tab.click(remedy)
+    expect state_of(tab, piece) == state
+  }
+
+  expect state_of(tab, pipe("B2–C2")) == "pencilled 7 to 8 east"
+  tab.click("Hint")
+  expect text_of(tab, "#advice p") == "Look at B3. Could it spare enough for a hydrant?"
+}
+
+test "unmarking the last mistake solves the street" {
+  tab = open_tab("/?street=meter-row")
+  write_meter_row(tab)
+  for name in ["A2", "C1"] { tab.click(hydrant(name)) }
+  expect text_of(tab, "#progress") == "5 of 6 balanced"
+  tab.click("Hint")
+  expect spotlit(tab) == "A2"
+  tab.click("Unmark it")
+  expect tab.is_visible(css("#report")) and tab.count(css(".fountain")) == 1
+  tab.click("Undo")
+  expect text_of(tab, "#progress") == "5 of 6 balanced"
+}
+
+test "right marks aren't called wrong" {
+  tab = open_tab("/?street=ledger-square")
+  for name in ["B1", "B3", "B3"] { tab.click(hydrant(name)) }
+  tab.click("Hint")
+  expect text_of(tab, "#advice p").starts_with("Look at the circled group.")
+  expect spotlit(tab) is none
+  tab.click("Explain")
+  expect text_of(tab, "#advice p").ends_with("So hydrant A3 is open.")
+}
+
+test "a hydrant's highlight goes when its hint does, and no sooner" {
+  tab = open_tab("/?street=meter-row")
+  for target in [hydrant("A2"), "Hint", "Hint", pipe("A1–B1")] { tab.click(target) }
+  expect spotlit(tab) == "A2" and tab.is_visible("Unmark it")
+  tab.click(each("7 east", hydrant("A2"), hydrant("C1"), junction("B2"), "Undo", "Start over"))
+  expect spotlit(tab) is none and not tab.is_visible("Unmark it")
+}
+
+test "a hint unmarks nothing once another tab has changed the mark" {
+  (first, second) = (open_tab("/?street=meter-row"), open_tab("/?street=meter-row"))
+  for target in [hydrant("A2"), "Hint"] { first.click(target) }
+  saved = first.stored(:local, "where-the-water-went") else panic("nothing was saved")
+  is_heard = each(true, false)
+  if is_heard {
+    second.click(hydrant("A2"))
+  } else {
+    first.store(:local, "where-the-water-went", saved.replace("open", "shut"), is_heard: false)
+    first.click("Unmark it")
+  }
+
+  expect state_of(first, hydrant("A2")) == "shut" and spotlit(first) is none
 }

@@ -72,7 +72,12 @@ test "a conclusion names just what taking the hint changes, however the hydrants
   (street, guess) = (puzzle.street, each(Mark.unmarked, Mark.open, Mark.shut))
   var sheet = Sheet(street)
   sheet.marks = sheet.marks.map(mark => if mark == :unmarked { guess } else { mark })
-  while find_hint(puzzle, Worksheet(sheet)) is some(hint) and hint is :step(step) {
+  while find_hint(puzzle, Worksheet(sheet)) is some(hint) {
+    :step(step) = hint else {
+      sheet = hint.taken(Worksheet(sheet)).sheet
+      continue
+    }
+
     (words, next) = (conclusion(street, sheet, step), hint.taken(Worksheet(sheet)).sheet)
     for pipe, flow in next.flows {
       expect words.contains(pipe_name(street, pipe)) == (flow != sheet.flows[pipe])
@@ -83,7 +88,7 @@ test "a conclusion names just what taking the hint changes, however the hydrants
       (name, is_changed) = (street.name_of(junction), mark != sheet.marks[junction])
       expect words.contains("hydrant {name} is open") == (is_changed and mark == :open)
       expect words.contains("hydrant {name} is shut") == (is_changed and mark == :shut)
-      if is_changed and guess != :unmarked { corrects_a_mark = true }
+      if is_changed and sheet.marks[junction] != :unmarked { corrects_a_mark = true }
     }
 
     expect words.contains("isn't what you've marked") == corrects_a_mark
@@ -98,7 +103,12 @@ test "an argument starts from the tally's own balance, or names each mark that i
   (street, guess) = (puzzle.street, each(Mark.unmarked, Mark.open, Mark.shut))
   var sheet = Sheet(street)
   sheet.marks = sheet.marks.map(mark => if mark == :unmarked { guess } else { mark })
-  while find_hint(puzzle, Worksheet(sheet)) is some(hint) and hint is :step(step) {
+  while find_hint(puzzle, Worksheet(sheet)) is some(hint) {
+    :step(step) = hint else {
+      sheet = hint.taken(Worksheet(sheet)).sheet
+      continue
+    }
+
     opening = argument(street, sheet, step).cut('.').0
     preamble = opening.cut_last(',').0
     var argued = copy sheet

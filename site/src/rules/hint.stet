@@ -6,7 +6,7 @@ import ./search { next_step }
 import ./sheet { Mark, Sheet }
 import ./worksheet { Worksheet }
 
-pub type Hint = wrong_pipe(Size) | wrong_range(Size) | step(Deduction)
+pub type Hint = wrong_pipe(Size) | wrong_range(Size) | wrongly_open(Size) | step(Deduction)
 
 spec fn is_wrong_pipe(puzzle: Puzzle, sheet: Sheet, pipe: Int) -> Bool {
   sheet.flows[pipe] is not none and sheet.flows[pipe] != puzzle.answer.flows[pipe]
@@ -20,9 +20,13 @@ spec fn is_wrong_range(puzzle: Puzzle, work: Worksheet, pipe: Int) -> Bool {
     and (amount < range.least or amount > range.most)
 }
 
-// A wrong pipe is pointed out first, so that no reasoning rests on it, and then a wrong range. A
-// wrong mark is not, since "that one isn't shut" would declare a hydrant open with no boundary to
-// show for it. The mark is passed over instead, until a boundary settles that hydrant.
+spec fn is_wrong_mark(puzzle: Puzzle, sheet: Sheet, junction: Int) -> Bool {
+  sheet.marks[junction] != :unmarked and sheet.marks[junction] != puzzle.answer.marks[junction]
+}
+
+// A wrong pipe is pointed out first, so that no reasoning rests on it, then a wrong range, and then
+// a hydrant that's wrongly open. One that's wrongly shut is not, since "that one isn't shut" would
+// declare it open with no boundary to show for it. It's passed over until a boundary settles it.
 pub fn find_hint(puzzle: Puzzle, work: Worksheet) -> Hint? {
   require work.is_sized_for(puzzle.street)
 
@@ -41,6 +45,10 @@ pub fn find_hint(puzzle: Puzzle, work: Worksheet) -> Hint? {
     pipe < work.ranges.size and is_wrong_range(puzzle, work, pipe)
   }
 
+  claim if result is some(:wrongly_open(j)) {
+    j < work.sheet.marks.size and work.sheet.marks[j] == :open and puzzle.answer.marks[j] == :shut
+  }
+
   claim every pipe in 0..work.sheet.flows.size {
     if is_wrong_pipe(puzzle, work.sheet, pipe) { result is some(:wrong_pipe(_)) }
   }
@@ -54,7 +62,7 @@ pub fn find_hint(puzzle: Puzzle, work: Worksheet) -> Hint? {
     some(:wrong_pipe(pipe)) => every earlier in 0..pipe {
       not is_wrong_pipe(puzzle, work.sheet, earlier)
     }
-    some(:wrong_range(_)) => true
+    some(:wrong_range(_) | :wrongly_open(_)) => true
     some(:step(step)) => next_step(puzzle.street, without_wrong_marks(puzzle, work.sheet)) == step
     none => next_step(puzzle.street, without_wrong_marks(puzzle, work.sheet)) is none
   }
@@ -66,6 +74,10 @@ pub fn find_hint(puzzle: Puzzle, work: Worksheet) -> Hint? {
   for pipe in 0..work.ranges.size {
     range = work.range_on(pipe) else continue
     if not range.has(puzzle.answer.flow(pipe)) { return :wrong_range(pipe) }
+  }
+
+  for junction, mark in work.sheet.marks {
+    if mark == :open and puzzle.answer.marks[junction] == :shut { return :wrongly_open(junction) }
   }
 
   trusted = without_wrong_marks(puzzle, work.sheet)
@@ -101,6 +113,11 @@ fn without_wrong_marks(puzzle: Puzzle, sheet: Sheet) -> Sheet {
   Sheet { flows: sheet.flows, marks }
 }
 
+// The hydrant whose mark the hint calls wrong.
+pub fn Hint.hydrant(self) -> Size? {
+  if self is :wrongly_open(junction) { junction } else { none }
+}
+
 // The worksheet once the hint has been taken. Marks outside its boundary stay as the player left
 // them.
 pub fn Hint.taken(self, work: Worksheet) -> Worksheet {
@@ -113,6 +130,8 @@ pub fn Hint.taken(self, work: Worksheet) -> Worksheet {
     :wrong_pipe(pipe) => result.sheet.flows == sheet.flows.with_item_at(pipe, none)
       and result.sheet.marks == sheet.marks
     :wrong_range(_) => result.sheet == sheet
+    :wrongly_open(junction) => result.sheet.flows == sheet.flows
+      and result.sheet.marks == sheet.marks.with_item_at(junction, :unmarked)
     :step(step) => result.sheet.flows == step.after.flows
       and result.sheet.marks.size == sheet.marks.size
       and every j, mark in result.sheet.marks {
@@ -127,6 +146,7 @@ pub fn Hint.taken(self, work: Worksheet) -> Worksheet {
   match self {
     :wrong_pipe(pipe) => next.sheet.flows[pipe] = none
     :wrong_range(pipe) => next.ranges[pipe] = none
+    :wrongly_open(junction) => next.sheet.marks[junction] = :unmarked
     :step(step) => {
       next.sheet.flows = step.after.flows
       for junction, is_inside in step.group {
@@ -143,8 +163,9 @@ pub proof fn taking_a_hint_helps(puzzle: Puzzle, work: Worksheet, hint: Hint, ne
   require work.fits(puzzle.street), find_hint(puzzle, work) == hint, hint.taken(work) == next
   claim next.fits(puzzle.street) and next != work
 
-  // It fills a blank pipe rightly or erases a wrong one, any mark that it changes becomes right,
-  // and any range that it changes is a wrong one that's rubbed out.
+  // It fills a blank pipe rightly or erases a wrong one, any mark that it changes becomes right
+  // or is a wrong one that's unmarked, and any range that it changes is a wrong one that's rubbed
+  // out.
   spec sheet = work.sheet
   claim every pipe, flow in next.sheet.flows {
     flow == sheet.flows[pipe]
@@ -153,7 +174,9 @@ pub proof fn taking_a_hint_helps(puzzle: Puzzle, work: Worksheet, hint: Hint, ne
   }
 
   claim every j, mark in next.sheet.marks {
-    mark == sheet.marks[j] or mark == puzzle.answer.marks[j]
+    mark == sheet.marks[j]
+      or mark == puzzle.answer.marks[j]
+      or (is_wrong_mark(puzzle, sheet, j) and mark == :unmarked and hint.hydrant() == j)
   }
 
   claim every pipe, range in next.ranges {

@@ -31,10 +31,21 @@ test "a range is wrong only if it's showing and excludes the true amount, which 
 }
 
 test "a hydrant that's wrongly shut is opened by its boundary, and other marks are left alone" {
-  sheet = Sheet { flows: [8, 4, 2], marks: [:shut, :shut, :shut, :open] }
+  sheet = Sheet { flows: [8, 4, 2], marks: [:shut, :shut, :shut, :shut] }
   some(:step(step)) = find_hint(lane(), Worksheet(sheet)) else panic("no step")
   expect step.verdict == :hydrants_open and step.group == [false, true, false, false]
-  expect Hint.step(step).taken(Worksheet(sheet)).sheet.marks == [:shut, :open, :shut, :open]
+  expect Hint.step(step).taken(Worksheet(sheet)).sheet.marks == [:shut, :open, :shut, :shut]
+}
+
+test "a hydrant that's wrongly open is unmarked, and all else is kept" {
+  work = Worksheet {
+    sheet: Sheet { flows: [8, none, 2], marks: [:shut, :open, :shut, :open] },
+    ranges: [Range.between(0, 1), Range.between(3, 5), none],
+  }
+
+  expect find_hint(lane(), work) == Hint.wrongly_open(3)
+  expect Hint.wrongly_open(3).taken(work)
+    == Worksheet { ..work, sheet: Sheet { ..work.sheet, marks: [:shut, :open, :shut, :unmarked] } }
 }
 
 expect find_hint(lane(), Worksheet(lane().answer)) is none
