@@ -101,11 +101,9 @@ the page does this:
 - A hint calls a mark wrong only if it is, and an unmarked hydrant is never wrong.
 - A hydrant that's wrongly marked open can always be pointed out.
 - To say that a hydrant can't be shut is to declare it open, so rule 4 applies. One that's wrongly
-  marked shut can be pointed out only once a boundary can't balance that way. The hint then circles
-  that boundary and gives its figures, naming the marks that they leave out. Until then the mark is
-  passed over, and no hint rests on it.
-- The boundaries tried for that are the ones that any hint tries: up to six junctions that blank
-  pipes join, or all that they join.
+  marked shut can be pointed out just when some boundary, of any size, can't balance that way. The
+  hint then circles such a boundary and gives its figures, naming the marks that they leave out.
+  Until then the mark is passed over, and no hint rests on it.
 - Of the marks that it can point out, a hint takes the first by row, and then by column. It names
   the hydrant, and highlights it for as long as the hint is on show.
 - "Unmark it" unmarks that one hydrant, and keeps every pipe, range and other mark. It's one step of
