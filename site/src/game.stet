@@ -55,7 +55,7 @@ live saved_work = notebook.work_for(@place, @street)
 tested claim @work.fits(@street)
 tested claim if @stroke is not none { @selected is not none }
 tested claim if @hint is not none { @hint == find_hint(@puzzle, @work) }
-tested claim if @hint is some(:step(step)) { @circle == step.group }
+tested claim if @hint is some(:step(step) | :wrongly_shut(_, step)) { @circle == step.group }
 tested claim @totals.drawn == @street.draw * @open_hydrants.count(junction => @circle[junction])
 tested claim @totals.unmarked == @circled.count(junction => @sheet.marks[junction] == :unmarked)
 
@@ -234,7 +234,8 @@ pub fn ask_for_hint() {
   match found {
     :wrong_pipe(pipe) | :wrong_range(pipe) => select(pipe)
     :wrongly_open(_) => {}
-    :step(step) => draw_circle(@street.all_junctions().filter(junction => step.group[junction]))
+    :wrongly_shut(_, step) | :step(step) =>
+      draw_circle(@street.all_junctions().filter(junction => step.group[junction]))
   }
 
   @hint = found

@@ -4,6 +4,7 @@ import test_tabs { BoundingBox, BrowserTab, css, open_blank_tab, open_tab }
 import ./helpers { hydrant, junction, pipe, spotlit, state_of, text_of }
 import ./labels { pipe_name }
 import ./rules/sheet { Mark, Sheet }
+import ./rules/street { Flow }
 import ./rules/worksheet { Range }
 import ./town/builder { Scale }
 import ./town/places { Place }
@@ -147,19 +148,23 @@ test "the latest note is in view, whatever was called up before and however far 
 }
 
 // The next two were the wordiest that a random search found.
-test "a short window shows a hint that corrects four marks" {
+test "a short window shows a hint whose boundary leaves out four marks" {
   size = each(short_windows)
   tab = open_street("heatwave-hill", size)
-  hand_over(tab, Place.stop(11), Sheet {
-    flows: [
+  flows: List<Flow?> = each(
+    [
       none, none, 3, 2, none, none, -1, none, none, 4, -3, none, 1, none, -8, none, none, none, 3,
       none, none, 1, none, 0, none, none, none,
     ],
-    marks: List.filled(20, Mark.shut),
-  })
-
-  for button in ["Hint", "Explain"] { tab.click(button) }
+    [
+      none, none, 3, none, none, none, none, none, none, none, -3, none, 1, none, -8, 7, 4, none,
+      none, none, 2, 1, none, none, -1, 0, none,
+    ],
+  )
+  hand_over(tab, Place.stop(11), Sheet { flows, marks: List.filled(20, Mark.shut) })
+  tab.click("Hint")
   expect text_of(tab, "#advice p").starts_with("Without your marks on hydrants A2, B2, D3 and E3,")
+  expect spotlit(tab) == "A2"
   expect_in_view(tab, size, "#advice")
 }
 

@@ -30,13 +30,19 @@ pub view Advice() {
         mistake="hydrant {game.street.name_of(junction)} open"
         remedy="Unmark it"
       />
+      some(:wrongly_shut(junction, step)) => <Correction
+        reason={argument(game.street, game.sheet, step)}
+        mistake="hydrant {game.street.name_of(junction)} shut"
+        remedy="Unmark it"
+      />
       some(:step(step)) => <Reasoning step={step}/>
     }
   </section>
 }
 
-view Correction(mistake: Str, remedy: Str) {
+view Correction(mistake: Str, remedy: Str, reason: Str = "") {
   <h3><Icon name={icons.lightbulb}/>"Hint"</h3>
+  if not reason.is_empty() { <p>{reason}</p> }
   <div class="correction">
     <p>"The street can't be solved with {mistake}."</p>
     <footer><button class="primary" on.click={game.take_hint()}>{remedy}</button></footer>

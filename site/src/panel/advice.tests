@@ -91,18 +91,31 @@ test "a wrong pipe is pointed out, and can be erased" {
   expect state_of(tab, pipe("B1–C1")) == "blank"
 }
 
-test "a wrong mark is corrected only by a boundary" {
+test "a hydrant that's wrongly shut is pointed out with the boundary that needs it" {
   tab = open_tab("/?street=narrow-way")
-  tab.click(hydrant("C1"))
-  tab.click(hydrant("C1"))
-  for _ in 0..2 { expect not follow_hint(tab).contains("hydrant") }
-  expect state_of(tab, hydrant("C1")) == "shut"
-  for button in ["Hint", "Explain"] { tab.click(button) }
-  expect tab.is_visible("So hydrant C1 is open, which isn't what you've marked.")
+  for target in [hydrant("C1"), hydrant("C1"), "Hint"] { tab.click(target) }
+  expect tab.texts(css("#advice p")) == [
+    "Without your mark on hydrant C1, the circled group is 12 over. Its blank pipes can take away "
+      + "at most 11, which leaves 1 with nowhere else to go.",
+    "The street can't be solved with hydrant C1 shut.",
+  ]
+  expect tab.texts(css("[data-junction][aria-pressed='true']")) == ["13", "1"]
   expect text_of(tab, "#tally p")
-    == "1 blank pipe could carry up to 6 in or 6 out. | This boundary can't balance."
-  tab.click("Write it in")
-  expect state_of(tab, hydrant("C1")) == "open"
+    == "2 blank pipes could carry up to 11 in or 11 out. | This boundary can't balance."
+  expect spotlit(tab) == "C1" and state_of(tab, hydrant("C1")) == "shut"
+  tab.click("Unmark it")
+  expect spotlit(tab) is none and state_of(tab, hydrant("C1")) == "unmarked"
+  for _ in 0..2 { expect not follow_hint(tab).contains("hydrant") }
+  expect follow_hint(tab).ends_with("So hydrant C1 is open.")
+}
+
+test "and is passed over while no boundary needs it" {
+  tab = open_tab("/?street=lemonade-market")
+  for target in [hydrant("C3"), hydrant("C3"), hydrant("E4"), "Hint"] { tab.click(target) }
+  expect spotlit(tab) == "E4"
+  tab.click("Unmark it")
+  expect follow_hint(tab) == follow_hint(open_tab("/?street=lemonade-market", browser: "fresh"))
+  expect state_of(tab, hydrant("C3")) == "shut"
 }
 
 test "a hint goes as soon as its sheet or its circle changes" {

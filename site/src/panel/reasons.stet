@@ -51,8 +51,7 @@ pub fn conclusion(street: Street, sheet: Sheet, step: Deduction) -> Text {
     findings.push("hydrant {street.name_of(junction)} is {mark.name}")
   }
 
-  corrects_a_mark = not corrected_hydrants(street, sheet, step).is_empty()
-  "So {listed(findings)}{if corrects_a_mark { ", which isn't what you've marked" } else { "" }}."
+  "So {listed(findings)}."
 }
 
 // The names of the hydrants inside the boundary that the player has marked wrongly.

@@ -83,15 +83,13 @@ test "a conclusion names just what taking the hint changes, however the hydrants
       expect words.contains(pipe_name(street, pipe)) == (flow != sheet.flows[pipe])
     }
 
-    var corrects_a_mark = false
     for junction, mark in next.marks {
       (name, is_changed) = (street.name_of(junction), mark != sheet.marks[junction])
       expect words.contains("hydrant {name} is open") == (is_changed and mark == :open)
       expect words.contains("hydrant {name} is shut") == (is_changed and mark == :shut)
-      if is_changed and sheet.marks[junction] != :unmarked { corrects_a_mark = true }
+      expect not is_changed or sheet.marks[junction] == :unmarked
     }
 
-    expect words.contains("isn't what you've marked") == corrects_a_mark
     sheet = next
   }
 
@@ -104,7 +102,7 @@ test "an argument starts from the tally's own balance, or names each mark that i
   var sheet = Sheet(street)
   sheet.marks = sheet.marks.map(mark => if mark == :unmarked { guess } else { mark })
   while find_hint(puzzle, Worksheet(sheet)) is some(hint) {
-    :step(step) = hint else {
+    :step(step) | :wrongly_shut(_, step) = hint else {
       sheet = hint.taken(Worksheet(sheet)).sheet
       continue
     }

@@ -1,12 +1,19 @@
 // Chooses a hint for a sheet that may have mistakes on it.
 import ./deduction { Deduction, needs_hydrant, step_settles }
 import ./leeway { completes }
+import ./overflow { step_that_opens }
 import ./puzzle { Puzzle }
 import ./search { next_step }
 import ./sheet { Mark, Sheet }
 import ./worksheet { Worksheet }
 
-pub type Hint = wrong_pipe(Size) | wrong_range(Size) | wrongly_open(Size) | step(Deduction)
+pub type Hint =
+  | wrong_pipe(Size)
+  | wrong_range(Size)
+  | wrongly_open(Size)
+  // "That one isn't shut" declares a hydrant open, so it comes with the boundary that shows it.
+  | wrongly_shut(Size, Deduction)
+  | step(Deduction)
 
 spec fn is_wrong_pipe(puzzle: Puzzle, sheet: Sheet, pipe: Int) -> Bool {
   sheet.flows[pipe] is not none and sheet.flows[pipe] != puzzle.answer.flows[pipe]
@@ -25,8 +32,7 @@ spec fn is_wrong_mark(puzzle: Puzzle, sheet: Sheet, junction: Int) -> Bool {
 }
 
 // A wrong pipe is pointed out first, so that no reasoning rests on it, then a wrong range, and then
-// a hydrant that's wrongly open. One that's wrongly shut is not, since "that one isn't shut" would
-// declare it open with no boundary to show for it. It's passed over until a boundary settles it.
+// a wrong mark. A hydrant that's wrongly shut is passed over until some boundary needs it open.
 pub fn find_hint(puzzle: Puzzle, work: Worksheet) -> Hint? {
   require work.is_sized_for(puzzle.street)
 
@@ -62,7 +68,7 @@ pub fn find_hint(puzzle: Puzzle, work: Worksheet) -> Hint? {
     some(:wrong_pipe(pipe)) => every earlier in 0..pipe {
       not is_wrong_pipe(puzzle, work.sheet, earlier)
     }
-    some(:wrong_range(_) | :wrongly_open(_)) => true
+    some(:wrong_range(_) | :wrongly_open(_) | :wrongly_shut(_, _)) => true
     some(:step(step)) => next_step(puzzle.street, without_wrong_marks(puzzle, work.sheet)) == step
     none => next_step(puzzle.street, without_wrong_marks(puzzle, work.sheet)) is none
   }
@@ -76,11 +82,15 @@ pub fn find_hint(puzzle: Puzzle, work: Worksheet) -> Hint? {
     if not range.has(puzzle.answer.flow(pipe)) { return :wrong_range(pipe) }
   }
 
+  trusted = without_wrong_marks(puzzle, work.sheet)
   for junction, mark in work.sheet.marks {
-    if mark == :open and puzzle.answer.marks[junction] == :shut { return :wrongly_open(junction) }
+    if mark == trusted.marks[junction] { continue }
+    if mark == :open { return :wrongly_open(junction) }
+    if step_that_opens(puzzle.street, trusted, puzzle.answer, junction) is some(step) {
+      return :wrongly_shut(junction, step)
+    }
   }
 
-  trusted = without_wrong_marks(puzzle, work.sheet)
   prove completes(puzzle.street, trusted, puzzle.answer)
   :step(try next_step(puzzle.street, trusted))
 }
@@ -115,7 +125,7 @@ fn without_wrong_marks(puzzle: Puzzle, sheet: Sheet) -> Sheet {
 
 // The hydrant whose mark the hint calls wrong.
 pub fn Hint.hydrant(self) -> Size? {
-  if self is :wrongly_open(junction) { junction } else { none }
+  if self is :wrongly_open(junction) | :wrongly_shut(junction, _) { junction } else { none }
 }
 
 // The worksheet once the hint has been taken. Marks outside its boundary stay as the player left
@@ -130,7 +140,7 @@ pub fn Hint.taken(self, work: Worksheet) -> Worksheet {
     :wrong_pipe(pipe) => result.sheet.flows == sheet.flows.with_item_at(pipe, none)
       and result.sheet.marks == sheet.marks
     :wrong_range(_) => result.sheet == sheet
-    :wrongly_open(junction) => result.sheet.flows == sheet.flows
+    :wrongly_open(junction) | :wrongly_shut(junction, _) => result.sheet.flows == sheet.flows
       and result.sheet.marks == sheet.marks.with_item_at(junction, :unmarked)
     :step(step) => result.sheet.flows == step.after.flows
       and result.sheet.marks.size == sheet.marks.size
@@ -146,7 +156,7 @@ pub fn Hint.taken(self, work: Worksheet) -> Worksheet {
   match self {
     :wrong_pipe(pipe) => next.sheet.flows[pipe] = none
     :wrong_range(pipe) => next.ranges[pipe] = none
-    :wrongly_open(junction) => next.sheet.marks[junction] = :unmarked
+    :wrongly_open(junction) | :wrongly_shut(junction, _) => next.sheet.marks[junction] = :unmarked
     :step(step) => {
       next.sheet.flows = step.after.flows
       for junction, is_inside in step.group {

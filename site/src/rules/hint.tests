@@ -1,4 +1,5 @@
 import random
+import ./outlook { can_balance }
 import ./plan { read_plan }
 import ./street { Flow }
 import ./worksheet { Range }
@@ -30,11 +31,20 @@ test "a range is wrong only if it's showing and excludes the true amount, which 
   expect find_hint(lane(), work) is some(:step(_))
 }
 
-test "a hydrant that's wrongly shut is opened by its boundary, and other marks are left alone" {
-  sheet = Sheet { flows: [8, 4, 2], marks: [:shut, :shut, :shut, :shut] }
-  some(:step(step)) = find_hint(lane(), Worksheet(sheet)) else panic("no step")
+test "a hydrant that's wrongly shut has its boundary, and other marks are left alone" {
+  work = Worksheet(Sheet { flows: [8, 4, 2], marks: [:shut, :shut, :shut, :open] })
+  some(:wrongly_shut(1, step)) = find_hint(lane(), work) else panic("B1 was passed over")
   expect step.verdict == :hydrants_open and step.group == [false, true, false, false]
-  expect Hint.step(step).taken(Worksheet(sheet)).sheet.marks == [:shut, :open, :shut, :shut]
+  expect Hint.wrongly_shut(1, step).taken(work).sheet.marks == [:shut, :unmarked, :shut, :open]
+}
+
+test "an earlier mark that's wrongly open comes before one that's wrongly shut" {
+  puzzle = Place.stop(6).load()
+  var sheet = Sheet(puzzle.street)
+  (sheet.marks[2], sheet.marks[9]) = (Mark.open, Mark.shut)
+  work = Worksheet(sheet)
+  expect find_hint(puzzle, work) == Hint.wrongly_open(2)
+  expect find_hint(puzzle, Hint.wrongly_open(2).taken(work)) is some(:wrongly_shut(9, _))
 }
 
 test "a hydrant that's wrongly open is unmarked, and all else is kept" {
@@ -74,6 +84,19 @@ test "hints finish any street, whatever is on the sheet" (
   while find_hint(puzzle, work) is some(hint) {
     expect hint is :wrong_range(_) or find_hint(puzzle, Worksheet(work.sheet)) == hint
     expect hint.taken(work) != work
+
+    // The player's own tally bears out a hint about a shut hydrant.
+    if hint is :wrongly_shut(_, step) { expect not can_balance(street, work, step.group) }
+
+    // No step is left to correct a mark, since its boundary would have pointed that out first.
+    if hint is :step(step) {
+      for junction, mark in work.sheet.marks {
+        expect not step.group[junction]
+          or mark == :unmarked
+          or mark == puzzle.answer.marks[junction]
+      }
+    }
+
     work = hint.taken(work)
     expect work.fits(street)
   }
