@@ -151,16 +151,26 @@ site/src/rules/balance.stet states rules 1 to 3, and the proofs take it as their
 - If a pipe is wrong, the hint points one out, and a pipe that it calls wrong is wrong.
 - Otherwise, if a range that's showing excludes its pipe's true amount, the hint points one out. It
   calls no other range wrong.
+- Otherwise, if a hydrant is wrongly marked open, or is wrongly shut and a boundary is found for it,
+  the hint points out the first such mark. That a boundary is found whenever there's one is only
+  tested.
+- A hint calls a mark wrong only if it is, and so never an unmarked hydrant. With no mistake on the
+  sheet, the hint is the next step that's found from that sheet.
+- A hint says that a hydrant can't be shut only with a boundary round it that can't balance that
+  way. That's rule 4 too.
+- "Unmark it" unmarks just the hydrant that was named, and keeps every pipe, range and other mark.
 - Unless it calls a range wrong, a hint is the one that the sheet would get with no ranges.
-- Any hint that isn't about a wrong pipe or range has a boundary. Its totals are that boundary's, on
-  the player's sheet without its wrong marks, and they bear out its verdict.
-- It writes just what that verdict says, which agrees with the solution.
+- Any hint that isn't about a wrong pipe, a wrong range or a wrongly open hydrant has a boundary.
+  Its totals are that boundary's, on the player's sheet without its wrong marks, and they bear out
+  its verdict.
+- Unless it only unmarks a hydrant, it writes just what that verdict says, which agrees with the
+  solution.
 - Its boundary can't balance otherwise, however the blanks are filled in within the capacities and
   the rule against loops, even if the rest of the street needn't balance. For a hydrant that it
   opens, that's rule 4, taking as given whatever the player has written correctly.
 - Taking a hint always changes the sheet, and only for the better: it erases a wrong pipe, rubs out
-  just a wrong range, fills blank pipes rightly, or makes marks right inside its boundary. It keeps
-  every other range.
+  just a wrong range, unmarks a wrong mark, fills blank pipes rightly, or makes marks right inside
+  its boundary. It keeps every other range.
 
 **Saving**
 
@@ -177,6 +187,8 @@ that a meter is within its pipe's capacity, are checked at run time.
 - That the twelve streets can be played, and that a number always yields a street. The twelve, and a
   sample of the smallest numbered ones, are also solved by a separate search that tries everything.
 - That there's always a hint until the street is solved, so that taking hints finishes it.
+- That a wrongly shut hydrant's boundary is found whenever any group would do. That's compared with
+  trying every group, on the six smallest streets part done and the other six fresh.
 - That the page's sheet and ranges keep to the capacities and meters, that a hint on show is the one
   for that sheet, with its own boundary circled, that the tally counts the hydrants as they're
   marked, that only a mistake lights a loop or leaves a boundary unable to balance, and that the
@@ -189,8 +201,8 @@ that a meter is within its pipe's capacity, are checked at run time.
 - That every range on Heatwave Hill can be read and covers nothing else, at four sizes of window.
 - That the pad and the keys pencil when they should, and don't write then.
 - All that the page draws and says, including the sentences that a hint's verdict and totals are put
-  into, as well as the gestures, the keys, Undo and saving. How the spray looks was only checked in
-  still pictures.
+  into, as well as a hydrant's highlight, the gestures, the keys, Undo and saving. How the spray
+  looks was only checked in still pictures.
 
 ## The code
 

@@ -31,13 +31,21 @@ spec fn is_wrong_mark(puzzle: Puzzle, sheet: Sheet, junction: Int) -> Bool {
   sheet.marks[junction] != :unmarked and sheet.marks[junction] != puzzle.answer.marks[junction]
 }
 
+// Whether a mark is wrong, and a hint could say so without breaking rule 4.
+spec fn can_point_out(puzzle: Puzzle, sheet: Sheet, junction: Size) -> Bool {
+  trusted = without_wrong_marks(puzzle, sheet)
+  is_wrong_mark(puzzle, sheet, junction)
+    and (sheet.marks[junction] == :open
+      or step_that_opens(puzzle.street, trusted, puzzle.answer, junction) is not none)
+}
+
 // A wrong pipe is pointed out first, so that no reasoning rests on it, then a wrong range, and then
 // a wrong mark. A hydrant that's wrongly shut is passed over until some boundary needs it open.
 pub fn find_hint(puzzle: Puzzle, work: Worksheet) -> Hint? {
   require work.is_sized_for(puzzle.street)
 
   // A step is argued from the sheet alone, and so never rests on a range.
-  claim if result is some(:step(step)) {
+  claim if result is some(:step(step) | :wrongly_shut(_, step)) {
     step.is_sound(puzzle.street, without_wrong_marks(puzzle, work.sheet))
   }
 
@@ -55,6 +63,14 @@ pub fn find_hint(puzzle: Puzzle, work: Worksheet) -> Hint? {
     j < work.sheet.marks.size and work.sheet.marks[j] == :open and puzzle.answer.marks[j] == :shut
   }
 
+  claim if result is some(:wrongly_shut(j, step)) {
+    j < work.sheet.marks.size
+      and work.sheet.marks[j] == :shut
+      and puzzle.answer.marks[j] == :open
+      and step.verdict == :hydrants_open
+      and step.group[j]
+  }
+
   claim every pipe in 0..work.sheet.flows.size {
     if is_wrong_pipe(puzzle, work.sheet, pipe) { result is some(:wrong_pipe(_)) }
   }
@@ -63,12 +79,26 @@ pub fn find_hint(puzzle: Puzzle, work: Worksheet) -> Hint? {
     if is_wrong_range(puzzle, work, pipe) { result is some(:wrong_pipe(_) | :wrong_range(_)) }
   }
 
-  // Which wrong pipe it is, or which step, depends on the sheet alone.
+  // Junctions are listed row by row, so the first mark is the one with the least index.
+  claim every j in 0..work.sheet.marks.size {
+    if can_point_out(puzzle, work.sheet, j) {
+      result is some(:wrong_pipe(_) | :wrong_range(_))
+        or (result?.hydrant() is some(named) and named <= j)
+    }
+  }
+
+  // Which wrong pipe it is, or which boundary, depends on the sheet alone.
   claim match result {
     some(:wrong_pipe(pipe)) => every earlier in 0..pipe {
       not is_wrong_pipe(puzzle, work.sheet, earlier)
     }
-    some(:wrong_range(_) | :wrongly_open(_) | :wrongly_shut(_, _)) => true
+    some(:wrong_range(_) | :wrongly_open(_)) => true
+    some(:wrongly_shut(j, step)) => step_that_opens(
+      puzzle.street,
+      without_wrong_marks(puzzle, work.sheet),
+      puzzle.answer,
+      j,
+    ) == step
     some(:step(step)) => next_step(puzzle.street, without_wrong_marks(puzzle, work.sheet)) == step
     none => next_step(puzzle.street, without_wrong_marks(puzzle, work.sheet)) is none
   }
@@ -106,6 +136,36 @@ pub proof fn ranges_change_no_other_hint(
   require work.is_sized_for(puzzle.street), bare == Worksheet(work.sheet)
   require find_hint(puzzle, work) == hint, find_hint(puzzle, bare) == bare_hint
   claim hint is some(:wrong_range(_)) or hint == bare_hint
+}
+
+// With no wrong mark, a hint corrects a pipe or a range, or else is the sheet's own next step.
+pub proof fn right_marks_are_left_alone(puzzle: Puzzle, work: Worksheet, hint: Hint?) {
+  require work.is_sized_for(puzzle.street), find_hint(puzzle, work) == hint
+  require every j in 0..work.sheet.marks.size { not is_wrong_mark(puzzle, work.sheet, j) }
+  claim match hint {
+    some(:wrong_pipe(_) | :wrong_range(_)) => true
+    some(:wrongly_open(_) | :wrongly_shut(_, _)) => false
+    some(:step(step)) => next_step(puzzle.street, work.sheet) == step
+    none => next_step(puzzle.street, work.sheet) is none
+  }
+}
+
+// This is rule 4, for a hint that says that a hydrant can't be shut.
+pub proof fn a_shut_mark_needs_a_boundary(
+  puzzle: Puzzle,
+  work: Worksheet,
+  hint: Hint,
+  junction: Size,
+) {
+  require work.is_sized_for(puzzle.street), find_hint(puzzle, work) == hint
+  require hint.hydrant() == junction, work.sheet.marks[junction] != :open
+  claim hint is :wrongly_shut(_, step)
+    and step.group[junction]
+    and needs_hydrant(puzzle.street, without_wrong_marks(puzzle, work.sheet), step.group, junction)
+
+  if hint is :wrongly_shut(_, step) {
+    step_settles(step, puzzle.street, without_wrong_marks(puzzle, work.sheet))
+  }
 }
 
 // A hint argues from this sheet, so nothing may get onto it from the answer.
