@@ -144,43 +144,49 @@ site/src/rules/balance.stet states rules 1 to 3, and the proofs take it as their
   brings in. They're given exactly when there's such a choice and the ranges change one of them.
 - A boundary is found unable to balance exactly when no choice of possible amounts and of marks
   balances it. That never happens, and no loop is found, while all that's written, marked and
-  pencilled is right. Leaving the sentence out where nothing is left to settle is only tested.
+  pencilled is right.
 
-**Hints**
+**Hints about mistakes**
 
-- If a pipe is wrong, the hint points one out, and a pipe that it calls wrong is wrong.
-- Otherwise, if a range that's showing excludes its pipe's true amount, the hint points one out. It
-  calls no other range wrong.
-- Otherwise, if a hydrant is wrongly marked open, or is wrongly shut and a boundary is found for it,
-  the hint points out the first such mark. That a boundary is found whenever there's one is only
-  tested.
-- A hint calls a mark wrong only if it is, and so never an unmarked hydrant. With no mistake on the
-  sheet, the hint is the next step that's found from that sheet.
+- A hint calls a pipe, a range or a mark wrong only if it is. It never calls an unmarked hydrant or
+  a covered range wrong.
+- If a pipe is wrong, the hint points one out. Otherwise, if a range that's showing excludes its
+  pipe's true amount, the hint points one out.
+- Otherwise it points out the first wrong mark, passing over only a wrongly shut hydrant for which
+  it finds no boundary. That it finds one whenever there is one is only tested.
 - A hint says that a hydrant can't be shut only with a boundary round it that can't balance that
-  way. That's rule 4 too.
-- "Unmark it" unmarks just the hydrant that was named, and keeps every pipe, range and other mark.
-- Unless it calls a range wrong, a hint is the one that the sheet would get with no ranges.
-- Any hint that isn't about a wrong pipe, a wrong range or a wrongly open hydrant has a boundary.
-  Its totals are that boundary's, on the player's sheet without its wrong marks, and they bear out
-  its verdict.
-- Unless it only unmarks a hydrant, it writes just what that verdict says, which agrees with the
-  solution.
-- Its boundary can't balance otherwise, however the blanks are filled in within the capacities and
-  the rule against loops, even if the rest of the street needn't balance. For a hydrant that it
-  opens, that's rule 4, taking as given whatever the player has written correctly.
-- Taking a hint always changes the sheet, and only for the better: it erases a wrong pipe, rubs out
-  just a wrong range, unmarks a wrong mark, fills blank pipes rightly, or makes marks right inside
-  its boundary. It keeps every other range.
+  way, as rule 4 asks.
+- "Erase it", "Rub it out" and "Unmark it" each take away just the mistake that was named, and keep
+  every other pipe, range and mark.
+
+**Hints that circle a boundary**
+
+These take as given whatever the player has written or marked correctly, even by a guess, and leave
+out their wrong marks.
+
+- Every hint that writes a pipe, or marks a hydrant open or shut, has a boundary. The totals that it
+  argues from are that boundary's, and its conclusion follows from them.
+- That boundary can't balance any other way, however the blanks are filled in within the capacities
+  and the rule against loops, even if the rest of the street needn't balance. For a hydrant that the
+  hint opens, that's rule 4.
+- "Write it in" writes just the hint's conclusion, which agrees with the solution. It fills only
+  blank pipes, changes only marks inside the boundary, and keeps every range.
+
+**Any hint**
+
+- Taking it always changes the sheet. That there's always a hint to take is only tested.
+- Unless it calls a range wrong, it's the hint that the sheet would get with no ranges.
 
 **Saving**
 
-- No control saves a sheet without first reading what's in storage. That its move is then made on
-  what it read is only tested.
+- Every control that saves a sheet first asks for the latest save. That it gets it and makes its
+  move on it, so that another tab's work is kept, is only tested.
 
-**Where the proofs stop.** Apart from that one, they're about the functions in site/src/rules, and
-not about what the page passes them or draws from their answers. Apart from the search for loops,
-they cover only the calls that return. That a sheet or a group is the right size for its street, and
-that a meter is within its pipe's capacity, are checked at run time.
+**Where the proofs stop.** Apart from the one about saving, they're about the functions in
+site/src/rules. They don't cover what the page passes to those functions, which pipe a key or a tap
+goes to, or what the page draws and says. Apart from the search for loops, they don't rule out a
+panic or a hang. That a sheet or a group is the right size for its street, and that a meter is
+within its pipe's capacity, are checked at run time.
 
 ## What's only tested
 
@@ -194,15 +200,17 @@ that a meter is within its pipe's capacity, are checked at run time.
   marked, that only a mistake lights a loop or leaves a boundary unable to balance, and that the
   street is solved just when the pipes and open hydrants on the map are right, and just when every
   junction is ticked and no loop is lit. These are checked after every event of every page test.
-- A tally's two subtotals, "Arrives" and "Goes", and the order in which a hydrant's marks turn.
+- A tally's two subtotals, "Arrives" and "Goes", and that it leaves out "This boundary can't
+  balance." where nothing is left to settle.
+- The order in which a hydrant's marks turn.
 - That the board and the latest note fit in 800 by 600 and in 844 by 390. That's measured on the
   twelve streets and a numbered one of each size, and for the wordiest hint and tally that a search
   found.
 - That every range on Heatwave Hill can be read and covers nothing else, at four sizes of window.
 - That the pad and the keys pencil when they should, and don't write then.
-- All that the page draws and says, including the sentences that a hint's verdict and totals are put
-  into, as well as a hydrant's highlight, the gestures, the keys, Undo and saving. How the spray
-  looks was only checked in still pictures.
+- All that the page draws and says, including the sentences that a hint's conclusion and totals are
+  put into, as well as a hydrant's highlight, the gestures, the keys, Undo and saving. How the
+  spray looks was only checked in still pictures.
 
 ## The code
 
