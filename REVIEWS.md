@@ -2,7 +2,7 @@
 
 ## 2027-01-08, of cd2c8ec
 
-Two small bugs, both in the page. No hint, tally or tick that was checked gave a wrong answer.
+Two small bugs, both in the page. No hint or tally that was checked gave a wrong answer.
 
 ### Bugs
 
@@ -62,12 +62,12 @@ README.md or a test allows each of these, and each was seen.
 
 - All 299,997 numbered streets were built outside the browser. Each answer balances within its
   capacities and meters, and the slowest took 82 ms, or half a second to open in Chromium. A separate
-  solver found just that answer for 900 of them. Hints finished one in twenty, from random marks and
-  right guesses.
+  solver found just that answer for 900 of them. Hints were followed on every twentieth, from random
+  marks and right guesses, and always finished it.
 - About 2,900 random moves on the built page in Chromium, by mouse, touch and keys, were compared with
   a separate model of the sheet, Undo, reloads, loops, rings, tallies and hints. They all agreed. In an
   earlier run, a tap just after a fast swipe was often dropped, but Chromium does that on a bare page.
-- The ticket's first four cases, double clicks, odd addresses, Back, and keys in a dialog.
+- The ticket's first three cases, double clicks, odd addresses, Back, and keys in a dialog.
 - Two tabs, a frozen tab, and storage that's full or blocked, where the page does warn.
 - The wordiest hints that a search of 1,500 streets found. They fit 800 by 600 and 844 by 390.
 
