@@ -72,3 +72,82 @@ README.md or a test allows each of these, and each was seen.
 - The wordiest hints that a search of 1,500 streets found. They fit 800 by 600 and 844 by 390.
 
 Not tried: another browser, a real phone or a screen reader.
+
+## 2027-01-08, a second look, of 27013d0
+
+This looked where the review above didn't, which is mostly at windows that scroll. It found two more
+bugs, both in the page. The code hasn't changed, so the two above are still open.
+
+### Bugs
+
+**1. In a narrow window that's scrolled to the end, clicking a pipe can overwrite it.**
+
+At 800 by 900 with a mouse, on a fresh Meter Row, click A2–B2 and press 2, which is right, and then
+Escape. Scroll to the end of the page, and click B2 to circle it. Now click A2–B2, and let the mouse
+slip one pixel while its button is down.
+
+- Right: A2–B2 is picked, and still says 2 east, as it does if the page is scrolled only a little.
+  README.md says that a pipe is written by the pad, the keys or a drag, and a test says that a tap
+  that wobbles doesn't write its pipe dry.
+- Seen: the map jumps 50 pixels, and A2–B2 is written dry and saved. Undo brings it back, until a
+  reload. The same steps on Ledger Square, with C2–C3 and C3, turn 2 south into 3 south, which is
+  easy to miss. A mouse that's held perfectly still does no harm.
+
+Such a click on a hydrant or a junction can lose the circle. On a fresh Meter Row, click B2, click
+A2–B2 and press 2. Scroll to the end, and click hydrant A2 with the same slip.
+
+- Right: A2 is marked open, and B2 is still circled.
+- Seen: A2 is still unmarked, and the circle is gone.
+
+With the page scrolled to the end before each, 44 of 149 random clicks with that slip went wrong at
+720 by 800 and 890 by 900. None of 180 did at 1280 by 800 and 1366 by 657.
+
+**2. On a touch screen that's scrolled to the end, a tap can pick a pipe that wasn't touched, or
+fail to pick the one that was.**
+
+At 768 by 1024 with a touch screen, on a fresh Ledger Square, swipe to the end of the page and tap
+junction C3. The finger needn't move.
+
+- Right: C3 is circled, and no pipe is picked, as it is if the page is scrolled only a little.
+- Seen: C3 is circled, but C2–C3 is also highlighted, with its pad open above the tally.
+
+Start again, swipe to the end, tap junction A3, and then tap pipe C2–C3.
+
+- Right: C2–C3 is highlighted, and its pad opens.
+- Seen: no pipe is picked until it's tapped a second time.
+
+With the page scrolled to the end before each, 23 of 90 random taps went wrong at this size, 8 of 39
+at 390 by 844, and 5 of 90 at 1024 by 768.
+
+### For the owner to decide
+
+Each of these was seen, and README.md doesn't clearly rule it out.
+
+- **In an upright window, the pad or a hint can open wholly out of sight.** On Ledger Square, press
+  Hint and then pick a pipe. None of the pad shows at 375 by 667 or 768 by 1024, and at 700 by 720
+  none of the hint's words do. README.md promises them only in short windows. Having to scroll is
+  also what leads a player into both bugs.
+- **A pinch on the map doesn't zoom, and can overwrite a pipe.** On Heatwave Hill at 390 by 844, a
+  pinch whose first finger landed on B2–B3 turned 7 north into 3 south. Undo is the only way back.
+- **A narrow phone can't drag every amount.** At 360 wide, Ledger Square's A2–B2 reaches only 8 west
+  at the screen's edge, and its answer is 9 west. The pad can write it.
+- **A held key counts again.** Holding H goes on to the explanation, though README.md says that a
+  hint explains only if you ask again. Holding a digit turns its pipe round.
+
+### What was tried
+
+All of it was on the built page in Chromium. What isn't named above worked.
+
+- Where the hint, the pad and the tally land at 18 sizes of window, and about 550 random clicks and
+  taps on a scrolled page at seven.
+- Rings and pulls that leave the map, Escape or the other button during a pull, a long press, and a
+  pull after Select All.
+- Keys after the focused button is disabled or removed, a capital H, and the number pad.
+- Dark mode, forced colors, both dialogs on the smallest phone, and the names in the accessibility
+  tree.
+- A save of 5,000 streets, where a move took about 60 ms, and storage that fills and then has room
+  again, which lost nothing.
+- The drawn boundary after each of 3,000 random changes to a circle, which held just its junctions.
+- The ticket's last three cases, and a game by hints alone from Tap Lane to the second boulevard.
+
+Not tried: another browser, a real phone or a screen reader. Touch was Chromium's emulation.
