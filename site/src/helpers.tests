@@ -1,4 +1,13 @@
-import test_tabs { BrowserTab, css }
+import test_tabs { BrowserTab, css, open_blank_tab }
+
+// Buttons are larger on a touch screen, which makes that the tighter fit.
+pub fn open_street(slug: Str, size: (Int, Int), has_touch: Bool = true) -> BrowserTab {
+  tab = open_blank_tab()
+  if has_touch { tab.add_touch_screen() }
+  tab.resize(size.0, size.1)
+  tab.visit("/?street={slug}")
+  tab
+}
 
 pub fn pipe(name: Str) -> Text { css("[data-pipe='{name}']") }
 
@@ -69,4 +78,19 @@ pub fn pencil_tower(tab: BrowserTab) {
 pub fn spotlit(tab: BrowserTab) -> Text? {
   if tab.count(css(".spotlight")) == 0 { return none }
   tab.attribute(css(".spotlight"), "data-spotlight")
+}
+
+// The name of the pipe that's highlighted, if any, as its pad gives it.
+pub fn highlighted(tab: BrowserTab) -> Text? {
+  if tab.count(css("#map .selected")) == 0 { return none }
+  try text_of(tab, "#pad h3").cut(' ').1
+}
+
+pub fn is_circled(tab: BrowserTab, name: Str) -> Bool {
+  tab.attribute(junction(name), "aria-pressed") == "true"
+}
+
+// The wheel turns the notes first, if they scroll, and then the page.
+pub fn scroll_to_end(tab: BrowserTab) {
+  for _ in 0..2 { tab.scroll_by(css(".notes"), 0.0, 5000.0) }
 }

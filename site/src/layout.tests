@@ -1,7 +1,7 @@
 // What a short window shows without scrolling, and that ranges fit the map in any window.
 import json
-import test_tabs { BoundingBox, BrowserTab, css, open_blank_tab, open_tab }
-import ./helpers { hydrant, junction, pipe, spotlit, state_of, text_of }
+import test_tabs { BoundingBox, BrowserTab, css, open_tab }
+import ./helpers { hydrant, junction, open_street, pipe, spotlit, state_of, text_of }
 import ./labels { pipe_name }
 import ./rules/sheet { Mark, Sheet }
 import ./rules/street { Flow }
@@ -13,15 +13,6 @@ import ./town/round { stops }
 with test_tabs
 
 const short_windows = [(800, 600), (844, 390)]
-
-// Buttons are larger on a touch screen, which makes that the tighter fit.
-fn open_street(slug: Str, size: (Int, Int), has_touch: Bool = true) -> BrowserTab {
-  tab = open_blank_tab()
-  if has_touch { tab.add_touch_screen() }
-  tab.resize(size.0, size.1)
-  tab.visit("/?street={slug}")
-  tab
-}
 
 fn encloses(outer: BoundingBox, inner: BoundingBox) -> Bool {
   outer.x <= inner.x

@@ -1,5 +1,8 @@
-import test_tabs { css, open_tab, wait }
-import ../helpers { drag_through, hydrant, junction, pipe, state_of, text_of, write_tap_lane }
+import test_tabs { BrowserTab, css, open_tab, wait }
+import ../helpers {
+  drag_through, highlighted, hydrant, is_circled, junction, open_street, pipe, scroll_to_end,
+  state_of, text_of, write_tap_lane,
+}
 
 with test_tabs
 
@@ -107,4 +110,41 @@ test "a click on either end of any label picks the piece that it belongs to" {
       if mark == "open" { tab.press("ctrl+z") }
     }
   }
+}
+
+// The mouse slips one pixel to the right in the window, wherever the map has got to by then.
+fn click_with_slip(tab: BrowserTab, piece: Str) {
+  face = "{piece} :is(.units, .iron, .blank, .amount)"
+  tab.hover(face)
+  landed = tab.bounding_box(face)
+  tab.pointer_down()
+  frame = tab.bounding_box(css(".frame"))
+  (x, y) = (landed.x + landed.width / 2.0 + 1.0, landed.y + landed.height / 2.0)
+  tab.point_at(css(".frame"), x - frame.x, y - frame.y)
+  tab.pointer_up()
+}
+
+test "a click that slips on a page that's scrolled to the end picks its pipe, and doesn't write" {
+  (slug, name, written, circled) =
+    each(("meter-row", "A2–B2", "2 east", "B2"), ("ledger-square", "C2–C3", "2 south", "C3"))
+  tab = open_street(slug, each((800, 900), (1024, 768)), has_touch: false)
+  tab.click(pipe(name))
+  for key in ["2", "escape"] { tab.press(key) }
+  scroll_to_end(tab)
+  tab.click(junction(circled))
+  click_with_slip(tab, pipe(name))
+  expect state_of(tab, pipe(name)) == written
+  expect highlighted(tab) == name and is_circled(tab, circled)
+  tab.click("Undo")
+  expect state_of(tab, pipe(name)) == "blank"
+}
+
+test "such a click on a hydrant marks it, and keeps the circle" {
+  tab = open_street("meter-row", (800, 900), has_touch: false)
+  for target in [junction("B2"), pipe("A2–B2")] { tab.click(target) }
+  tab.press("2")
+  scroll_to_end(tab)
+  click_with_slip(tab, hydrant("A2"))
+  expect state_of(tab, hydrant("A2")) == "open" and is_circled(tab, "B2")
+  expect state_of(tab, pipe("A2–B2")) == "2 east"
 }
