@@ -3,6 +3,8 @@ import ../helpers {
   drag_through, highlighted, hydrant, is_circled, junction, open_street, pipe, scroll_to_end,
   state_of, text_of, write_tap_lane,
 }
+import ../labels { pipe_name }
+import ../town/places { Place }
 
 with test_tabs
 
@@ -113,11 +115,13 @@ test "a click on either end of any label picks the piece that it belongs to" {
 }
 
 // The mouse slips one pixel to the right in the window, wherever the map has got to by then.
-fn click_with_slip(tab: BrowserTab, piece: Str) {
+// Meanwhile the wheel may scroll the page, as it does when a flick hasn't come to rest.
+fn click_with_slip(tab: BrowserTab, piece: Str, scroll: F64 = 0.0) {
   face = "{piece} :is(.units, .iron, .blank, .amount)"
   tab.hover(face)
   landed = tab.bounding_box(face)
   tab.pointer_down()
+  if scroll != 0.0 { tab.scroll_by(face, 0.0, scroll) }
   frame = tab.bounding_box(css(".frame"))
   (x, y) = (landed.x + landed.width / 2.0 + 1.0, landed.y + landed.height / 2.0)
   tab.point_at(css(".frame"), x - frame.x, y - frame.y)
@@ -147,4 +151,58 @@ test "such a click on a hydrant marks it, and keeps the circle" {
   click_with_slip(tab, hydrant("A2"))
   expect state_of(tab, hydrant("A2")) == "open" and is_circled(tab, "B2")
   expect state_of(tab, pipe("A2–B2")) == "2 east"
+}
+
+type Press = click | click_while_scrolling
+
+fn press_on(tab: BrowserTab, piece: Str, how: Press) {
+  scroll_to_end(tab)
+  match how {
+    :click => click_with_slip(tab, piece)
+    :click_while_scrolling => click_with_slip(tab, piece, scroll: -40.0)
+  }
+}
+
+// Going round in this order opens and shuts the pad and the tally, which changes the page's height.
+test "a press on any piece acts on just that piece, in any window and however it's scrolled" {
+  set_time_limit(120s)
+  (size, how) = (each((360, 640), (800, 900), (1024, 768)), each(Press.all))
+  street = Place.stop(1).load().street
+  tab = open_street("meter-row", size, has_touch: false)
+  pipes = List.filled_by(street.pipes.size, i => pipe_name(street, i))
+  for name in pipes { tab.press_in(pipe(name), "1") }
+  tab.press("escape")
+
+  // Each piece is pressed once, so these counts show that no other has changed.
+  var circled = 0, open = 0
+  for j, here in street.junctions {
+    name = street.name_of(j)
+    press_on(tab, junction(name), how)
+    circled += 1
+    expect is_circled(tab, name) and highlighted(tab) is none
+    for onward in pipes.filter(it => it.starts_with(name)) {
+      press_on(tab, pipe(onward), how)
+      expect highlighted(tab) == onward
+    }
+
+    if here.has_hydrant {
+      press_on(tab, hydrant(name), how)
+      open += 1
+      expect state_of(tab, hydrant(name)) == "open" and highlighted(tab) is none
+    }
+
+    expect tab.count(css("[data-junction][aria-pressed='true']")) == circled
+    expect tab.count(css("#map .hydrant:not(.unmarked)")) == open
+    expect tab.count(css("[aria-label$=', 1 east'], [aria-label$=', 1 south']")) == pipes.size
+  }
+}
+
+test "nothing is picked, and the map stays where it is, until the mouse's button is let go" {
+  tab = open_street("meter-row", (360, 640), has_touch: false)
+  for target in [junction("B2"), pipe("B1–C1")] { tab.click(target) }
+  scroll_to_end(tab)
+  tab.hover(each(pipe("A2–B2"), junction("A2"), hydrant("A2")))
+  map = tab.bounding_box(css("#map"))
+  tab.pointer_down()
+  expect tab.bounding_box(css("#map")) == map and highlighted(tab) == "B1–C1"
 }
