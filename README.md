@@ -45,6 +45,9 @@ the page does this:
 - A hint may rest on the clues and on whatever you've written correctly, even if that was a guess.
 - A hint points out a wrong pipe first, by comparing it with the answer, then a wrong range, and
   then a wrong mark. Only after those does it go on to anything new.
+- A click or a tap on the map acts on the piece that it landed on, and on no other, in any window
+  and however far it's scrolled. It never changes what a pipe carries. It takes effect when it's let
+  go, and is a drag only if the pointer itself has moved 8 pixels.
 - A drag from a tag writes on its pipe, unless it goes round a building and so becomes a ring.
 - Digits and arrows write on the highlighted pipe, or else on the one that has the focus. The
   highlight goes when the focus moves to a junction or a hydrant. A hint highlights a wrong pipe

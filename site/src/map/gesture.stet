@@ -17,6 +17,8 @@ pub type Motion = tap | pull(pipe: Size, flow: Flow) | ring(List<Point>)
 pub data Gesture {
   pointer: Int,
   start: Point,
+  // Where `start` was in the window, in pixels.
+  landed: Point,
   piece: Piece?,
   may_pull: Bool,
   motion: Motion = :tap,
@@ -36,9 +38,10 @@ pub fn piece_at(street: Street, point: Point) -> Piece? {
   if center.distance_to(point) <= grab_distance { nearest } else { none }
 }
 
-// `pixel` is the size of a screen pixel on the map.
-pub fn Gesture.move_to(edit self, street: Street, point: Point, pixel: F64) {
-  if @motion == :tap and point.distance_to(@start) < tap_wobble * pixel { return }
+// `point` is on the map, and `in_window` is the same place in the window. How far the pointer has
+// gone is measured in the window, since the map can move under a pointer that's still.
+pub fn Gesture.move_to(edit self, street: Street, point: Point, in_window: Point) {
+  if @motion == :tap and in_window.distance_to(@landed) < tap_wobble { return }
   @trail.push(point)
   path = [@start] + @trail
 
@@ -46,12 +49,12 @@ pub fn Gesture.move_to(edit self, street: Street, point: Point, pixel: F64) {
   if @may_pull and rings_a_building(street, path) { @may_pull = false }
   if @may_pull and @piece is some(:pipe(pipe)) and street.pipes[pipe].meter is none {
     along = if street.runs_east(street.pipes[pipe]) {
-      point.x - @start.x
+      in_window.x - @landed.x
     } else {
-      point.y - @start.y
+      in_window.y - @landed.y
     }
 
-    units = (along / pixel / pixels_per_unit).round()
+    units = (along / pixels_per_unit).round()
     capacity: Int = street.pipes[pipe].capacity
     @motion = :pull(pipe, units.to_int_clamped(-capacity, capacity))
   } else {

@@ -1,5 +1,6 @@
 // The press that's under way on the map. It changes nothing in the game until it's let go, so one
 // that's interrupted leaves no trace.
+import ./focus
 import ./geometry { Point, map_width }
 import ./gesture { Gesture, Piece, piece_at }
 import ./lasso { junctions_inside }
@@ -21,6 +22,8 @@ fn point_of(event: PointerEvent) -> Point {
   Point { x: event.x * pixel_size(event), y: event.y * pixel_size(event) }
 }
 
+fn window_point_of(event: PointerEvent) -> Point { Point { x: event.client_x, y: event.client_y } }
+
 // A piece hears a press on any part of it just before the map does, which then calls `press`.
 pub fn strike(piece: Piece) { @struck = piece }
 
@@ -34,6 +37,7 @@ pub fn press(event: PointerEvent) {
   @held = Gesture {
     pointer: event.id,
     start,
+    landed: window_point_of(event),
     piece: if under is none { piece_at(game.street, start) } else { under },
     may_pull: not game.is_solved,
   }
@@ -41,7 +45,7 @@ pub fn press(event: PointerEvent) {
 
 pub fn drag(event: PointerEvent) {
   if edit @held is some(current) and current.pointer == event.id {
-    current.move_to(game.street, point_of(event), pixel_size(event))
+    current.move_to(game.street, point_of(event), window_point_of(event))
   }
 }
 
@@ -49,6 +53,12 @@ pub fn release(event: PointerEvent) {
   @released_at = event.time_stamp
   if @held?.pointer != event.id { return }
   ended = @held.take() else return
+  if ended.piece is some(piece) and ended.motion is not :ring(_) {
+    focus.move_to(piece)
+  } else {
+    focus.drop()
+  }
+
   match ended.motion {
     :tap => if ended.piece is some(piece) { pick(piece) } else { game.put_away() }
     :ring(points) => game.draw_circle(junctions_inside(game.street, points))

@@ -206,3 +206,19 @@ test "nothing is picked, and the map stays where it is, until the mouse's button
   tab.pointer_down()
   expect tab.bounding_box(css("#map")) == map and highlighted(tab) == "B1–C1"
 }
+
+test "the keys follow a press to its pipe, and leave that pipe for a press anywhere else" {
+  (path, state) = each(
+    ([(186.0, 100.0), (186.0, 100.0)], "2 east"),
+    ([(100.0, 100.0), (100.0, 100.0)], "blank"),
+    ([(20.0, 186.0), (20.0, 186.0)], "blank"),
+    ([(20.0, 186.0), (60.0, 186.0)], "blank"),
+  )
+  tab = open_tab("/?street=tap-lane")
+  tab.click(pipe("A1–B1"))
+  expect tab.is_focused(pipe("A1–B1")) and tab.count(css(".piece:focus-visible")) == 0
+  drag_through(tab, path)
+  tab.pointer_up()
+  for key in ["escape", "2"] { tab.press(key) }
+  expect state_of(tab, pipe("A1–B1")) == state
+}

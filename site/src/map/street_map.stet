@@ -1,5 +1,6 @@
 // The map of the street that's being played.
 import ./buildings { Building, StandingBadge }
+import ./focus
 import ./geometry { hydrant_point, junction_point, map_height, map_width, pipe_path, pipe_point }
 import ./gesture { Piece }
 import ./ground { Ground }
@@ -30,6 +31,8 @@ pub view StreetMap() {
       on.pointermove={pointer.drag(event)}
       on.pointerup={pointer.release(event)}
       on.pointercancel={pointer.cancel()}
+      // The browser would move the focus at once, and the notes that this calls up can move the map.
+      on.mousedown={if pointer.motion is not none { event.prevent_default() }}
     >
       <Ground street={game.street} standings={game.standings}/>
       <path class="boundary" d={boundary_path(game.street, game.circle)}/>
@@ -126,22 +129,15 @@ view Corner(junction: Size) {
 // The map itself follows the pointer. This adds the keys, and a click that has no pointer behind
 // it, as from a screen reader.
 view Control(piece: Piece, children: view(), ...g) {
-  // Digits and arrows go to the selected pipe, so the selection has to keep up with the focus.
-  fn aim_keys() {
-    :pipe(pipe) = piece else return game.deselect()
-
-    // The focus comes back with the window, which mustn't give up a range that's half made.
-    if game.stroke is none or game.selected != pipe { game.select(pipe) }
-  }
-
   <g
+    id={focus.id_of(piece)}
     class="piece"
     role="button"
     tabindex="0"
     on.pointerdown={pointer.strike(piece)}
     on.click={pointer.click(event, piece)}
-    on.focus={aim_keys()}
-    on.keydown={if game.selected is none { aim_keys() }}
+    on.focus={focus.aim_keys(piece)}
+    on.keydown={if game.selected is none { focus.aim_keys(piece) }}
     on.keydown.enter.prevent={pointer.pick(piece)}
     on.keydown.space.prevent={pointer.pick(piece)}
     ...
