@@ -222,3 +222,29 @@ test "the keys follow a press to its pipe, and leave that pipe for a press anywh
   for key in ["escape", "2"] { tab.press(key) }
   expect state_of(tab, pipe("A1–B1")) == state
 }
+
+// How far down Heatwave Hill's map a point is, if it's this many pixels below B2–B3's tag.
+fn below_tag(tab: BrowserTab, pixels: F64) -> F64 {
+  358.0 + pixels * 888.0 / tab.bounding_box(css("#map")).width
+}
+
+test "a pinch on a tag leaves its pipe as it is, and one finger can then pull it" {
+  (slides_early, lifted_first) = (each(false, true), each(1, 2))
+  (tab, map) = (open_street("heatwave-hill", (390, 844)), css("#map"))
+  for target in [pipe("B2–B3"), "7 north"] { tab.tap(target) }
+  tab.finger_down(map, 272.0, below_tag(tab, 0.0))
+  if slides_early { tab.finger_move(map, 272.0, below_tag(tab, 48.0)) }
+  tab.finger_down(map, 272.0, below_tag(tab, -45.0), finger: 2)
+  tab.finger_move(map, 272.0, below_tag(tab, 48.0))
+  tab.finger_move(map, 272.0, below_tag(tab, -93.0), finger: 2)
+  for finger in [lifted_first, 3 - lifted_first] { tab.finger_up(finger: finger) }
+  expect state_of(tab, pipe("B2–B3")) == "7 north"
+  expect tab.count(css("[data-junction][aria-pressed='true']")) == 0
+  tab.click("Undo")
+  expect state_of(tab, pipe("B2–B3")) == "blank"
+
+  tab.finger_down(map, 272.0, below_tag(tab, 0.0))
+  tab.finger_move(map, 272.0, below_tag(tab, 48.0))
+  tab.finger_up()
+  expect state_of(tab, pipe("B2–B3")) == "3 south"
+}
