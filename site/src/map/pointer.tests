@@ -248,3 +248,57 @@ test "a pinch on a tag leaves its pipe as it is, and one finger can then pull it
   tab.finger_up()
   expect state_of(tab, pipe("B2–B3")) == "3 south"
 }
+
+// Places for a finger on Tap Lane. The last three are off the map.
+table Spot | within: Str           | x: F64 | y: F64 {
+  tag      | "#map"                | 186.0  | 100.0
+  house    | "#map"                | 272.0  | 272.0
+  hydrant  | "#map"                | 320.0  | 225.0
+  ground   | "#map"                | 200.0  | 200.0
+  undo     | "[aria-label='Undo']" | 20.0   | 20.0
+  notes    | "#tally"              | 8.0    | 40.0
+  margin   | "html"                | 4.0    | 790.0
+}
+
+fn land(tab: BrowserTab, spot: Spot, finger: Int) {
+  tab.finger_down(css(spot.within), spot.x, spot.y, finger: finger)
+}
+
+fn slide(tab: BrowserTab, spot: Spot, finger: Int) {
+  tab.finger_move(css(spot.within), spot.x + 80.0, spot.y - 30.0, finger: finger)
+}
+
+type Fingers = rest | first_slides_early | last_slides_alone | first_comes_back
+
+fn touch_with_two(tab: BrowserTab, first: Spot, second: Spot, fingers: Fingers) {
+  land(tab, first, 1)
+  if fingers == :first_slides_early { slide(tab, first, 1) }
+  land(tab, second, 2)
+  tab.finger_up()
+  if fingers == :last_slides_alone { slide(tab, second, 2) }
+  if fingers == :first_comes_back {
+    land(tab, first, 1)
+    tab.finger_up(finger: 2)
+    tab.finger_up()
+  } else {
+    tab.finger_up(finger: 2)
+  }
+}
+
+test "wherever two fingers land, nothing is written, marked, picked or circled until both lift" {
+  set_time_limit(120s)
+  (first, tab) = (each(Spot.all), open_street("tap-lane", (1280, 800)))
+  for target in [junction("C1"), pipe("B1–B2"), "6 south"] { tab.click(target) }
+  before = text_of(tab, "main")
+  for second in Spot.all {
+    if first.within != "#map" and second.within != "#map" { continue }
+    for fingers in Fingers.all {
+      touch_with_two(tab, first, second, fingers)
+      expect text_of(tab, "main") == before and tab.count(css(".ring")) == 0
+    }
+  }
+
+  expect state_of(tab, pipe("B1–B2")) == "6 south" and is_circled(tab, "C1")
+  tab.tap(hydrant("B2"))
+  expect state_of(tab, hydrant("B2")) == "open"
+}
