@@ -49,6 +49,9 @@ the page does this:
   and however far it's scrolled. It never changes what a pipe carries. It takes effect when it's let
   go, and is a drag only if the pointer itself has moved 8 pixels.
 - A drag from a tag writes on its pipe, unless it goes round a building and so becomes a ring.
+- Two fingers on the map never change the sheet. A second finger anywhere on the screen gives up the
+  press, even a pull or a ring that's under way, and nothing on the map is written, marked, picked
+  or circled until all fingers have lifted. The map doesn't zoom.
 - Digits and arrows write on the highlighted pipe, or else on the one that has the focus. The
   highlight goes when the focus moves to a junction or a hydrant. A hint highlights a wrong pipe
   or range.

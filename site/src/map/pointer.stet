@@ -1,5 +1,6 @@
 // The press that's under way on the map. It changes nothing in the game until it's let go, so one
 // that's interrupted leaves no trace.
+import browser
 import ./focus
 import ./geometry { Point, map_width }
 import ./gesture { Gesture, Piece, piece_at }
@@ -29,10 +30,10 @@ pub fn strike(piece: Piece) { @struck = piece }
 
 pub fn press(event: PointerEvent) {
   under = @struck.take()
-  is_second_finger = @held is some(first) and first.pointer != event.id
+  is_taken = @held is some(first) and first.pointer != event.id
 
   // On a Mac, Control makes a click open a menu, and the release is then never heard.
-  if event.button != 0 or event.ctrl or is_second_finger { return }
+  if event.button != 0 or event.ctrl or is_taken { return }
   start = point_of(event)
   @held = Gesture {
     pointer: event.id,
@@ -70,6 +71,14 @@ pub fn release(event: PointerEvent) {
 }
 
 pub fn cancel() { @held = none }
+
+// A second finger anywhere on the screen gives up the press. Each finger is heard here just after
+// `press`, so none keeps a press of its own until all the others have lifted. Counting pointers
+// wouldn't do, since one that scrolls is canceled while its finger is still down.
+task heed_second_finger {
+  window.on_touchstart(event => if event.touches.size > 1 { cancel() })
+  await sleep(forever)
+}
 
 pub fn click(event: PointerEvent, piece: Piece) {
   if event.time_stamp - @released_at >= echo_milliseconds { pick(piece) }

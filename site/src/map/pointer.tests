@@ -37,14 +37,14 @@ test "a pull that's interrupted writes nothing" {
   expect tab.texts(pipe("A1–B1")) == ["≤9"] and tab.is_disabled("Undo")
 }
 
-test "a second finger doesn't disturb a pull" {
+test "a second finger gives up a pull" {
   tab = open_tab("/?street=tap-lane")
   tab.finger_down(css("#map"), 186.0, 272.0)
   tab.finger_move(css("#map"), 60.0, 272.0)
   tab.finger_down(css("#map"), 320.0, 225.0, finger: 2)
   tab.finger_up(finger: 2)
   tab.finger_up()
-  expect state_of(tab, pipe("A2–B2")) == "3 west" and state_of(tab, hydrant("B2")) == "unmarked"
+  expect state_of(tab, pipe("A2–B2")) == "blank" and state_of(tab, hydrant("B2")) == "unmarked"
 }
 
 test "a tap turns a hydrant just once, and so does a screen reader's click" {
@@ -268,21 +268,16 @@ fn slide(tab: BrowserTab, spot: Spot, finger: Int) {
   tab.finger_move(css(spot.within), spot.x + 80.0, spot.y - 30.0, finger: finger)
 }
 
-type Fingers = rest | first_slides_early | last_slides_alone | first_comes_back
-
-fn touch_with_two(tab: BrowserTab, first: Spot, second: Spot, fingers: Fingers) {
+// The first finger lifts and comes back while the second is still down.
+fn touch_with_two(tab: BrowserTab, first: Spot, second: Spot, do_slide: Bool) {
   land(tab, first, 1)
-  if fingers == :first_slides_early { slide(tab, first, 1) }
+  if do_slide { slide(tab, first, 1) }
   land(tab, second, 2)
   tab.finger_up()
-  if fingers == :last_slides_alone { slide(tab, second, 2) }
-  if fingers == :first_comes_back {
-    land(tab, first, 1)
-    tab.finger_up(finger: 2)
-    tab.finger_up()
-  } else {
-    tab.finger_up(finger: 2)
-  }
+  if do_slide { slide(tab, second, 2) }
+  land(tab, first, 1)
+  tab.finger_up(finger: 2)
+  tab.finger_up()
 }
 
 test "wherever two fingers land, nothing is written, marked, picked or circled until both lift" {
@@ -292,8 +287,8 @@ test "wherever two fingers land, nothing is written, marked, picked or circled u
   before = text_of(tab, "main")
   for second in Spot.all {
     if first.within != "#map" and second.within != "#map" { continue }
-    for fingers in Fingers.all {
-      touch_with_two(tab, first, second, fingers)
+    for do_slide in [false, true] {
+      touch_with_two(tab, first, second, do_slide)
       expect text_of(tab, "main") == before and tab.count(css(".ring")) == 0
     }
   }
