@@ -1,5 +1,5 @@
 import test_tabs { BrowserTab, css, open_tab }
-import ./helpers { hydrant, pipe, state_of, text_of }
+import ./helpers { highlighted, hydrant, pipe, state_of, text_of }
 
 with test_tabs
 
@@ -107,4 +107,39 @@ test "a range that's half made outlasts a move in another tab, and the focus com
     expect state_of(it, pipe("B1–C1")) == "pencilled 3 to 4 east"
     expect state_of(it, pipe("A1–B1")) == "7 east"
   }
+}
+
+// A browser tells the element that has the focus when its tab is left, and again when it's back.
+fn leave_and_return(tab: BrowserTab, meanwhile: fn()) {
+  has_focus = tab.count(css(":focus")) > 0
+  if has_focus { tab.fire_event(css(":focus"), "blur") }
+  tab.hide()
+  meanwhile()
+  tab.show()
+  if has_focus { tab.fire_event(css(":focus"), "focus") }
+}
+
+test "a hint's highlight stays where it is after a visit to another tab" {
+  tab = open_tab("/?street=meter-row")
+  tab.click(pipe("A1–B1"))
+  tab.press("3")
+  tab.click(pipe("B1–C1"))
+  press_all(tab, "5 h")
+  leave_and_return(tab, () => {})
+  expect text_of(tab, "#advice p") == "The street can't be solved with A1–B1 as 3 east."
+  expect highlighted(tab) == "A1–B1"
+  tab.press("backspace")
+  expect state_of(tab, pipe("A1–B1")) == "blank" and state_of(tab, pipe("B1–C1")) == "5 east"
+  tab.click(pipe("B1–C1"))
+  expect highlighted(tab) == "B1–C1"
+}
+
+test "and so does a range that's half made on the hint's pipe" {
+  tab = open_tab("/?street=meter-row")
+  for target in [pipe("A1–B1"), "Pencil west", pipe("B1–C1")] { tab.click(target) }
+  press_all(tab, "5 h p right 6")
+  leave_and_return(tab, () => {})
+  tab.press("4")
+  expect state_of(tab, pipe("A1–B1")) == "pencilled 4 to 6 east"
+  expect state_of(tab, pipe("B1–C1")) == "5 east"
 }
