@@ -1,5 +1,5 @@
 import test_tabs { BrowserTab, css, open_tab }
-import ./helpers { highlighted, hydrant, pipe, state_of, text_of }
+import ./helpers { highlighted, hydrant, junction, pipe, state_of, text_of }
 
 with test_tabs
 
@@ -142,4 +142,53 @@ test "and so does a range that's half made on the hint's pipe" {
   tab.press("4")
   expect state_of(tab, pipe("A1–B1")) == "pencilled 4 to 6 east"
   expect state_of(tab, pipe("B1–C1")) == "5 east"
+}
+
+table Step    | keys: Str   | target: Str {
+  first_pipe  | ""          | "[data-pipe='A1–B1']"
+  second_pipe | ""          | "[data-pipe='B1–C1']"
+  junction    | ""          | "[data-junction='B2']"
+  hydrant     | ""          | "[data-hydrant='C1']"
+  tool        | ""          | ".ask"
+  onward      | "tab"       | ""
+  write       | "5"         | ""
+  erase       | "backspace" | ""
+  hint        | "h"         | ""
+  begin_range | "p 2"       | ""
+  put_away    | "escape"    | ""
+}
+
+type Steps = List<Step> where it.size <= 8
+
+fn take_step(tab: BrowserTab, step: Step) {
+  if not step.target.is_empty() { tab.focus(css(step.target)) }
+  press_all(tab, step.keys)
+}
+
+// Both start with A1–B1 wrong, so that a hint has a pipe to highlight.
+fn expect_same_as_staying(steps: [Step], moves_meanwhile: Bool) {
+  (leaver, other) = (open_tab("/?street=meter-row"), open_tab("/?street=meter-row"))
+  stayer = open_tab("/?street=meter-row", browser: "stayer")
+  for tab in [leaver, stayer] { tab.press_in(pipe("A1–B1"), "3") }
+  for step in steps {
+    for tab in [leaver, stayer] { take_step(tab, step) }
+
+    // Three turns bring a hydrant back to where it was.
+    leave_and_return(leaver, () => if moves_meanwhile {
+      for _ in 0..3 { other.press_in(hydrant("A2"), "enter") }
+    })
+
+    expect highlighted(leaver) == highlighted(stayer)
+    expect leaver.texts(css("[data-pipe], .prompt")) == stayer.texts(css("[data-pipe], .prompt"))
+  }
+}
+
+test "keys do the same to the pipes whether or not the page is left between them" (steps: Steps) {
+  set_time_limit(120s)
+  expect_same_as_staying(steps, each(false, true))
+}
+
+test "that's so wherever the focus is, and whatever has parted the highlight from it" {
+  focus = each(Step.second_pipe, :junction, :hydrant, :tool)
+  expect_same_as_staying([focus, each(Step.hint, :put_away), :erase], each(false, true))
 }
