@@ -55,6 +55,8 @@ the page does this:
 - Digits and arrows write on the highlighted pipe, or else on the one that has the focus. The
   highlight goes when the focus moves to a junction or a hydrant. A hint highlights a wrong pipe
   or range.
+- Leaving the page and coming back doesn't change which pipe the keys go to. Nor does a move in
+  another tab, unless it solves the street.
 - A solved street takes no more writing until you undo or start over, and stays ticked in the list.
   A saved sheet that's solved but has no tick gets one when it's opened.
 - Start over doesn't ask first, since Undo brings the sheet back. Undo is gone after a reload, a

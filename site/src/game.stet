@@ -93,8 +93,9 @@ fn catch_up() {
     (pipe, begun) = (@selected, @stroke)
     begin_with(@saved_work)
 
-    // A range that's half made is kept, or its other end would be written on the pipe.
-    if begun is not none and not @is_solved {
+    // The highlight is kept, or the keys would go to another pipe. So is a range that's half made,
+    // or its other end would be written on the pipe.
+    if not @is_solved {
       @selected = pipe
       @stroke = begun
     }

@@ -1,3 +1,4 @@
+import random
 import test_tabs { BrowserTab, css, open_tab }
 import ./helpers { highlighted, hydrant, junction, pipe, state_of, text_of }
 
@@ -158,8 +159,6 @@ table Step    | keys: Str   | target: Str {
   put_away    | "escape"    | ""
 }
 
-type Steps = List<Step> where it.size <= 8
-
 fn take_step(tab: BrowserTab, step: Step) {
   if not step.target.is_empty() { tab.focus(css(step.target)) }
   press_all(tab, step.keys)
@@ -183,12 +182,31 @@ fn expect_same_as_staying(steps: [Step], moves_meanwhile: Bool) {
   }
 }
 
-test "keys do the same to the pipes whether or not the page is left between them" (steps: Steps) {
+test "keys do the same to the pipes whether or not the page is left between them" {
   set_time_limit(120s)
+  var draws = random.new(each(1, 2, 3)), steps = List<Step>()
+  for _ in 0..3 { steps.extend(Step.all) }
+  draws.shuffle(edit steps)
   expect_same_as_staying(steps, each(false, true))
 }
 
 test "that's so wherever the focus is, and whatever has parted the highlight from it" {
   focus = each(Step.second_pipe, :junction, :hydrant, :tool)
   expect_same_as_staying([focus, each(Step.hint, :put_away), :erase], each(false, true))
+}
+
+test "a pipe is highlighted again when the focus returns from elsewhere on the page" {
+  tab = open_tab("/?street=meter-row")
+  tab.press_in(pipe("A1–B1"), "escape")
+  for target in ["Hint", pipe("A1–B1")] { tab.focus(target) }
+  expect highlighted(tab) == "A1–B1"
+}
+
+test "and so is the pipe in its place on another street" {
+  tab = open_tab("/?street=tap-lane")
+  for target in ["Streets", "Meter Row"] { tab.click(target) }
+  tab.focus(pipe("A1–B1"))
+  tab.back()
+  tab.focus(pipe("A1–B1"))
+  expect tab.is_visible("Tap Lane") and highlighted(tab) == "A1–B1"
 }

@@ -3,6 +3,10 @@ import browser
 import ./gesture { Piece }
 import ../game
 
+// A piece keeps the focus while the page is left, though it's told that it has lost it, and then
+// that it has got it again. Only a piece that didn't have it is one that the player has moved to.
+var holder: Piece? = none
+
 pub fn id_of(piece: Piece) -> HtmlName {
   match piece {
     :junction(junction) => "junction-{junction}"
@@ -11,10 +15,21 @@ pub fn id_of(piece: Piece) -> HtmlName {
   }
 }
 
+pub fn gain(piece: Piece) {
+  if @holder != piece { aim_keys(piece) }
+  @holder = piece
+}
+
+pub fn lose(piece: Piece) {
+  if document.active_element?.id != id_of(piece) { forget() }
+}
+
+pub fn forget() { @holder = none }
+
 pub fn aim_keys(piece: Piece) {
   :pipe(pipe) = piece else return game.deselect()
 
-  // The focus comes back with the window, which mustn't give up a range that's half made.
+  // Going back to the pipe from its pad mustn't give up a range that's half made.
   if game.stroke is none or game.selected != pipe { game.select(pipe) }
 }
 

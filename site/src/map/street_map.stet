@@ -18,8 +18,11 @@ pub view StreetMap() {
   live width = map_width(game.street)
   live height = map_height(game.street)
 
-  // A press that began on another street means nothing on this one.
-  task forget_earlier_press { pointer.cancel() }
+  // A press that began on another street means nothing on this one, and nor does its focus.
+  task forget_earlier_street {
+    pointer.cancel()
+    focus.forget()
+  }
 
   <div class="frame" class.solved={game.is_solved}>
     <svg
@@ -136,7 +139,8 @@ view Control(piece: Piece, children: view(), ...g) {
     tabindex="0"
     on.pointerdown={pointer.strike(piece)}
     on.click={pointer.click(event, piece)}
-    on.focus={focus.aim_keys(piece)}
+    on.focus={focus.gain(piece)}
+    on.blur={focus.lose(piece)}
     on.keydown={if game.selected is none { focus.aim_keys(piece) }}
     on.keydown.enter.prevent={pointer.pick(piece)}
     on.keydown.space.prevent={pointer.pick(piece)}
