@@ -297,3 +297,17 @@ test "wherever two fingers land, nothing is written, marked, picked or circled u
   tab.tap(hydrant("B2"))
   expect state_of(tab, hydrant("B2")) == "open"
 }
+
+test "a tap on a page that's scrolled to the end picks no pipe but the one that it touched" {
+  tab = open_street("ledger-square", each((768, 1024), (1024, 768)))
+  for name in ["C3", "A3"] {
+    scroll_to_end(tab)
+    tab.tap(junction(name))
+    expect is_circled(tab, name) and highlighted(tab) is none
+  }
+
+  scroll_to_end(tab)
+  tab.tap(pipe("C2–C3"))
+  expect highlighted(tab) == "C2–C3" and state_of(tab, pipe("C2–C3")) == "blank"
+  expect tab.is_visible("0, dry") and is_circled(tab, "C3") and is_circled(tab, "A3")
+}
