@@ -153,13 +153,14 @@ test "such a click on a hydrant marks it, and keeps the circle" {
   expect state_of(tab, pipe("A2–B2")) == "2 east"
 }
 
-type Press = click | click_while_scrolling
+type Press = click | click_while_scrolling | tap
 
 fn press_on(tab: BrowserTab, piece: Str, how: Press) {
   scroll_to_end(tab)
   match how {
     :click => click_with_slip(tab, piece)
     :click_while_scrolling => click_with_slip(tab, piece, scroll: -40.0)
+    :tap => tab.tap(piece)
   }
 }
 
@@ -168,7 +169,7 @@ test "a press on any piece acts on just that piece, in any window and however it
   set_time_limit(120s)
   (size, how) = (each((360, 640), (800, 900), (1024, 768)), each(Press.all))
   street = Place.stop(1).load().street
-  tab = open_street("meter-row", size, has_touch: false)
+  tab = open_street("meter-row", size, has_touch: how == :tap)
   pipes = List.filled_by(street.pipes.size, i => pipe_name(street, i))
   for name in pipes { tab.press_in(pipe(name), "1") }
   tab.press("escape")
@@ -310,4 +311,18 @@ test "a tap on a page that's scrolled to the end picks no pipe but the one that 
   tab.tap(pipe("C2–C3"))
   expect highlighted(tab) == "C2–C3" and state_of(tab, pipe("C2–C3")) == "blank"
   expect tab.is_visible("0, dry") and is_circled(tab, "C3") and is_circled(tab, "A3")
+}
+
+// A circle takes the key's room, so the page gets shorter and slides down under the finger.
+test "a tap on the map presses nothing that then slides under the finger, on the map or off it" {
+  set_time_limit(120s)
+  size = each((360, 640), (768, 1024), (1024, 700), (1024, 768))
+  tab = open_street("ledger-square", size)
+  tab.press_in(pipe("A1–B1"), "1")
+  for name in "A1 B1 C1 A2 B2 C2 A3 B3 C3".words() {
+    tab.press("escape")
+    press_on(tab, junction(name), :tap)
+    expect text_of(tab, ".note:not(.idle) h3") == "1 circled" and is_circled(tab, name)
+    expect state_of(tab, pipe("A1–B1")) == "1 east" and tab.is_focused(junction(name))
+  }
 }
