@@ -1,4 +1,4 @@
-import test_tabs { BrowserTab, css, open_tab, wait }
+import test_tabs { BoundingBox, BrowserTab, css, open_tab, wait }
 import ../helpers {
   drag_through, highlighted, hydrant, is_circled, junction, open_street, pipe, scroll_to_end,
   state_of, text_of, write_tap_lane,
@@ -114,18 +114,34 @@ test "a click on either end of any label picks the piece that it belongs to" {
   }
 }
 
+fn face_of(piece: Str) -> Text { "{piece} :is(.units, .iron, .blank, .amount)" }
+
+// Where the middle of this part of the window is now, in pixels from the page's corner. A step
+// that's aimed at the map instead would scroll all of the map into view.
+fn on_page(tab: BrowserTab, box: BoundingBox) -> (F64, F64) {
+  page = tab.bounding_box(css("body"))
+  (box.x + box.width / 2.0 - page.x, box.y + box.height / 2.0 - page.y)
+}
+
 // The mouse slips one pixel to the right in the window, wherever the map has got to by then.
 // Meanwhile the wheel may scroll the page, as it does when a flick hasn't come to rest.
 fn click_with_slip(tab: BrowserTab, piece: Str, scroll: F64 = 0.0) {
-  face = "{piece} :is(.units, .iron, .blank, .amount)"
-  tab.hover(face)
-  landed = tab.bounding_box(face)
+  tab.hover(face_of(piece))
+  landed = tab.bounding_box(face_of(piece))
   tab.pointer_down()
-  if scroll != 0.0 { tab.scroll_by(face, 0.0, scroll) }
-  frame = tab.bounding_box(css(".frame"))
-  (x, y) = (landed.x + landed.width / 2.0 + 1.0, landed.y + landed.height / 2.0)
-  tab.point_at(css(".frame"), x - frame.x, y - frame.y)
+  if scroll != 0.0 { tab.scroll_by(face_of(piece), 0.0, scroll) }
+  (x, y) = on_page(tab, landed)
+  tab.point_at(css("body"), x + 1.0, y)
   tab.pointer_up()
+}
+
+// `tab.tap` takes it for a miss if the page moves once the finger has lifted, and no click follows.
+fn touch(tab: BrowserTab, piece: Str) {
+  above = tab.bounding_box(face_of(piece)).y
+  if above < 0.0 { tab.scroll_by(css("body"), 0.0, above - 1.0) }
+  (x, y) = on_page(tab, tab.bounding_box(face_of(piece)))
+  tab.finger_down(css("body"), x, y)
+  tab.finger_up()
 }
 
 test "a click that slips on a page that's scrolled to the end picks its pipe, and doesn't write" {
@@ -160,7 +176,7 @@ fn press_on(tab: BrowserTab, piece: Str, how: Press) {
   match how {
     :click => click_with_slip(tab, piece)
     :click_while_scrolling => click_with_slip(tab, piece, scroll: -40.0)
-    :tap => tab.tap(piece)
+    :tap => touch(tab, piece)
   }
 }
 
@@ -303,12 +319,12 @@ test "a tap on a page that's scrolled to the end picks no pipe but the one that 
   tab = open_street("ledger-square", each((768, 1024), (1024, 768)))
   for name in ["C3", "A3"] {
     scroll_to_end(tab)
-    tab.tap(junction(name))
+    touch(tab, junction(name))
     expect is_circled(tab, name) and highlighted(tab) is none
   }
 
   scroll_to_end(tab)
-  tab.tap(pipe("C2–C3"))
+  touch(tab, pipe("C2–C3"))
   expect highlighted(tab) == "C2–C3" and state_of(tab, pipe("C2–C3")) == "blank"
   expect tab.is_visible("0, dry") and is_circled(tab, "C3") and is_circled(tab, "A3")
 }

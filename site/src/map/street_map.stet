@@ -36,6 +36,8 @@ pub view StreetMap() {
       on.pointercancel={pointer.cancel()}
       // The browser would move the focus at once, and the notes that this calls up can move the map.
       on.mousedown={if pointer.motion is not none { event.prevent_default() }}
+      // It would also follow a tap with a click, on whatever has come under the finger by then.
+      on.touchstart.prevent={}
     >
       <Ground street={game.street} standings={game.standings}/>
       <path class="boundary" d={boundary_path(game.street, game.circle)}/>
