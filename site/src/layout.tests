@@ -248,3 +248,18 @@ test "the pencil's buttons fit the pad on the smallest phone, either way up" {
   tab.press_in(pipe("B2–B3"), "p")
   expect not tab.overflows_horizontally(css("#pad footer"))
 }
+
+const upright_windows = [(375, 667), (390, 844), (700, 720), (768, 1024), (800, 900)]
+
+test "an upright window shows the whole map with a hint's explanation, and then with the pad" {
+  size = each(upright_windows)
+  tab = open_street("ledger-square", size)
+  for button in ["Hint", "Explain"] { tab.tap(button) }
+  expect tab.texts(css("#advice :is(strong, button)")) == ["So hydrant B3 is shut.", "Write it in"]
+  expect_in_view(tab, size, "#advice")
+  tab.tap(pipe("A2–B2"))
+  expect tab.count(css("#pad .amounts button")) == 18
+  expect tab.texts(css("#pad :is(header, footer) button"))
+    == ["0, dry", "Erase", "east", "west", "Range", "Rub out"]
+  expect_in_view(tab, size, "#pad")
+}
