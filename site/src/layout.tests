@@ -1,7 +1,8 @@
-// What a short window shows without scrolling, and that ranges fit the map in any window.
+// What a short or an upright window shows without scrolling, and that ranges fit the map in any
+// window.
 import json
 import test_tabs { BoundingBox, BrowserTab, css, open_tab }
-import ./helpers { hydrant, junction, open_street, pipe, spotlit, state_of, text_of }
+import ./helpers { hydrant, junction, open_street, pipe, scroll_to_end, spotlit, state_of, text_of }
 import ./labels { pipe_name }
 import ./rules/sheet { Mark, Sheet }
 import ./rules/street { Flow }
@@ -13,6 +14,10 @@ import ./town/round { stops }
 with test_tabs
 
 const short_windows = [(800, 600), (844, 390)]
+const upright_windows = [(375, 667), (390, 844), (700, 720), (768, 1024), (800, 900)]
+
+// The smallest in which the notes are promised, upright and on a phone's side.
+const smallest_windows = [(375, 667), (640, 360)]
 
 fn encloses(outer: BoundingBox, inner: BoundingBox) -> Bool {
   outer.x <= inner.x
@@ -21,14 +26,21 @@ fn encloses(outer: BoundingBox, inner: BoundingBox) -> Bool {
     and inner.y + inner.height <= outer.y + outer.height
 }
 
-// The board has to be wholly in the window, and so do these notes, with nothing over them.
-fn expect_in_view(tab: BrowserTab, size: (Int, Int), notes: Str) {
-  window = BoundingBox { x: 0.0, y: 0.0, width: F64(size.0), height: F64(size.1) }
+fn window_of(size: (Int, Int)) -> BoundingBox {
+  BoundingBox { x: 0.0, y: 0.0, width: F64(size.0), height: F64(size.1) }
+}
+
+fn expect_board_in_view(tab: BrowserTab, size: (Int, Int)) {
   column = tab.bounding_box(css(".notes"))
   for box in tab.bounding_boxes(css("#map, .signpost > *, .gauges p, .masthead > *")) {
-    expect encloses(window, box) and not box.overlaps(column)
+    expect encloses(window_of(size), box) and not box.overlaps(column)
   }
+}
 
+// The board has to be wholly in the window, and so do these notes, with nothing over them.
+fn expect_in_view(tab: BrowserTab, size: (Int, Int), notes: Str) {
+  expect_board_in_view(tab, size)
+  (window, column) = (window_of(size), tab.bounding_box(css(".notes")))
   for box in tab.bounding_boxes(css(":is({notes}), :is({notes}) :is(p, button, a, dl, output)")) {
     expect encloses(window, box) and encloses(column, box)
   }
@@ -159,10 +171,7 @@ test "a short window shows a hint whose boundary leaves out four marks" {
   expect_in_view(tab, size, "#advice")
 }
 
-test "and a tally with eleven warnings of a loop" {
-  set_time_limit(120s)
-  size = each(short_windows)
-  tab = open_street("heatwave-hill", size)
+fn circle_eleven_loops(tab: BrowserTab) {
   hand_over(tab, Place.stop(11), Sheet {
     ..Sheet(Place.stop(11).load().street),
     flows: [
@@ -173,6 +182,13 @@ test "and a tally with eleven warnings of a loop" {
 
   for name in "A1 C1 E1 B2 D2 A3 C3 E3 B4 D4".words() { tab.click(junction(name)) }
   expect tab.texts(css("#tally p")).count(it => it.ends_with("closing a loop.")) == 11
+}
+
+test "and a tally with eleven warnings of a loop" {
+  set_time_limit(120s)
+  size = each(short_windows)
+  tab = open_street("heatwave-hill", size)
+  circle_eleven_loops(tab)
   expect_in_view(tab, size, "#tally")
 
   // Ranges can add two more sentences.
@@ -187,7 +203,13 @@ test "and a tally with eleven warnings of a loop" {
 }
 
 test "an upright phone and a large window give the map all the room that they have" {
-  (size, width) = each(((360, 700), 340), ((390, 844), 370), ((1280, 800), 759))
+  (size, width) = each(
+    ((360, 700), 340),
+    ((375, 667), 355),
+    ((390, 844), 370),
+    ((430, 740), 410),
+    ((1280, 800), 759),
+  )
   tab = open_tab("/?street=heatwave-hill")
   tab.resize(size.0, size.1)
   expect tab.bounding_box(css("#map")).width.floor() == F64(width)
@@ -205,7 +227,7 @@ test "a short window shows the whole map and every control while a range is penc
 }
 
 test "and a hint about a range, under that pipe's pad" {
-  size = each((800, 600), (844, 390), (740, 360), (667, 375))
+  size = each((800, 600), (844, 390), (740, 360), (667, 375), (640, 360), (375, 667))
   tab = open_street("heatwave-hill", size)
   for target in [pipe("B2–B3"), "Range", "1 north", "9 south", "Hint"] { tab.click(target) }
   expect text_of(tab, "#advice p").ends_with("B2–B3 as 1 north to 9 south.")
@@ -249,8 +271,6 @@ test "the pencil's buttons fit the pad on the smallest phone, either way up" {
   expect not tab.overflows_horizontally(css("#pad footer"))
 }
 
-const upright_windows = [(375, 667), (390, 844), (700, 720), (768, 1024), (800, 900)]
-
 test "an upright window shows the whole map with a hint's explanation, and then with the pad" {
   size = each(upright_windows)
   tab = open_street("ledger-square", size)
@@ -262,4 +282,62 @@ test "an upright window shows the whole map with a hint's explanation, and then 
   expect tab.texts(css("#pad :is(header, footer) button"))
     == ["0, dry", "Erase", "east", "west", "Range", "Rub out"]
   expect_in_view(tab, size, "#pad")
+}
+
+// Only a note that's longer than the notes' room may run out of it, and then its top shows.
+fn expect_latest(tab: BrowserTab, size: (Int, Int), note: Str) {
+  (box, column) = (tab.bounding_box(css(note)), tab.bounding_box(css(".notes")))
+  if box.y + box.height <= column.y + column.height { return expect_in_view(tab, size, note) }
+  expect_board_in_view(tab, size)
+  expect encloses(window_of(size), column) and column.y <= box.y <= column.y + 4.0
+}
+
+// Calls up each note in turn, with the last one still there and scrolled to the end.
+fn expect_each_note_shown(place: Place, size: (Int, Int)) {
+  (puzzle, tab) = (place.load(), open_street(place.slug(), size))
+  for _ in ["asks", "explains"] {
+    scroll_to_end(tab)
+    tab.press("h")
+    expect_latest(tab, size, "#advice")
+  }
+
+  blank = puzzle.street.pipes.find_where(it => it.meter is none) else panic("all are metered")
+  scroll_to_end(tab)
+  tab.tap(pipe(pipe_name(puzzle.street, blank)))
+  expect_in_view(tab, size, "#pad")
+  tab.press(if puzzle.answer.flows[blank] == 0 { "1" } else { "0" })
+  scroll_to_end(tab)
+  tab.press("h")
+  expect tab.is_visible("Erase it")
+  expect_in_view(tab, size, "#advice, #pad")
+  scroll_to_end(tab)
+  tab.tap(junction("B2"))
+  expect_in_view(tab, size, "#tally")
+
+  hand_over(tab, place, puzzle.answer)
+  expect_in_view(tab, size, "#report")
+  tab.tap(junction("B2"))
+  expect_in_view(tab, size, "#tally")
+}
+
+test "on every street, the smallest windows show the board with each note that's called up" {
+  set_time_limit(120s)
+  expect_each_note_shown(each(every_shape), each(smallest_windows))
+}
+
+test "and so does any larger upright window, for each shape of map" {
+  set_time_limit(120s)
+  size = each((430, 740), (667, 667), (768, 1024), (900, 900), (1200, 1920))
+  expect_each_note_shown(Place.stop(each(1, 4, 11)), size)
+}
+
+test "an upright window shows the top of a tally that's too long, and scrolls to the rest" {
+  set_time_limit(120s)
+  size = (375, 667)
+  tab = open_street("heatwave-hill", size)
+  circle_eleven_loops(tab)
+  expect tab.bounding_box(css("#tally")).height > tab.bounding_box(css(".notes")).height
+  expect_latest(tab, size, "#tally")
+  tab.scroll_by(css(".notes"), 0.0, tab.bounding_box(css("#tally")).height - 200.0)
+  expect_in_view(tab, size, "#tally p:last-child")
 }
