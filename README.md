@@ -61,10 +61,14 @@ the page does this:
   A saved sheet that's solved but has no tick gets one when it's opened.
 - Start over doesn't ask first, since Undo brings the sheet back. Undo is gone after a reload, a
   visit to another street, or a change to this one in another tab.
-- In a short window, such as 800 by 600 or a phone on its side, the notes stand beside the map and
-  scroll by themselves. The whole map and its tools stay in view, and so does the pad, hint, tally
-  or report that was last called up. What's under it, such as a long hint's tally, may need a
-  scroll.
+- In a short window, such as 800 by 600 or a phone on its side, the notes stand beside the map. In
+  an upright one they stand under it. In both they scroll by themselves. The whole map and its tools
+  stay in view, and so does the pad, hint, tally or report that was last called up. Only a note
+  that's too long for the room needs a scroll, and then its top shows. The pad always shows whole.
+  What's under the latest note, such as a long hint's tally, may need a scroll too.
+- The smallest windows in which that's promised are 375 by 667 upright, and 640 by 360 on a phone's
+  side. Heatwave Hill has an upright phone's whole width, but a squarer map, or any map in a squarer
+  window, may be narrower to leave the notes their room.
 - Two tabs on one street share its sheet, and a change in one clears the other's Undo. A tab that
   was asleep catches up at its next move.
 - Sheets are kept in the browser's ordinary storage. A browser that's killed can lose a minute of

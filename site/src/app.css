@@ -33,21 +33,12 @@ main { display: flex; gap: 2rem; align-items: start; justify-content: center }
   .notes { width: min(100%, 36rem) }
 }
 
-/* A short window has the board and the notes side by side, and only the notes scroll. This restyles
-   the other files' parts too, so that what counts as short is said once. */
-@media (orientation: landscape) and (width >= 35rem) and ((width <= 56rem) or (height <= 40rem)) {
-  .page {
-    /* The window's height, less all that's above and below the map. */
-    --map-height: calc(100dvh - 9.25rem);
-
-    display: grid;
-    grid-template:
-      "masthead masthead" auto
-      "board notes" minmax(0, 1fr) / minmax(0, 1fr) min(45%, 26rem);
-    gap: 0 0.6rem;
-    height: 100dvh;
-    padding: 0.25rem max(0.25rem, 50% - 34rem) 0 max(0.75rem, 50% - 34rem);
-  }
+/* In a short window or an upright one, the board stays in view and only the notes scroll. This
+   restyles the other files' parts too, so that which windows those are is said once. Each sets
+   --map-height to its own height, less all that's above and below the map. */
+@media (orientation: landscape) and (width >= 35rem) and ((width <= 56rem) or (height <= 40rem)),
+  (orientation: portrait) and (height >= 41.5rem) {
+  .page { display: grid; gap: 0 0.6rem; height: 100dvh }
   .masthead { grid-area: masthead; margin: 0 }
   h1 { font-size: 1.5rem }
   main { display: contents }
@@ -86,8 +77,9 @@ main { display: flex; gap: 2rem; align-items: start; justify-content: center }
   .notes :global(#report) { gap: 0.4rem; padding: 0.7rem; font-size: inherit }
   .notes :global(#report h3) { font-size: 1.3rem }
 
-  /* A hint puts the pad away, and a circle puts away both. So this order has the latest first. */
-  .notes :global(#pad:not(.idle)) { order: -1 }
+  /* A hint puts the pad away, a circle puts away both, and solving the street puts away all three.
+     So this order has the latest first. */
+  .notes :global(:is(#pad, #report + #tally):not(.idle)) { order: -1 }
   .notes :global(.note.idle) { order: 1 }
 
   /* A hint that highlights a pipe has to fit under that pipe's pad. */
@@ -101,6 +93,18 @@ main { display: flex; gap: 2rem; align-items: start; justify-content: center }
   .notes :global(.remarks p) { display: inline; line-height: inherit }
   .notes :global(.remarks p)::after { content: " " }
 
+  /* A short window has the notes beside the board. */
+  @media (orientation: landscape) {
+    .page {
+      --map-height: calc(100dvh - 9.25rem);
+
+      grid-template:
+        "masthead masthead" auto
+        "board notes" minmax(0, 1fr) / minmax(0, 1fr) min(45%, 26rem);
+      padding: 0.25rem max(0.25rem, 50% - 34rem) 0 max(0.75rem, 50% - 34rem);
+    }
+  }
+
   /* On a phone, the masthead moves over the notes to leave the map the whole height. */
   @media (height <= 28rem) {
     .page {
@@ -112,5 +116,28 @@ main { display: flex; gap: 2rem; align-items: start; justify-content: center }
     .masthead { margin-left: 0.4rem }
     h1 { font-size: clamp(1rem, 2.5vw, 1.25rem) }
     .wide-only { display: none }
+  }
+
+  /* An upright window has the notes under the board, with room for a pad and its pipe's hint. */
+  @media (orientation: portrait) {
+    .page {
+      --map-height: calc(100dvh - 8.75rem - max(18.5rem, 32dvh));
+
+      grid-template: "masthead" auto "board" auto "notes" minmax(0, 1fr) / minmax(0, 1fr);
+      padding: 0.25rem 0.6rem 0;
+    }
+    h1 { font-size: clamp(1.25rem, 4.5vw, 1.5rem) }
+    .notes { justify-self: center; width: min(100% + 0.8rem, 36.8rem); margin-inline: -0.4rem }
+  }
+
+  /* On a small phone, that room comes out of the buttons, so that the map keeps its width. */
+  @media (orientation: portrait) and (height <= 48rem) {
+    .page { --map-height: calc(100dvh - 22.75rem); padding-top: 0 }
+    .masthead > button,
+    main :global(:is(.signpost, .signpost button, .amounts button, .correction button)) {
+      height: 2.25rem;
+      min-height: 0;
+    }
+    .notes:has(:global(#pad:not(.idle))) :global(#advice:has(.correction) h3) { display: none }
   }
 }

@@ -55,7 +55,7 @@ view Masthead() {
 }
 
 view Notes() {
-  // In a short window the notes scroll by themselves, and the latest one is at the top.
+  // Where the notes scroll by themselves, the latest one is at the top.
   task show_latest {
     restart on game.notes_called
 

@@ -206,6 +206,7 @@ test "an upright phone and a large window give the map all the room that they ha
   (size, width) = each(
     ((360, 700), 340),
     ((375, 667), 355),
+    ((390, 667), 370),
     ((390, 844), 370),
     ((430, 740), 410),
     ((1280, 800), 759),
