@@ -215,9 +215,14 @@ within its pipe's capacity, are checked at run time.
 - A tally's two subtotals, "Arrives" and "Goes", and that it leaves out "This boundary can't
   balance." where nothing is left to settle.
 - The order in which a hydrant's marks turn.
-- That the board and the latest note fit in 800 by 600 and in 844 by 390. That's measured on the
-  twelve streets and a numbered one of each size, and for the wordiest hint and tally that a search
-  found.
+- That the board and the latest note are in view in 800 by 600, 844 by 390, 640 by 360 and 375 by
+  667. That's measured on the twelve streets and a numbered one of each size, and on three streets
+  in five larger upright windows. The wordiest hint and tally that a search found fit whole in the
+  first two sizes.
+- That a click or a tap acts on just its piece, for every piece of one street in three windows, and
+  that two fingers change nothing, for pairs of places on the map and off it.
+- That the keys do the same whether or not the page is left between them. The tests don't really
+  switch tabs, but send the events that Chromium does.
 - That every range on Heatwave Hill can be read and covers nothing else, at four sizes of window.
 - That the pad and the keys pencil when they should, and don't write then.
 - All that the page draws and says, including the sentences that a hint's conclusion and totals are
