@@ -34,7 +34,7 @@ pub view StreetMap() {
       on.pointermove={pointer.drag(event)}
       on.pointerup={pointer.release(event)}
       on.pointercancel={pointer.cancel()}
-      // The browser would move the focus at once, and the notes that this calls up can move the map.
+      // The browser would move the focus at once, which calls up notes and can move the map.
       on.mousedown={if pointer.motion is not none { event.prevent_default() }}
       // It would also follow a tap with a click, on whatever has come under the finger by then.
       on.touchstart.prevent={}
