@@ -1,5 +1,5 @@
 import test_tabs { css, open_tab, role }
-import ./helpers { hydrant, junction, pipe, state_of }
+import ./helpers { hydrant, junction, pipe, press_all, state_of }
 
 with test_tabs
 
@@ -26,7 +26,7 @@ test "the help uses this street's draw, and keys pressed there don't reach the m
   tab.click("How to play")
   expect tab.has_text(role(:dialog), "An open one, which draws 4")
   expect tab.has_text(role(:dialog), "Only the open ones have to be marked.")
-  for key in ["3", "escape"] { tab.press(key) }
+  press_all(tab, "3 escape")
   expect tab.count(role(:dialog)) == 0 and state_of(tab, pipe("A1–B1")) == "blank"
 }
 

@@ -1,6 +1,6 @@
 import test_tabs { css, open_tab }
 import ./helpers {
-  hydrant, junction, pencil, pencil_way, pipe, state_of, text_of, write, write_meter_row,
+  hydrant, junction, pencil, pencil_way, pipe, press_all, state_of, text_of, write, write_meter_row,
 }
 
 with test_tabs
@@ -40,7 +40,7 @@ test "a meter can't be written over" {
   tab = open_tab("/?street=meter-row")
   tab.click(pipe("B1–B2"))
   expect tab.is_visible("It reads 1 south, and that can't be changed.")
-  for key in ["2", "up", "backspace"] { tab.press(key) }
+  press_all(tab, "2 up backspace")
   expect state_of(tab, pipe("B1–B2")) == "1 south" and tab.is_disabled("Undo")
 }
 
@@ -137,14 +137,14 @@ test "a covered range is no part of a loop" {
 test "a pipe that has the focus still takes a digit after a hint" {
   tab = open_tab("/?street=tap-lane")
   tab.focus(pipe("A1–B1"))
-  for key in ["h", "8"] { tab.press(key) }
+  press_all(tab, "h 8")
   expect state_of(tab, pipe("A1–B1")) == "8 east"
 }
 
 test "Backspace on a hydrant doesn't erase the pipe before it" {
   tab = open_tab("/?street=tap-lane")
   tab.press_in(pipe("A2–B2"), "left")
-  for key in ["tab", "tab", "backspace"] { tab.press(key) }
+  press_all(tab, "tab tab backspace")
   expect tab.is_focused(hydrant("B2")) and state_of(tab, pipe("A2–B2")) == "1 west"
 }
 
@@ -155,7 +155,7 @@ test "wherever Tab has got to, a digit writes on the pipe that has the focus and
   tab.focus(junction("A1"))
   for _ in 1..tab.count(css("#map .piece")) {
     tab.press("tab")
-    for key in keys_between.words() { tab.press(key) }
+    press_all(tab, keys_between)
 
     before = pipes.map(it => state_of(tab, it))
     tab.press("1")

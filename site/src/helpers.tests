@@ -15,6 +15,11 @@ pub fn junction(name: Str) -> Text { css("[data-junction='{name}']") }
 
 pub fn hydrant(name: Str) -> Text { css("[data-hydrant='{name}']") }
 
+// Presses each key in turn, as in `press_all(tab, "p left 8 9")`.
+pub fn press_all(tab: BrowserTab, keys: Str) {
+  for key in keys.words() { tab.press(key) }
+}
+
 // Writes on a pipe with the pad, as in `write(tab, "A1–B1", "3 east")`.
 pub fn write(tab: BrowserTab, name: Str, choice: Str) {
   tab.click(pipe(name))
@@ -72,6 +77,19 @@ pub fn pencil_tower(tab: BrowserTab) {
   pencil(tab, "A2–B2", "8 west", "9 west")
   pencil(tab, "B2–C2", "7 east", "8 east")
   pencil(tab, "B2–B3", "7 south", "8 south")
+}
+
+// Asks for a hint and takes it, and returns its explanation.
+pub fn follow_hint(tab: BrowserTab) -> Text {
+  tab.click("Hint")
+  tab.click("Explain")
+  explanation = tab.texts(css("#advice p")).join(" ")
+  tab.click("Write it in")
+  explanation
+}
+
+pub fn solve_by_hints(tab: BrowserTab) {
+  while tab.is_enabled("Hint") { _ = follow_hint(tab) }
 }
 
 // The hydrant that a hint highlights, if any.

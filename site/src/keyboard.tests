@@ -1,12 +1,8 @@
 import random
 import test_tabs { BrowserTab, css, open_tab }
-import ./helpers { highlighted, hydrant, junction, pipe, state_of, text_of }
+import ./helpers { highlighted, hydrant, junction, pipe, press_all, state_of, text_of }
 
 with test_tabs
-
-fn press_all(tab: BrowserTab, keys: Str) {
-  for key in keys.words() { tab.press(key) }
-}
 
 test "P and then two digits pencil a range, and arrows give their directions" {
   (keys, state) = each(

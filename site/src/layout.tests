@@ -2,7 +2,9 @@
 // window.
 import json
 import test_tabs { BoundingBox, BrowserTab, css, open_tab }
-import ./helpers { hydrant, junction, open_street, pipe, scroll_to_end, spotlit, state_of, text_of }
+import ./helpers {
+  hydrant, junction, open_street, pipe, press_all, scroll_to_end, spotlit, state_of, text_of,
+}
 import ./labels { pipe_name }
 import ./rules/sheet { Mark, Sheet }
 import ./rules/street { Flow }
@@ -194,7 +196,7 @@ test "and a tally with eleven warnings of a loop" {
   // Ranges can add two more sentences.
   for (name, keys) in [("A2–B2", "p 7 8"), ("A3–A4", "p 0 1")] {
     tab.focus(pipe(name))
-    for key in keys.words() { tab.press(key) }
+    press_all(tab, keys)
   }
 
   tab.focus(junction("A1"))

@@ -1,5 +1,5 @@
 import test_tabs { css, open_blank_tab, open_tab }
-import ./helpers { hydrant, pencil_way, pipe, state_of, text_of, write }
+import ./helpers { hydrant, pencil_way, pipe, press_all, state_of, text_of, write }
 
 with test_tabs
 
@@ -184,7 +184,7 @@ type Move = write | erase | pencil | mark | undo | redo | start_over | take_hint
 fn outcome_of(move: Move, theirs: Sheet, is_heard: Bool) -> (Text?, Text) {
   tab = open_tab("/?street=meter-row", browser: "{is_heard}")
   tab.press_in(pipe("B2–C2"), "1")
-  for pressed in ["2", "ctrl+z", "h", "h"] { tab.press(pressed) }
+  press_all(tab, "2 ctrl+z h h")
 
   var book = Notebook {}
   book.sheets["meter-row"] = theirs

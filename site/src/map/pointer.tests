@@ -1,7 +1,7 @@
 import test_tabs { BoundingBox, BrowserTab, css, open_tab, wait }
 import ../helpers {
-  drag_through, highlighted, hydrant, is_circled, junction, open_street, pipe, scroll_to_end,
-  state_of, text_of, write_tap_lane,
+  drag_through, highlighted, hydrant, is_circled, junction, open_street, pipe, press_all,
+  scroll_to_end, state_of, text_of, write_tap_lane,
 }
 import ../labels { pipe_name }
 import ../town/places { Place }
@@ -149,7 +149,7 @@ test "a click that slips on a page that's scrolled to the end picks its pipe, an
     each(("meter-row", "A2–B2", "2 east", "B2"), ("ledger-square", "C2–C3", "2 south", "C3"))
   tab = open_street(slug, each((800, 900), (1024, 768)), has_touch: false)
   tab.click(pipe(name))
-  for key in ["2", "escape"] { tab.press(key) }
+  press_all(tab, "2 escape")
   scroll_to_end(tab)
   tab.click(junction(circled))
   click_with_slip(tab, pipe(name))
@@ -236,7 +236,7 @@ test "the keys follow a press to its pipe, and leave that pipe for a press anywh
   expect tab.is_focused(pipe("A1–B1")) and tab.count(css(".piece:focus-visible")) == 0
   drag_through(tab, path)
   tab.pointer_up()
-  for key in ["escape", "2"] { tab.press(key) }
+  press_all(tab, "escape 2")
   expect state_of(tab, pipe("A1–B1")) == state
 }
 

@@ -1,18 +1,10 @@
-import test_tabs { BrowserTab, css, open_tab }
+import test_tabs { css, open_tab }
 import ../helpers {
-  hydrant, junction, pencil, pencil_tower, pipe, spotlit, state_of, text_of, write, write_meter_row,
+  follow_hint, hydrant, junction, pencil, pencil_tower, pipe, spotlit, state_of, text_of, write,
+  write_meter_row,
 }
 
 with test_tabs
-
-// Asks for a hint and takes it, and returns its explanation.
-fn follow_hint(tab: BrowserTab) -> Text {
-  tab.click("Hint")
-  tab.click("Explain")
-  explanation = tab.texts(css("#advice p")).join(" ")
-  tab.click("Write it in")
-  explanation
-}
 
 test "a hint asks before it tells, and writes nothing until it's taken" {
   tab = open_tab("/?street=tap-lane")

@@ -1,6 +1,7 @@
 import test_tabs { css, open_tab }
 import ../helpers {
-  drag_through, hydrant, junction, pipe, state_of, text_of, write, write_meter_row, write_tap_lane,
+  drag_through, hydrant, junction, pipe, solve_by_hints, state_of, text_of, write, write_meter_row,
+  write_tap_lane,
 }
 
 with test_tabs
@@ -25,10 +26,7 @@ test "the street erupts once the last mark is made, and a stray touch can't spoi
 
 test "only the open hydrants spray" {
   tab = open_tab("/?street=ledger-square")
-  while tab.is_enabled("Hint") {
-    for button in ["Hint", "Explain", "Write it in"] { tab.click(button) }
-  }
-
+  solve_by_hints(tab)
   expect tab.count(css(".fountain")) == 2
   expect text_of(tab, "#report p")
     == "The hydrants at B1 and A3 were open, and took 8 of the street's 24 units."

@@ -1,4 +1,5 @@
 import random
+import ./helpers { lucky_guesses }
 import ./outlook { can_balance }
 import ./plan { read_plan }
 import ./street { Flow }
@@ -110,16 +111,7 @@ test "lucky guesses never leave a street of the round without a hint" (seed: u32
   for stop in 0..stops.size {
     puzzle = Place.stop(stop).load()
     tenths = rng.between(1, 9)
-    var sheet = Sheet(puzzle.street)
-    for pipe, flow in puzzle.answer.flows {
-      if rng.below(10) < tenths { sheet.flows[pipe] = flow }
-    }
-
-    for junction, mark in puzzle.answer.marks {
-      if rng.below(10) < tenths { sheet.marks[junction] = mark }
-    }
-
-    var work = Worksheet(sheet)
+    var work = Worksheet(lucky_guesses(edit rng, puzzle, tenths))
     while find_hint(puzzle, work) is some(hint) { work = hint.taken(work) }
 
     expect work.sheet == puzzle.answer

@@ -1,4 +1,5 @@
 import random
+import ./helpers { lucky_guesses }
 import ./ledger { tally }
 import ./puzzle { Puzzle }
 import ../town/places { Place }
@@ -35,16 +36,7 @@ test "a boundary is found just when any group at all needs the hydrant" (seed: u
   for stop in 0..6 {
     puzzle = Place.stop(stop).load()
     tenths = rng.below(7)
-    var sheet = Sheet(puzzle.street)
-    for pipe, flow in puzzle.answer.flows {
-      if rng.below(10) < tenths { sheet.flows[pipe] = flow }
-    }
-
-    for junction, mark in puzzle.answer.marks {
-      if rng.below(10) < tenths { sheet.marks[junction] = mark }
-    }
-
-    expect_exact(puzzle, sheet)
+    expect_exact(puzzle, lucky_guesses(edit rng, puzzle, tenths))
   }
 }
 
