@@ -1,4 +1,7 @@
+import json { Json }
 import test_tabs { BrowserTab, css, open_blank_tab }
+import ./rules/sheet { Sheet }
+import ./rules/worksheet { Range }
 
 // Buttons are larger on a touch screen, which makes that the tighter fit.
 pub fn open_street(slug: Str, size: (Int, Int), has_touch: Bool = true) -> BrowserTab {
@@ -111,4 +114,38 @@ pub fn is_circled(tab: BrowserTab, name: Str) -> Bool {
 // The wheel turns the notes first, if they scroll, and then the page.
 pub fn scroll_to_end(tab: BrowserTab) {
   for _ in 0..2 { tab.scroll_by(css(".notes"), 0.0, 5000.0) }
+}
+
+// This is spelled out apart from the page's own, since a new key would lose what people have saved.
+const storage_key = "where-the-water-went"
+
+pub fn saved_text(tab: BrowserTab) -> Text? { tab.stored(:local, storage_key) }
+
+// Saves this text as another tab would. A tab that's asleep doesn't hear of it.
+pub fn store_save(tab: BrowserTab, text: Str, is_heard: Bool = true) {
+  tab.store(:local, storage_key, text, is_heard: is_heard)
+}
+
+// Changes some words of what's saved, as an edit by hand would.
+pub fn edit_save(tab: BrowserTab, words: Str, replacement: Str, is_heard: Bool = true) {
+  text = saved_text(tab) else panic("nothing was saved")
+  expect text.contains(words)
+  store_save(tab, text.replace(words, replacement), is_heard: is_heard)
+}
+
+data Save { sheets: Map<Text, Sheet> = Map(), ranges: Map<Text, List<Range?>> = Map() }
+Save is Json
+
+// Saves one street's sheet and ranges, as another tab would.
+pub fn hand_over(
+  tab: BrowserTab,
+  slug: Str,
+  sheet: Sheet,
+  ranges: [Range?] = [],
+  is_heard: Bool = true,
+) {
+  var save = Save {}
+  save.sheets[slug] = sheet
+  save.ranges[slug] = ranges
+  store_save(tab, json.encode(save), is_heard: is_heard)
 }

@@ -1,10 +1,7 @@
 // What a short or an upright window shows without scrolling, and that ranges fit the map in any
 // window.
-import json
 import test_tabs { BoundingBox, BrowserTab, css, open_tab }
-import ./helpers {
-  hydrant, junction, open_street, pipe, press_all, scroll_to_end, spotlit, state_of, text_of,
-}
+import ./helpers { hand_over, hydrant, junction, open_street, pipe, press_all, scroll_to_end, spotlit, state_of, text_of }
 import ./labels { pipe_name }
 import ./rules/sheet { Mark, Sheet }
 import ./rules/street { Flow }
@@ -82,20 +79,6 @@ test "a short window shows the whole map, a wrong mark's highlight and its hint"
   expect state_of(tab, hydrant("E2")) == "open"
 }
 
-// Puts a sheet on the page, as another tab would.
-fn hand_over(tab: BrowserTab, place: Place, sheet: Sheet, ranges: [Range?] = []) {
-  filed = `{"` + place.slug() + `":?}`
-  tab.store(
-    :local,
-    "where-the-water-went",
-    `{"sheets":`
-      + filed.replace("?", json.encode(sheet))
-      + `,"ranges":`
-      + filed.replace("?", json.encode(ranges))
-      + `}`,
-  )
-}
-
 // The round, and each size of numbered street with its longest name.
 const every_shape: List<Place> =
   List.filled_by(stops.size, i => Place.stop(i)) + Scale.all.map(scale => Place.numbered(scale, 8))
@@ -120,7 +103,7 @@ test "on every street, a short window shows the board with each note that's call
   tab.click(junction("B2"))
   expect_in_view(tab, size, "#tally")
 
-  hand_over(tab, place, puzzle.answer)
+  hand_over(tab, place.slug(), puzzle.answer)
   expect_in_view(tab, size, "#report")
   tab.click(junction("B2"))
   expect_in_view(tab, size, "#report, #tally")
@@ -166,7 +149,7 @@ test "a short window shows a hint whose boundary leaves out four marks" {
       none, none, 2, 1, none, none, -1, 0, none,
     ],
   )
-  hand_over(tab, Place.stop(11), Sheet { flows, marks: List.filled(20, Mark.shut) })
+  hand_over(tab, "heatwave-hill", Sheet { flows, marks: List.filled(20, Mark.shut) })
   tab.click("Hint")
   expect text_of(tab, "#advice p").starts_with("Without your marks on hydrants A2, B2, D3 and E3,")
   expect spotlit(tab) == "A2"
@@ -174,7 +157,7 @@ test "a short window shows a hint whose boundary leaves out four marks" {
 }
 
 fn circle_eleven_loops(tab: BrowserTab) {
-  hand_over(tab, Place.stop(11), Sheet {
+  hand_over(tab, "heatwave-hill", Sheet {
     ..Sheet(Place.stop(11).load().street),
     flows: [
       1, 1, 1, 1, -1, none, 1, none, -1, -1, -3, -1, 1, none, -8, none, 1, -1, none, -1, none, 1,
@@ -251,7 +234,7 @@ test "with every pipe pencilled, each range can be read and covers nothing else"
       none
     })
 
-    hand_over(tab, Place.stop(11), Sheet(street), ranges: ranges)
+    hand_over(tab, "heatwave-hill", Sheet(street), ranges: ranges)
     slips = tab.bounding_boxes(css("#map .range rect"))
     others = tab.bounding_boxes(css("#map :is(.units, .hydrant, .capacity, .amount)"))
     expect slips.size == 23 and tab.count(css("#map .capacity")) == 27
@@ -317,7 +300,7 @@ fn expect_each_note_shown(place: Place, size: (Int, Int)) {
   tab.tap(junction("B2"))
   expect_in_view(tab, size, "#tally")
 
-  hand_over(tab, place, puzzle.answer)
+  hand_over(tab, place.slug(), puzzle.answer)
   expect_in_view(tab, size, "#report")
   tab.tap(junction("B2"))
   expect_in_view(tab, size, "#tally")

@@ -1,9 +1,12 @@
 import test_tabs { css, open_blank_tab, open_tab }
-import ./helpers { hydrant, pencil_way, pipe, press_all, state_of, text_of, write }
+import ./helpers {
+  edit_save, hand_over, hydrant, pencil_way, pipe, press_all, saved_text, state_of, store_save,
+  text_of, write,
+}
+import ./rules/sheet { Mark }
+import ./rules/street { Flow }
 
 with test_tabs
-
-const key = "where-the-water-went"
 
 test "each street keeps its own sheet, and the page opens at the latest" {
   tab = open_tab("/?street=tap-lane")
@@ -35,7 +38,7 @@ test "a tab on another street leaves this one alone" {
 test "a damaged save gives a fresh sheet" {
   tab = open_blank_tab()
   damaged = each("nonsense", `{"sheets":{"tap-lane":{"flows":[1],"marks":["open"]}}}`)
-  tab.store(:local, key, damaged)
+  store_save(tab, damaged)
   tab.visit("/")
   expect state_of(tab, pipe("A1–B1")) == "blank"
 }
@@ -49,16 +52,19 @@ test "the game goes on when storage is full" {
 }
 
 test "a save is passed over if it overfills a pipe, changes a meter or opens a house" {
-  (flows, first_mark, shown) = each(
-    ("9,null,null,1,null,null", "shut", "9 east"),
-    ("9,7,null,1,null,null", "shut", "blank"),
-    ("9,null,null,2,null,null", "shut", "blank"),
-    ("9,null,null,1,null,null", "open", "blank"),
+  (onward, meter, tower, shown) = each<(Flow?, Flow, Mark, Text)>(
+    (none, 1, :shut, "9 east"),
+    (7, 1, :shut, "blank"),
+    (none, 2, :shut, "blank"),
+    (none, 1, :open, "blank"),
   )
-  marks = [first_mark, "shut", "open", "shut", "shut", "shut"].map(mark => "\"{mark}\"").join(",")
-  sheet = "\{\"flows\":[{flows}],\"marks\":[{marks}]}"
+  sheet = Sheet {
+    flows: [9, onward, none, meter, none, none],
+    marks: [tower, :shut, :open, :shut, :shut, :shut],
+  }
+
   tab = open_blank_tab()
-  tab.store(:local, key, `{"sheets":{"meter-row":` + sheet + `}}`)
+  store_save(tab, json.fill(`{"sheets":{"meter-row":?}}`, sheet))
   tab.visit("/?street=meter-row")
   expect state_of(tab, pipe("A1–B1")) == shown
 }
@@ -68,7 +74,7 @@ test "one street's damaged sheet doesn't take the others with it" {
   tab.press_in(pipe("A1–B1"), "8")
   tab.visit("/?street=meter-row")
   tab.press_in(pipe("A1–B1"), "9")
-  tab.store(:local, key, (tab.stored(:local, key) else "").replace("[9,", "[10,"))
+  edit_save(tab, "[9,", "[10,")
   tab.reload()
   expect state_of(tab, pipe("A1–B1")) == "blank"
   tab.visit("/?street=tap-lane")
@@ -78,14 +84,19 @@ test "one street's damaged sheet doesn't take the others with it" {
 test "whichever part of a sheet is damaged, the other sheets and the ticks outlast the next save" {
   shape = each(`?`, `{"flows":?}`, `{"flows":[?],"marks":[]}`, `{"flows":[],"marks":[?]}`)
   damaged = shape.replace("?", each("null", "10", "0.5", `"ajar"`, "[[]]"))
-  whole = json.encode(Place.stop(0).load().answer)
-  sheets = `{"meter-row":` + damaged + `,"tap-lane":` + whole + `}`
   tab = open_blank_tab()
-  tab.store(:local, key, `{"sheets":` + sheets + `,"solved":["tap-lane"],"latest":"meter-row"}`)
+  store_save(
+    tab,
+    json.fill(
+      `{"sheets":{"meter-row":?,"tap-lane":?},"solved":["tap-lane"],"latest":"meter-row"}`,
+      json.decode<json.RawJson>(damaged),
+      Place.stop(0).load().answer,
+    ),
+  )
   tab.visit("/")
   tab.press_in(pipe("A1–B1"), "7")
 
-  book = json.decode<Notebook>(tab.stored(:local, key) else "")
+  book = json.decode<Notebook>(saved_text(tab) else "")
   expect book.sheets.get("tap-lane") == Place.stop(0).load().answer and book.solved == ["tap-lane"]
   expect book.sheets.get("meter-row")?.flows == [7, none, none, 1, none, none]
 }
@@ -94,7 +105,7 @@ test "a tab that slept through another's work doesn't write over it" {
   other = open_tab("/?street=tap-lane", browser: "other")
   other.press_in(pipe("A1–B1"), "8")
   tab = open_tab("/?street=tap-lane")
-  tab.store(:local, key, other.stored(:local, key), is_heard: false)
+  store_save(tab, saved_text(other) else panic("nothing was saved"), is_heard: false)
   tab.press_in(pipe("B1–C1"), "1")
   tab.reload()
   expect state_of(tab, pipe("A1–B1")) == "8 east" and state_of(tab, pipe("B1–C1")) == "1 east"
@@ -106,7 +117,7 @@ const earlier_save = `{"sheets":{"meter-row":{"flows":[7,5,5,1,2,1],`
 
 test "an earlier save with just its open hydrant marked opens as solved, and is ticked for good" {
   tab = open_blank_tab()
-  tab.store(:local, key, earlier_save)
+  store_save(tab, earlier_save)
   if each(true, false) {
     tab.visit("/?street=meter-row")
   } else {
@@ -128,7 +139,7 @@ test "an earlier save with just its open hydrant marked opens as solved, and is 
 
 test "it still opens as solved when there's no room to save its tick" {
   tab = open_blank_tab()
-  tab.store(:local, key, earlier_save)
+  store_save(tab, earlier_save)
   tab.set_storage_full(true)
   tab.visit("/?street=meter-row")
   tab.click("Streets")
@@ -149,7 +160,7 @@ test "a covered range is saved too, and each street keeps its own" {
 
 test "a sheet that was saved before there were ranges opens with its pipes and marks" {
   tab = open_blank_tab()
-  tab.store(:local, key, earlier_save.replace("7,5,5", "7,null,5"))
+  store_save(tab, earlier_save.replace("7,5,5", "7,null,5"))
   tab.visit("/?street=meter-row")
   expect state_of(tab, pipe("A1–B1")) == "7 east" and state_of(tab, hydrant("C1")) == "open"
   expect state_of(tab, pipe("B1–C1")) == "blank" and tab.count(css("#map .range")) == 0
@@ -169,7 +180,7 @@ test "damaged ranges are passed over, and their sheet and other streets' ranges 
     `"east"`,
     `null,null`,
   )
-  tab.store(:local, key, (tab.stored(:local, key) else "").replace(`{"least":1,"most":6}`, damaged))
+  edit_save(tab, `{"least":1,"most":6}`, damaged)
   tab.reload()
   expect state_of(tab, pipe("A1–B1")) == "7 east" and state_of(tab, pipe("B1–C1")) == "blank"
   tab.press_in(hydrant("A2"), "enter")
@@ -186,10 +197,8 @@ fn outcome_of(move: Move, theirs: Sheet, is_heard: Bool) -> (Text?, Text) {
   tab.press_in(pipe("B2–C2"), "1")
   press_all(tab, "2 ctrl+z h h")
 
-  var book = Notebook {}
-  book.sheets["meter-row"] = theirs
-  book.ranges["meter-row"] = [none, Range.between(3, 4), none, none, none, none]
-  tab.store(:local, key, json.encode(book), is_heard: is_heard)
+  ranges: List<Range?> = [none, Range.between(3, 4), none, none, none, none]
+  hand_over(tab, "meter-row", theirs, ranges: ranges, is_heard: is_heard)
   match move {
     :write => {
       tab.focus(pipe("A1–B1"))
@@ -207,7 +216,7 @@ fn outcome_of(move: Move, theirs: Sheet, is_heard: Bool) -> (Text?, Text) {
     :take_hint => if tab.is_visible("Write it in") { tab.click("Write it in") }
   }
 
-  kept = tab.stored(:local, key)
+  kept = saved_text(tab)
   tab.press("ctrl+z")
   (kept, text_of(tab, "#map .piece"))
 }

@@ -1,7 +1,7 @@
 import test_tabs { css, open_tab }
 import ../helpers {
-  follow_hint, hydrant, junction, pencil, pencil_tower, pipe, spotlit, state_of, text_of, write,
-  write_meter_row,
+  edit_save, follow_hint, hydrant, junction, pencil, pencil_tower, pipe, spotlit, state_of, text_of,
+  write, write_meter_row,
 }
 
 with test_tabs
@@ -274,12 +274,11 @@ test "a hydrant's highlight goes when its hint does, and no sooner" {
 test "a hint unmarks nothing once another tab has changed the mark" {
   (first, second) = (open_tab("/?street=meter-row"), open_tab("/?street=meter-row"))
   for target in [hydrant("A2"), "Hint"] { first.click(target) }
-  saved = first.stored(:local, "where-the-water-went") else panic("nothing was saved")
   is_heard = each(true, false)
   if is_heard {
     second.click(hydrant("A2"))
   } else {
-    first.store(:local, "where-the-water-went", saved.replace("open", "shut"), is_heard: false)
+    edit_save(first, "open", "shut", is_heard: false)
     first.click("Unmark it")
   }
 
