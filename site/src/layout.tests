@@ -1,7 +1,10 @@
 // What a short or an upright window shows without scrolling, and that ranges fit the map in any
 // window.
 import test_tabs { BoundingBox, BrowserTab, css, open_tab }
-import ./helpers { hand_over, hydrant, junction, open_street, pipe, press_all, scroll_to_end, spotlit, state_of, text_of }
+import ./helpers {
+  hand_over, hydrant, junction, open_street, pipe, press_all, scroll_to_end, spotlit, state_of,
+  text_of,
+}
 import ./labels { pipe_name }
 import ./rules/sheet { Mark, Sheet }
 import ./rules/street { Flow }
@@ -82,32 +85,6 @@ test "a short window shows the whole map, a wrong mark's highlight and its hint"
 // The round, and each size of numbered street with its longest name.
 const every_shape: List<Place> =
   List.filled_by(stops.size, i => Place.stop(i)) + Scale.all.map(scale => Place.numbered(scale, 8))
-
-test "on every street, a short window shows the board with each note that's called up" {
-  set_time_limit(120s)
-  (place, size) = (each(every_shape), each(short_windows))
-  puzzle = place.load()
-  tab = open_street(place.slug(), size)
-  for _ in ["asks", "explains"] {
-    tab.press("h")
-    expect_in_view(tab, size, "#advice")
-  }
-
-  blank = puzzle.street.pipes.find_where(it => it.meter is none) else panic("all are metered")
-  tab.click(pipe(pipe_name(puzzle.street, blank)))
-  expect_in_view(tab, size, "#pad")
-  tab.press(if puzzle.answer.flows[blank] == 0 { "1" } else { "0" })
-  tab.click("Hint")
-  expect tab.is_visible("Erase it")
-  expect_in_view(tab, size, "#advice, #pad")
-  tab.click(junction("B2"))
-  expect_in_view(tab, size, "#tally")
-
-  hand_over(tab, place.slug(), puzzle.answer)
-  expect_in_view(tab, size, "#report")
-  tab.click(junction("B2"))
-  expect_in_view(tab, size, "#report, #tally")
-}
 
 table Call | note: Str {
   pad      | "#pad"
@@ -278,43 +255,63 @@ fn expect_latest(tab: BrowserTab, size: (Int, Int), note: Str) {
   expect encloses(window_of(size), column) and column.y <= box.y <= column.y + 4.0
 }
 
+type Hand = mouse | finger
+
+fn pick(tab: BrowserTab, target: Str, hand: Hand) {
+  match hand {
+    :mouse => tab.click(target)
+    :finger => tab.tap(target)
+  }
+}
+
 // Calls up each note in turn, with the last one still there and scrolled to the end.
-fn expect_each_note_shown(place: Place, size: (Int, Int)) {
+fn expect_each_note_shown(place: Place, size: (Int, Int), hand: Hand) {
+  // These windows have room for any hint, and for the report under a tally.
+  is_roomy = short_windows.has(size)
   (puzzle, tab) = (place.load(), open_street(place.slug(), size))
   for _ in ["asks", "explains"] {
     scroll_to_end(tab)
     tab.press("h")
-    expect_latest(tab, size, "#advice")
+    if is_roomy {
+      expect_in_view(tab, size, "#advice")
+    } else {
+      expect_latest(tab, size, "#advice")
+    }
   }
 
   blank = puzzle.street.pipes.find_where(it => it.meter is none) else panic("all are metered")
   scroll_to_end(tab)
-  tab.tap(pipe(pipe_name(puzzle.street, blank)))
+  pick(tab, pipe(pipe_name(puzzle.street, blank)), hand)
   expect_in_view(tab, size, "#pad")
   tab.press(if puzzle.answer.flows[blank] == 0 { "1" } else { "0" })
   scroll_to_end(tab)
-  tab.press("h")
+  if hand == :mouse { tab.click("Hint") } else { tab.press("h") }
   expect tab.is_visible("Erase it")
   expect_in_view(tab, size, "#advice, #pad")
   scroll_to_end(tab)
-  tab.tap(junction("B2"))
+  pick(tab, junction("B2"), hand)
   expect_in_view(tab, size, "#tally")
 
   hand_over(tab, place.slug(), puzzle.answer)
   expect_in_view(tab, size, "#report")
-  tab.tap(junction("B2"))
-  expect_in_view(tab, size, "#tally")
+  pick(tab, junction("B2"), hand)
+  expect_in_view(tab, size, if is_roomy { "#report, #tally" } else { "#tally" })
+}
+
+test "on every street, a short window shows the board with each note that's called up" {
+  set_time_limit(120s)
+  expect_each_note_shown(each(every_shape), each(short_windows), :mouse)
 }
 
 test "on every street, the smallest windows show the board with each note that's called up" {
   set_time_limit(120s)
-  expect_each_note_shown(each(every_shape), each(smallest_windows))
+  expect_each_note_shown(each(every_shape), each(smallest_windows), :finger)
 }
 
 test "and so does any larger upright window, for each shape of map" {
   set_time_limit(120s)
   size = each((430, 740), (667, 667), (768, 1024), (900, 900), (1200, 1920))
-  expect_each_note_shown(Place.stop(each(1, 4, 11)), size)
+  expect_each_note_shown(Place.stop(each(1, 4, 11)), size, :finger)
 }
 
 test "an upright window shows the top of a tally that's too long, and scrolls to the rest" {
