@@ -98,7 +98,7 @@ test "a loop is lit up until it's broken" {
   expect tab.count(css("#map .looping")) == 0
 }
 
-test "so is one in the far corner of the largest street" {
+test "a loop in the far corner of the largest street is lit up" {
   tab = open_tab("/?street=heatwave-hill")
   write(tab, "D4–E4", "1 east")
   write(tab, "E3–E4", "1 north")
@@ -177,7 +177,7 @@ test "the page asks for the open hydrants only while no junction is over or shor
   expect text_of(tab, "#progress") == "Now mark the open hydrants."
 }
 
-test "it gives the count when it's a mark that leaves a junction over or short" {
+test "the page gives the count when it's a mark that leaves a junction over or short" {
   (clicks, name, standing) = each((1, "A2", "3 short"), (2, "C1", "3 over"))
   tab = open_tab("/?street=meter-row")
   for _ in 0..clicks { tab.click(hydrant(name)) }

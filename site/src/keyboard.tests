@@ -131,7 +131,7 @@ test "a hint's highlight stays where it is after a visit to another tab" {
   expect highlighted(tab) == "B1–C1"
 }
 
-test "and so does a range that's half made on the hint's pipe" {
+test "a range that's half made on a hint's pipe outlasts a visit to another tab" {
   tab = open_tab("/?street=meter-row")
   for target in [pipe("A1–B1"), "Pencil west", pipe("B1–C1")] { tab.click(target) }
   press_all(tab, "5 h p right 6")
@@ -186,7 +186,7 @@ test "keys do the same to the pipes whether or not the page is left between them
   expect_same_as_staying(steps, each(false, true))
 }
 
-test "that's so wherever the focus is, and whatever has parted the highlight from it" {
+test "leaving the page changes no key's pipe, whatever has parted the highlight from the focus" {
   focus = each(Step.second_pipe, :junction, :hydrant, :tool)
   expect_same_as_staying([focus, each(Step.hint, :put_away), :erase], each(false, true))
 }
@@ -198,7 +198,7 @@ test "a pipe is highlighted again when the focus returns from elsewhere on the p
   expect highlighted(tab) == "A1–B1"
 }
 
-test "and so is the pipe in its place on another street" {
+test "a pipe is highlighted when it gets the focus, though its namesake on the last street had it" {
   tab = open_tab("/?street=tap-lane")
   for target in ["Streets", "Meter Row"] { tab.click(target) }
   tab.focus(pipe("A1–B1"))

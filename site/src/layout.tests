@@ -146,7 +146,7 @@ fn circle_eleven_loops(tab: BrowserTab) {
   expect tab.texts(css("#tally p")).count(it => it.ends_with("closing a loop.")) == 11
 }
 
-test "and a tally with eleven warnings of a loop" {
+test "a short window shows a tally with eleven warnings of a loop" {
   set_time_limit(120s)
   size = each(short_windows)
   tab = open_street("heatwave-hill", size)
@@ -189,7 +189,7 @@ test "a short window shows the whole map and every control while a range is penc
   expect state_of(tab, pipe("A2–B2")) == "pencilled 8 to 9 west"
 }
 
-test "and a hint about a range, under that pipe's pad" {
+test "a short or a small window shows a hint about a range, under that pipe's pad" {
   size = each((800, 600), (844, 390), (740, 360), (667, 375), (640, 360), (375, 667))
   tab = open_street("heatwave-hill", size)
   for target in [pipe("B2–B3"), "Range", "1 north", "9 south", "Hint"] { tab.click(target) }
@@ -308,7 +308,7 @@ test "on every street, the smallest windows show the board with each note that's
   expect_each_note_shown(each(every_shape), each(smallest_windows), :finger)
 }
 
-test "and so does any larger upright window, for each shape of map" {
+test "a larger upright window shows each shape of map with each note that's called up" {
   set_time_limit(120s)
   size = each((430, 740), (667, 667), (768, 1024), (900, 900), (1200, 1920))
   expect_each_note_shown(Place.stop(each(1, 4, 11)), size, :finger)

@@ -137,7 +137,7 @@ test "an earlier save with just its open hydrant marked opens as solved, and is 
   expect text_of(tab, "a.solved") == "2. Meter Row"
 }
 
-test "it still opens as solved when there's no room to save its tick" {
+test "an earlier save still opens as solved when there's no room to save its tick" {
   tab = open_blank_tab()
   store_save(tab, earlier_save)
   tab.set_storage_full(true)

@@ -159,7 +159,7 @@ test "a click that slips on a page that's scrolled to the end picks its pipe, an
   expect state_of(tab, pipe(name)) == "blank"
 }
 
-test "such a click on a hydrant marks it, and keeps the circle" {
+test "a click that slips on a scrolled page marks its hydrant, and keeps the circle" {
   tab = open_street("meter-row", (800, 900), has_touch: false)
   for target in [junction("B2"), pipe("A2–B2")] { tab.click(target) }
   tab.press("2")

@@ -101,7 +101,7 @@ test "a hydrant that's wrongly shut is pointed out with the boundary that needs 
   expect follow_hint(tab).ends_with("So hydrant C1 is open.")
 }
 
-test "and is passed over while no boundary needs it" {
+test "a hydrant that's wrongly shut is passed over while no boundary needs it" {
   tab = open_tab("/?street=lemonade-market")
   for target in [hydrant("C3"), hydrant("C3"), hydrant("E4"), "Hint"] { tab.click(target) }
   expect spotlit(tab) == "E4"
@@ -119,7 +119,7 @@ test "a hint goes as soon as its sheet or its circle changes" {
   expect not tab.is_visible("Explain")
 }
 
-test "so it can't bring back what Undo, Redo or Start over took away" {
+test "a hint can't bring back what Undo, Redo or Start over took away" {
   tab = open_tab("/?street=tap-lane")
   for _ in 0..2 { _ = follow_hint(tab) }
   for button in ["Undo", "Hint", "Explain"] { tab.click(button) }

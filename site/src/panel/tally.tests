@@ -118,14 +118,14 @@ test "a boundary can't balance if no possible amount suits its hydrant, open or 
   }
 }
 
-test "the tally says so on a sheet with no ranges too" {
+test "the tally says that a boundary can't balance even on a sheet with no ranges" {
   tab = open_tab("/?street=ledger-square")
   tab.press_in(hydrant("B3"), "enter")
   expect remarks_on(tab, "B3")
     == ["10 short", "2 blank pipes could carry up to 9 in or 9 out.", stuck]
 }
 
-test "and where only a hydrant is left to settle, but not where nothing is" {
+test "the tally says it can't balance if only a hydrant is left to settle, but not if nothing is" {
   tab = open_tab("/?street=meter-row")
   tab.press_in(pipe("B1–C1"), "4")
   expect remarks_on(tab, "C1") == ["2 over", "1 unmarked hydrant could draw 3.", stuck]

@@ -40,7 +40,7 @@ test "a boundary is found just when any group at all needs the hydrant" (seed: u
   }
 }
 
-test "and on the larger streets of the round, while they're fresh" {
+test "on each larger street's fresh sheet, a boundary is found just when any group needs one" {
   set_time_limit(120s)
   puzzle = Place.stop(each(6..12)).load()
   expect_exact(puzzle, Sheet(puzzle.street))

@@ -20,7 +20,7 @@ test "a street with two ways to send the water is no puzzle" {
   expect Puzzle.of(street) is none
 }
 
-test "nor is a street with two suspects, or one whose sums can't work" {
+test "a street with two suspects is no puzzle, and nor is one whose sums can't work" {
   expect Puzzle.of(read_plan("(0H) 9 [3] 9 (0H)")) is none
   expect Puzzle.of(read_plan("[3] 9 (2)")) is none
   expect Puzzle.of(read_plan("[3] 2 (3)")) is none

@@ -65,7 +65,7 @@ test "trying everything finds just the one answer to each street on the round" {
   expect puzzle.answer.marks.has(Mark.open)
 }
 
-test "and to each numbered lane" (number: StreetNumber) {
+test "trying everything finds just the one answer to each numbered lane" (number: StreetNumber) {
   puzzle = Place.numbered(:lane, number).load()
   expect all_solutions(puzzle.street) == [puzzle.answer]
 }
