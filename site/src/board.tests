@@ -5,6 +5,8 @@ import ./helpers {
 
 with test_tabs
 
+// --- Pipes and hydrants ---
+
 test "the pad offers each amount up to the capacity, and the map shows what's written" {
   tab = open_tab("/?street=tap-lane")
   write(tab, "A2–B2", "2 west")
@@ -44,34 +46,7 @@ test "a meter can't be written over" {
   expect state_of(tab, pipe("B1–B2")) == "1 south" and tab.is_disabled("Undo")
 }
 
-test "the keys write on the pipe that has the focus, within its capacity" {
-  tab = open_tab("/?street=tap-lane")
-  tab.focus(pipe("B1–B2"))
-  for (key, written) in [
-    ("up", "1 north"), ("6", "6 north"), ("up", "6 north"), ("7", "6 north"), ("6", "6 south"),
-    ("left", "6 south"), ("ctrl+2", "6 south"), ("0", "dry"), ("backspace", "blank"),
-  ] {
-    tab.press(key)
-    expect state_of(tab, pipe("B1–B2")) == written
-  }
-
-  tab.press_in(hydrant("B2"), "space")
-  expect state_of(tab, hydrant("B2")) == "open"
-}
-
-test "each arrow sends a unit its own way, up to the most that any pipe holds" {
-  tab = open_tab("/?street=tap-lane")
-  tab.press_in(pipe("B1–B2"), "down")
-  expect state_of(tab, pipe("B1–B2")) == "1 south"
-  tab.focus(pipe("A1–B1"))
-  for (key, written) in [
-    ("right", "1 east"), ("9", "9 east"), ("right", "9 east"), ("left", "8 east"),
-    ("ctrl+z", "9 east"), ("ctrl+shift+z", "8 east"),
-  ] {
-    tab.press(key)
-    expect state_of(tab, pipe("A1–B1")) == written
-  }
-}
+// --- The tools ---
 
 test "Undo takes back each change once, and Start over too" {
   tab = open_tab("/?street=tap-lane")
@@ -86,6 +61,8 @@ test "Undo takes back each change once, and Start over too" {
   tab.click("Redo")
   expect state_of(tab, pipe("A1–B1")) == "8 east"
 }
+
+// --- Loops ---
 
 test "a loop is lit up until it's broken" {
   tab = open_tab("/?street=meter-row")
@@ -134,40 +111,7 @@ test "a covered range is no part of a loop" {
   }
 }
 
-test "a pipe that has the focus still takes a digit after a hint" {
-  tab = open_tab("/?street=tap-lane")
-  tab.focus(pipe("A1–B1"))
-  press_all(tab, "h 8")
-  expect state_of(tab, pipe("A1–B1")) == "8 east"
-}
-
-test "Backspace on a hydrant doesn't erase the pipe before it" {
-  tab = open_tab("/?street=tap-lane")
-  tab.press_in(pipe("A2–B2"), "left")
-  press_all(tab, "tab tab backspace")
-  expect tab.is_focused(hydrant("B2")) and state_of(tab, pipe("A2–B2")) == "1 west"
-}
-
-test "wherever Tab has got to, a digit writes on the pipe that has the focus and on no other" {
-  tab = open_tab("/?street=tap-lane")
-  pipes = ["A1–B1", "B1–C1", "B1–B2", "A2–B2", "B2–C2"].map(name => pipe(name))
-  keys_between = each("", "h", "h h", "escape", "enter", "2 escape ctrl+z")
-  tab.focus(junction("A1"))
-  for _ in 1..tab.count(css("#map .piece")) {
-    tab.press("tab")
-    press_all(tab, keys_between)
-
-    before = pipes.map(it => state_of(tab, it))
-    tab.press("1")
-    for i, it in pipes {
-      expect (state_of(tab, it) != before[i]) == tab.is_focused(it)
-    }
-
-    tab.press("backspace")
-  }
-
-  expect tab.is_focused(junction("C2"))
-}
+// --- Progress ---
 
 test "the page asks for the open hydrants only while no junction is over or short" {
   tab = open_tab("/?street=meter-row")

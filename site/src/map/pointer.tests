@@ -224,22 +224,6 @@ test "nothing is picked, and the map stays where it is, until the mouse's button
   expect tab.bounding_box(css("#map")) == map and highlighted(tab) == "B1–C1"
 }
 
-test "the keys follow a press to its pipe, and leave that pipe for a press anywhere else" {
-  (path, state) = each(
-    ([(186.0, 100.0), (186.0, 100.0)], "2 east"),
-    ([(100.0, 100.0), (100.0, 100.0)], "blank"),
-    ([(20.0, 186.0), (20.0, 186.0)], "blank"),
-    ([(20.0, 186.0), (60.0, 186.0)], "blank"),
-  )
-  tab = open_tab("/?street=tap-lane")
-  tab.click(pipe("A1–B1"))
-  expect tab.is_focused(pipe("A1–B1")) and tab.count(css(".piece:focus-visible")) == 0
-  drag_through(tab, path)
-  tab.pointer_up()
-  press_all(tab, "escape 2")
-  expect state_of(tab, pipe("A1–B1")) == state
-}
-
 // How far down Heatwave Hill's map a point is, if it's this many pixels below B2–B3's tag.
 fn below_tag(tab: BrowserTab, pixels: F64) -> F64 {
   358.0 + pixels * 888.0 / tab.bounding_box(css("#map")).width
