@@ -40,15 +40,6 @@ test "the legend and the help explain a range" {
   }
 }
 
-test "on a phone the widest street fits, with its pad in view" {
-  tab = open_tab("/?street=lemonade-market")
-  tab.resize(360, 700)
-  tab.tap(pipe("A1–A2"))
-  expect not tab.overflows_horizontally(css("html, .signpost, #pad"))
-  pad = tab.bounding_box(css("#pad"))
-  expect pad.y + pad.height <= 700.0
-}
-
 test "random use never breaks the page" {
   set_time_limit(120s)
   open_tab(each("/", "/?street=boulevard-5")).run_random_steps(80)

@@ -1,5 +1,4 @@
-// What a short or an upright window shows without scrolling, and that ranges fit the map in any
-// window.
+// How large the map is in each window, and what shows there without scrolling.
 import test_tabs { BoundingBox, BrowserTab, css, open_tab }
 import ./helpers {
   hand_over, hydrant, junction, open_street, pipe, press_all, scroll_to_end, spotlit, state_of,
@@ -48,121 +47,15 @@ fn expect_in_view(tab: BrowserTab, size: (Int, Int), notes: Str) {
   }
 }
 
-test "a short window shows the whole map and the widest pad" {
-  size = each(short_windows)
-  tab = open_street("ledger-square", size, has_touch: each(false, true))
-  tab.click(pipe("A2–B2"))
-  expect tab.count(css("#pad .amounts button")) == 18
-  expect tab.texts(css("#pad header button")) == ["0, dry", "Erase"]
-  expect_in_view(tab, size, "#pad")
+// Only a note that's longer than the notes' room may run out of it, and then its top shows.
+fn expect_latest(tab: BrowserTab, size: (Int, Int), note: Str) {
+  (box, column) = (tab.bounding_box(css(note)), tab.bounding_box(css(".notes")))
+  if box.y + box.height <= column.y + column.height { return expect_in_view(tab, size, note) }
+  expect_board_in_view(tab, size)
+  expect encloses(window_of(size), column) and column.y <= box.y <= column.y + 4.0
 }
 
-test "a short window shows the whole map and a hint's explanation" {
-  size = each(short_windows)
-  tab = open_street("heatwave-hill", size, has_touch: each(false, true))
-  for button in ["Hint", "Explain"] { tab.click(button) }
-  expect tab.texts(css("#advice :is(strong, button)"))
-    == ["So A3–A4 carries 3 south.", "Write it in"]
-  expect_in_view(tab, size, "#advice")
-}
-
-test "a short window shows the whole map, a wrong mark's highlight and its hint" {
-  size = each(short_windows)
-  tab = open_street("heatwave-hill", size, has_touch: each(false, true))
-  tab.click(hydrant("E2"))
-  tab.press("h")
-  expect tab.texts(css("#advice :is(p, button)"))
-    == ["The street can't be solved with hydrant E2 open.", "Unmark it"]
-  expect_in_view(tab, size, "#advice")
-  spotlight = tab.bounding_box(css(".spotlight"))
-  expect encloses(tab.bounding_box(css("#map")), spotlight)
-  expect encloses(spotlight, tab.bounding_box(css("[data-hydrant='E2'] .iron")))
-  tab.press("escape")
-  expect spotlit(tab) is none and not tab.is_visible("Unmark it")
-  expect state_of(tab, hydrant("E2")) == "open"
-}
-
-// The round, and each size of numbered street with its longest name.
-const every_shape: List<Place> =
-  List.filled_by(stops.size, i => Place.stop(i)) + Scale.all.map(scale => Place.numbered(scale, 8))
-
-table Call | note: Str {
-  pad      | "#pad"
-  hint     | "#advice"
-  tally    | "#tally"
-}
-
-fn call_up(tab: BrowserTab, call: Call) {
-  match call {
-    :pad => tab.click(pipe("B3–C3"))
-    :hint => tab.click("Hint")
-    :tally => tab.click(junction("E1"))
-  }
-}
-
-test "the latest note is in view, whatever was called up before and however far it was scrolled" {
-  set_time_limit(120s)
-  (size, earlier) = (each(short_windows), each(Call.all))
-  tab = open_street("heatwave-hill", size)
-  for latest in Call.all {
-    call_up(tab, earlier)
-    tab.scroll_by(css(".notes"), 0.0, 2000.0)
-    call_up(tab, latest)
-    expect_in_view(tab, size, latest.note)
-  }
-}
-
-// The next two were the wordiest that a random search found.
-test "a short window shows a hint whose boundary leaves out four marks" {
-  size = each(short_windows)
-  tab = open_street("heatwave-hill", size)
-  flows: List<Flow?> = each(
-    [
-      none, none, 3, 2, none, none, -1, none, none, 4, -3, none, 1, none, -8, none, none, none, 3,
-      none, none, 1, none, 0, none, none, none,
-    ],
-    [
-      none, none, 3, none, none, none, none, none, none, none, -3, none, 1, none, -8, 7, 4, none,
-      none, none, 2, 1, none, none, -1, 0, none,
-    ],
-  )
-  hand_over(tab, "heatwave-hill", Sheet { flows, marks: List.filled(20, Mark.shut) })
-  tab.click("Hint")
-  expect text_of(tab, "#advice p").starts_with("Without your marks on hydrants A2, B2, D3 and E3,")
-  expect spotlit(tab) == "A2"
-  expect_in_view(tab, size, "#advice")
-}
-
-fn circle_eleven_loops(tab: BrowserTab) {
-  hand_over(tab, "heatwave-hill", Sheet {
-    ..Sheet(Place.stop(11).load().street),
-    flows: [
-      1, 1, 1, 1, -1, none, 1, none, -1, -1, -3, -1, 1, none, -8, none, 1, -1, none, -1, none, 1,
-      none, -1, -1, -1, 1,
-    ],
-  })
-
-  for name in "A1 C1 E1 B2 D2 A3 C3 E3 B4 D4".words() { tab.click(junction(name)) }
-  expect tab.texts(css("#tally p")).count(it => it.ends_with("closing a loop.")) == 11
-}
-
-test "a short window shows a tally with eleven warnings of a loop" {
-  set_time_limit(120s)
-  size = each(short_windows)
-  tab = open_street("heatwave-hill", size)
-  circle_eleven_loops(tab)
-  expect_in_view(tab, size, "#tally")
-
-  // Ranges can add two more sentences.
-  for (name, keys) in [("A2–B2", "p 7 8"), ("A3–A4", "p 0 1")] {
-    tab.focus(pipe(name))
-    press_all(tab, keys)
-  }
-
-  tab.focus(junction("A1"))
-  expect tab.has_text(css("#tally"), "Your ranges make that") and tab.count(css(".stuck")) == 1
-  expect_in_view(tab, size, "#tally")
-}
+// --- The map ---
 
 test "an upright phone and a large window give the map all the room that they have" {
   (size, width) = each(
@@ -176,25 +69,6 @@ test "an upright phone and a large window give the map all the room that they ha
   tab = open_tab("/?street=heatwave-hill")
   tab.resize(size.0, size.1)
   expect tab.bounding_box(css("#map")).width.floor() == F64(width)
-}
-
-test "a short window shows the whole map and every control while a range is pencilled" {
-  size = each(short_windows)
-  tab = open_street("ledger-square", size, has_touch: each(false, true))
-  for target in [pipe("A2–B2"), "Range", "8 west", "9 west"] {
-    tab.click(target)
-    expect_in_view(tab, size, "#pad")
-  }
-
-  expect state_of(tab, pipe("A2–B2")) == "pencilled 8 to 9 west"
-}
-
-test "a short or a small window shows a hint about a range, under that pipe's pad" {
-  size = each((800, 600), (844, 390), (740, 360), (667, 375), (640, 360), (375, 667))
-  tab = open_street("heatwave-hill", size)
-  for target in [pipe("B2–B3"), "Range", "1 north", "9 south", "Hint"] { tab.click(target) }
-  expect text_of(tab, "#advice p").ends_with("B2–B3 as 1 north to 9 south.")
-  expect_in_view(tab, size, "#advice, #pad")
 }
 
 test "with every pipe pencilled, each range can be read and covers nothing else" {
@@ -228,10 +102,97 @@ test "with every pipe pencilled, each range can be read and covers nothing else"
   }
 }
 
+// --- The pad ---
+
+test "a short window shows the whole map and the widest pad" {
+  size = each(short_windows)
+  tab = open_street("ledger-square", size, has_touch: each(false, true))
+  tab.click(pipe("A2–B2"))
+  expect tab.count(css("#pad .amounts button")) == 18
+  expect tab.texts(css("#pad header button")) == ["0, dry", "Erase"]
+  expect_in_view(tab, size, "#pad")
+}
+
+test "a short window shows the whole map and every control while a range is pencilled" {
+  size = each(short_windows)
+  tab = open_street("ledger-square", size, has_touch: each(false, true))
+  for target in [pipe("A2–B2"), "Range", "8 west", "9 west"] {
+    tab.click(target)
+    expect_in_view(tab, size, "#pad")
+  }
+
+  expect state_of(tab, pipe("A2–B2")) == "pencilled 8 to 9 west"
+}
+
+test "on a phone the widest street fits, with its pad in view" {
+  tab = open_tab("/?street=lemonade-market")
+  tab.resize(360, 700)
+  tab.tap(pipe("A1–A2"))
+  expect not tab.overflows_horizontally(css("html, .signpost, #pad"))
+  pad = tab.bounding_box(css("#pad"))
+  expect pad.y + pad.height <= 700.0
+}
+
 test "the pencil's buttons fit the pad on the smallest phone, either way up" {
   tab = open_street("ledger-square", each((320, 568), (568, 320)))
   tab.press_in(pipe("B2–B3"), "p")
   expect not tab.overflows_horizontally(css("#pad footer"))
+}
+
+// --- Hints ---
+
+test "a short window shows the whole map and a hint's explanation" {
+  size = each(short_windows)
+  tab = open_street("heatwave-hill", size, has_touch: each(false, true))
+  for button in ["Hint", "Explain"] { tab.click(button) }
+  expect tab.texts(css("#advice :is(strong, button)"))
+    == ["So A3–A4 carries 3 south.", "Write it in"]
+  expect_in_view(tab, size, "#advice")
+}
+
+test "a short window shows the whole map, a wrong mark's highlight and its hint" {
+  size = each(short_windows)
+  tab = open_street("heatwave-hill", size, has_touch: each(false, true))
+  tab.click(hydrant("E2"))
+  tab.press("h")
+  expect tab.texts(css("#advice :is(p, button)"))
+    == ["The street can't be solved with hydrant E2 open.", "Unmark it"]
+  expect_in_view(tab, size, "#advice")
+  spotlight = tab.bounding_box(css(".spotlight"))
+  expect encloses(tab.bounding_box(css("#map")), spotlight)
+  expect encloses(spotlight, tab.bounding_box(css("[data-hydrant='E2'] .iron")))
+  tab.press("escape")
+  expect spotlit(tab) is none and not tab.is_visible("Unmark it")
+  expect state_of(tab, hydrant("E2")) == "open"
+}
+
+test "a short or a small window shows a hint about a range, under that pipe's pad" {
+  size = each((800, 600), (844, 390), (740, 360), (667, 375), (640, 360), (375, 667))
+  tab = open_street("heatwave-hill", size)
+  for target in [pipe("B2–B3"), "Range", "1 north", "9 south", "Hint"] { tab.click(target) }
+  expect text_of(tab, "#advice p").ends_with("B2–B3 as 1 north to 9 south.")
+  expect_in_view(tab, size, "#advice, #pad")
+}
+
+// This was the wordiest hint that a random search found.
+test "a short window shows a hint whose boundary leaves out four marks" {
+  size = each(short_windows)
+  tab = open_street("heatwave-hill", size)
+  flows: List<Flow?> = each(
+    [
+      none, none, 3, 2, none, none, -1, none, none, 4, -3, none, 1, none, -8, none, none, none, 3,
+      none, none, 1, none, 0, none, none, none,
+    ],
+    [
+      none, none, 3, none, none, none, none, none, none, none, -3, none, 1, none, -8, 7, 4, none,
+      none, none, 2, 1, none, none, -1, 0, none,
+    ],
+  )
+  hand_over(tab, "heatwave-hill", Sheet { flows, marks: List.filled(20, Mark.shut) })
+  tab.click("Hint")
+  expect text_of(tab, "#advice p").starts_with("Without your marks on hydrants A2, B2, D3 and E3,")
+  expect spotlit(tab) == "A2"
+  expect_in_view(tab, size, "#advice")
 }
 
 test "an upright window shows the whole map with a hint's explanation, and then with the pad" {
@@ -247,13 +208,82 @@ test "an upright window shows the whole map with a hint's explanation, and then 
   expect_in_view(tab, size, "#pad")
 }
 
-// Only a note that's longer than the notes' room may run out of it, and then its top shows.
-fn expect_latest(tab: BrowserTab, size: (Int, Int), note: Str) {
-  (box, column) = (tab.bounding_box(css(note)), tab.bounding_box(css(".notes")))
-  if box.y + box.height <= column.y + column.height { return expect_in_view(tab, size, note) }
-  expect_board_in_view(tab, size)
-  expect encloses(window_of(size), column) and column.y <= box.y <= column.y + 4.0
+// --- The tally ---
+
+// This was the wordiest tally that a random search found.
+fn circle_eleven_loops(tab: BrowserTab) {
+  hand_over(tab, "heatwave-hill", Sheet {
+    ..Sheet(Place.stop(11).load().street),
+    flows: [
+      1, 1, 1, 1, -1, none, 1, none, -1, -1, -3, -1, 1, none, -8, none, 1, -1, none, -1, none, 1,
+      none, -1, -1, -1, 1,
+    ],
+  })
+
+  for name in "A1 C1 E1 B2 D2 A3 C3 E3 B4 D4".words() { tab.click(junction(name)) }
+  expect tab.texts(css("#tally p")).count(it => it.ends_with("closing a loop.")) == 11
 }
+
+test "a short window shows a tally with eleven warnings of a loop" {
+  set_time_limit(120s)
+  size = each(short_windows)
+  tab = open_street("heatwave-hill", size)
+  circle_eleven_loops(tab)
+  expect_in_view(tab, size, "#tally")
+
+  // Ranges can add two more sentences.
+  for (name, keys) in [("A2–B2", "p 7 8"), ("A3–A4", "p 0 1")] {
+    tab.focus(pipe(name))
+    press_all(tab, keys)
+  }
+
+  tab.focus(junction("A1"))
+  expect tab.has_text(css("#tally"), "Your ranges make that") and tab.count(css(".stuck")) == 1
+  expect_in_view(tab, size, "#tally")
+}
+
+test "an upright window shows the top of a tally that's too long, and scrolls to the rest" {
+  set_time_limit(120s)
+  size = (375, 667)
+  tab = open_street("heatwave-hill", size)
+  circle_eleven_loops(tab)
+  expect tab.bounding_box(css("#tally")).height > tab.bounding_box(css(".notes")).height
+  expect_latest(tab, size, "#tally")
+  tab.scroll_by(css(".notes"), 0.0, tab.bounding_box(css("#tally")).height - 200.0)
+  expect_in_view(tab, size, "#tally p:last-child")
+}
+
+// --- One note after another ---
+
+table Call | note: Str {
+  pad      | "#pad"
+  hint     | "#advice"
+  tally    | "#tally"
+}
+
+fn call_up(tab: BrowserTab, call: Call) {
+  match call {
+    :pad => tab.click(pipe("B3–C3"))
+    :hint => tab.click("Hint")
+    :tally => tab.click(junction("E1"))
+  }
+}
+
+test "the latest note is in view, whatever was called up before and however far it was scrolled" {
+  set_time_limit(120s)
+  (size, earlier) = (each(short_windows), each(Call.all))
+  tab = open_street("heatwave-hill", size)
+  for latest in Call.all {
+    call_up(tab, earlier)
+    tab.scroll_by(css(".notes"), 0.0, 2000.0)
+    call_up(tab, latest)
+    expect_in_view(tab, size, latest.note)
+  }
+}
+
+// The round, and each size of numbered street with its longest name.
+const every_shape: List<Place> =
+  List.filled_by(stops.size, i => Place.stop(i)) + Scale.all.map(scale => Place.numbered(scale, 8))
 
 type Hand = mouse | finger
 
@@ -312,15 +342,4 @@ test "a larger upright window shows each shape of map with each note that's call
   set_time_limit(120s)
   size = each((430, 740), (667, 667), (768, 1024), (900, 900), (1200, 1920))
   expect_each_note_shown(Place.stop(each(1, 4, 11)), size, :finger)
-}
-
-test "an upright window shows the top of a tally that's too long, and scrolls to the rest" {
-  set_time_limit(120s)
-  size = (375, 667)
-  tab = open_street("heatwave-hill", size)
-  circle_eleven_loops(tab)
-  expect tab.bounding_box(css("#tally")).height > tab.bounding_box(css(".notes")).height
-  expect_latest(tab, size, "#tally")
-  tab.scroll_by(css(".notes"), 0.0, tab.bounding_box(css("#tally")).height - 200.0)
-  expect_in_view(tab, size, "#tally p:last-child")
 }
