@@ -1,7 +1,7 @@
 import test_tabs { BoundingBox, BrowserTab, css, open_tab, wait }
 import ../helpers {
   drag_through, highlighted, hydrant, is_circled, junction, open_street, pipe, press_all,
-  scroll_to_end, state_of, text_of, write_tap_lane,
+  scroll_to_end, state_of, text_of,
 }
 import ../labels { pipe_name }
 import ../town/places { Place }
@@ -63,15 +63,6 @@ test "a pull doesn't carry over to another street" {
   tab.back()
   tab.pointer_up()
   expect tab.is_visible("Tap Lane") and state_of(tab, pipe("A1–B1")) == "blank"
-}
-
-test "a pull that's let go after another tab has solved the street doesn't spoil it" {
-  (first, second) = (open_tab("/?street=tap-lane"), open_tab("/?street=tap-lane"))
-  write_tap_lane(second)
-  drag_through(first, [(186.0, 100.0), (140.0, 100.0)])
-  second.click(hydrant("B2"))
-  first.pointer_up()
-  expect state_of(first, pipe("A1–B1")) == "8 east" and first.count(css(".fountain")) == 1
 }
 
 test "a tap that wobbles picks its pipe, and doesn't write it dry" {

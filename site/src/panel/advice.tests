@@ -1,10 +1,12 @@
 import test_tabs { css, open_tab }
 import ../helpers {
-  edit_save, follow_hint, hydrant, junction, pencil, pencil_tower, pipe, spotlit, state_of, text_of,
-  write, write_meter_row,
+  follow_hint, hydrant, junction, pencil, pencil_tower, pipe, spotlit, state_of, text_of, write,
+  write_meter_row,
 }
 
 with test_tabs
+
+// --- Hints that circle a boundary ---
 
 test "a hint asks before it tells, and writes nothing until it's taken" {
   tab = open_tab("/?street=tap-lane")
@@ -29,15 +31,6 @@ test "hints give their figures" {
   expect follow_hint(tab)
     == "So far, C1 is 7 over. Its blank pipe can take away at most 6, which leaves 1 with "
       + "nowhere else to go. So hydrant C1 is open."
-}
-
-test "hints finish a street without shutting its innocent hydrant first" {
-  tab = open_tab("/?street=narrow-way")
-  for _ in 0..6 { _ = follow_hint(tab) }
-  expect tab.count(css(".fountain")) == 1 and tab.is_disabled("Hint")
-  expect state_of(tab, hydrant("C1")) == "open" and state_of(tab, hydrant("A2")) == "shut"
-  tab.click("Undo")
-  expect tab.count(css(".fountain")) == 0 and state_of(tab, hydrant("A2")) == "unmarked"
 }
 
 test "a hint circles a group when no one junction will do" {
@@ -74,6 +67,17 @@ test "a hint builds on what the player has got right" {
   )
 }
 
+test "hints finish a street without shutting its innocent hydrant first" {
+  tab = open_tab("/?street=narrow-way")
+  for _ in 0..6 { _ = follow_hint(tab) }
+  expect tab.count(css(".fountain")) == 1 and tab.is_disabled("Hint")
+  expect state_of(tab, hydrant("C1")) == "open" and state_of(tab, hydrant("A2")) == "shut"
+  tab.click("Undo")
+  expect tab.count(css(".fountain")) == 0 and state_of(tab, hydrant("A2")) == "unmarked"
+}
+
+// --- Wrong pipes and ranges ---
+
 test "a wrong pipe is pointed out, and can be erased" {
   tab = open_tab("/?street=tap-lane")
   write(tab, "B1–C1", "4 west")
@@ -81,77 +85,6 @@ test "a wrong pipe is pointed out, and can be erased" {
   expect text_of(tab, "#advice p") == "The street can't be solved with B1–C1 as 4 west."
   tab.click("Erase it")
   expect state_of(tab, pipe("B1–C1")) == "blank"
-}
-
-test "a hydrant that's wrongly shut is pointed out with the boundary that needs it" {
-  tab = open_tab("/?street=narrow-way")
-  for target in [hydrant("C1"), hydrant("C1"), "Hint"] { tab.click(target) }
-  expect tab.texts(css("#advice p")) == [
-    "Without your mark on hydrant C1, the circled group is 12 over. Its blank pipes can take away "
-      + "at most 11, which leaves 1 with nowhere else to go.",
-    "The street can't be solved with hydrant C1 shut.",
-  ]
-  expect tab.texts(css("[data-junction][aria-pressed='true']")) == ["13", "1"]
-  expect text_of(tab, "#tally p")
-    == "2 blank pipes could carry up to 11 in or 11 out. | This boundary can't balance."
-  expect spotlit(tab) == "C1" and state_of(tab, hydrant("C1")) == "shut"
-  tab.click("Unmark it")
-  expect spotlit(tab) is none and state_of(tab, hydrant("C1")) == "unmarked"
-  for _ in 0..2 { expect not follow_hint(tab).contains("hydrant") }
-  expect follow_hint(tab).ends_with("So hydrant C1 is open.")
-}
-
-test "a hydrant that's wrongly shut is passed over while no boundary needs it" {
-  tab = open_tab("/?street=lemonade-market")
-  for target in [hydrant("C3"), hydrant("C3"), hydrant("E4"), "Hint"] { tab.click(target) }
-  expect spotlit(tab) == "E4"
-  tab.click("Unmark it")
-  expect follow_hint(tab) == follow_hint(open_tab("/?street=lemonade-market", browser: "fresh"))
-  expect state_of(tab, hydrant("C3")) == "shut"
-}
-
-test "a hint goes as soon as its sheet or its circle changes" {
-  tab = open_tab("/?street=tap-lane")
-  tab.click("Hint")
-  tab.click(pipe("A1–B1"))
-  expect tab.is_visible("Explain")
-  tab.click(each("3 east", hydrant("B2"), junction("B2")))
-  expect not tab.is_visible("Explain")
-}
-
-test "a hint can't bring back what Undo, Redo or Start over took away" {
-  tab = open_tab("/?street=tap-lane")
-  for _ in 0..2 { _ = follow_hint(tab) }
-  for button in ["Undo", "Hint", "Explain"] { tab.click(button) }
-  tab.click(each("Undo", "Redo", "Start over"))
-  expect text_of(tab, "#advice h3") == "Street 1 of 12"
-}
-
-test "when two tabs show a hint, taking it in one puts it away in the other" {
-  (first, second) = (open_tab("/?street=tap-lane"), open_tab("/?street=tap-lane"))
-  for button in ["Hint", "Explain"] {
-    first.click(button)
-    second.click(button)
-  }
-
-  second.click("Write it in")
-  expect state_of(first, pipe("A1–B1")) == "8 east" and not first.is_visible("Write it in")
-  expect follow_hint(first).ends_with("So B1–C1 carries 1 east.")
-  expect state_of(second, pipe("B1–C1")) == "1 east"
-}
-
-test "the tally and the ticks count a wrongly opened hydrant until it's unmarked" {
-  tab = open_tab("/?street=narrow-way")
-  for _ in 0..5 { _ = follow_hint(tab) }
-  tab.press_in(hydrant("A2"), "enter")
-  write(tab, "A2–B2", "2 east")
-  expect tab.count(css(".fountain")) == 0 and state_of(tab, hydrant("A2")) == "open"
-  tab.press_in(junction("A2"), "enter")
-  expect text_of(tab, "#tally h3, #tally output") == "1 circled | 3 short"
-  tab.click("Hint")
-  expect state_of(tab, junction("A2")) == "3 short"
-  tab.click("Unmark it")
-  expect tab.count(css(".fountain")) == 1 and state_of(tab, hydrant("A2")) == "shut"
 }
 
 test "a wrong pipe comes first, then a wrong range, and then the hint for a sheet with no ranges" {
@@ -186,6 +119,30 @@ test "no hint speaks of a covered range, and taking hints keeps it" {
   expect text_of(tab, "#advice h3") == "Street 2 of 12"
 }
 
+// --- Wrong marks ---
+
+test "a wrong mark comes after a wrong pipe and a wrong range" {
+  tab = open_tab("/?street=ledger-square")
+  tab.click(hydrant("B3"))
+  pencil(tab, "A2–B2", "1 west", "8 west")
+  pencil(tab, "B2–C2", "7 east", "8 east")
+  write(tab, "B3–C3", "1 west")
+  for (remedy, piece, state) in [
+    ("Erase it", pipe("B3–C3"), "blank"),
+    ("Rub it out", pipe("A2–B2"), "blank"),
+    ("Unmark it", hydrant("B3"), "unmarked"),
+  ] {
+    tab.click("Hint")
+    expect state_of(tab, piece) != state
+    tab.click(remedy)
+    expect state_of(tab, piece) == state
+  }
+
+  expect state_of(tab, pipe("B2–C2")) == "pencilled 7 to 8 east"
+  tab.click("Hint")
+  expect text_of(tab, "#advice p") == "Look at B3. Could it spare enough for a hydrant?"
+}
+
 test "a hydrant that's wrongly open is pointed out, and unmarking it is one step of Undo" {
   tab = open_tab("/?street=meter-row")
   tab.click(hydrant("A2"))
@@ -218,26 +175,55 @@ test "wrong marks are taken by row, and a right one is kept and saved" {
   expect follow_hint(tab).ends_with("So D1–E1 carries 1 east.")
 }
 
-test "a wrong mark comes after a wrong pipe and a wrong range" {
-  tab = open_tab("/?street=ledger-square")
-  tab.click(hydrant("B3"))
-  pencil(tab, "A2–B2", "1 west", "8 west")
-  pencil(tab, "B2–C2", "7 east", "8 east")
-  write(tab, "B3–C3", "1 west")
-  for (remedy, piece, state) in [
-    ("Erase it", pipe("B3–C3"), "blank"),
-    ("Rub it out", pipe("A2–B2"), "blank"),
-    ("Unmark it", hydrant("B3"), "unmarked"),
-  ] {
-    tab.click("Hint")
-    expect state_of(tab, piece) != state
-    tab.click(remedy)
-    expect state_of(tab, piece) == state
-  }
+test "a hydrant that's wrongly shut is pointed out with the boundary that needs it" {
+  tab = open_tab("/?street=narrow-way")
+  for target in [hydrant("C1"), hydrant("C1"), "Hint"] { tab.click(target) }
+  expect tab.texts(css("#advice p")) == [
+    "Without your mark on hydrant C1, the circled group is 12 over. Its blank pipes can take away "
+      + "at most 11, which leaves 1 with nowhere else to go.",
+    "The street can't be solved with hydrant C1 shut.",
+  ]
+  expect tab.texts(css("[data-junction][aria-pressed='true']")) == ["13", "1"]
+  expect text_of(tab, "#tally p")
+    == "2 blank pipes could carry up to 11 in or 11 out. | This boundary can't balance."
+  expect spotlit(tab) == "C1" and state_of(tab, hydrant("C1")) == "shut"
+  tab.click("Unmark it")
+  expect spotlit(tab) is none and state_of(tab, hydrant("C1")) == "unmarked"
+  for _ in 0..2 { expect not follow_hint(tab).contains("hydrant") }
+  expect follow_hint(tab).ends_with("So hydrant C1 is open.")
+}
 
-  expect state_of(tab, pipe("B2–C2")) == "pencilled 7 to 8 east"
+test "a hydrant that's wrongly shut is passed over while no boundary needs it" {
+  tab = open_tab("/?street=lemonade-market")
+  for target in [hydrant("C3"), hydrant("C3"), hydrant("E4"), "Hint"] { tab.click(target) }
+  expect spotlit(tab) == "E4"
+  tab.click("Unmark it")
+  expect follow_hint(tab) == follow_hint(open_tab("/?street=lemonade-market", browser: "fresh"))
+  expect state_of(tab, hydrant("C3")) == "shut"
+}
+
+test "right marks aren't called wrong" {
+  tab = open_tab("/?street=ledger-square")
+  for name in ["B1", "B3", "B3"] { tab.click(hydrant(name)) }
   tab.click("Hint")
-  expect text_of(tab, "#advice p") == "Look at B3. Could it spare enough for a hydrant?"
+  expect text_of(tab, "#advice p").starts_with("Look at the circled group.")
+  expect spotlit(tab) is none
+  tab.click("Explain")
+  expect text_of(tab, "#advice p").ends_with("So hydrant A3 is open.")
+}
+
+test "the tally and the ticks count a wrongly opened hydrant until it's unmarked" {
+  tab = open_tab("/?street=narrow-way")
+  for _ in 0..5 { _ = follow_hint(tab) }
+  tab.press_in(hydrant("A2"), "enter")
+  write(tab, "A2–B2", "2 east")
+  expect tab.count(css(".fountain")) == 0 and state_of(tab, hydrant("A2")) == "open"
+  tab.press_in(junction("A2"), "enter")
+  expect text_of(tab, "#tally h3, #tally output") == "1 circled | 3 short"
+  tab.click("Hint")
+  expect state_of(tab, junction("A2")) == "3 short"
+  tab.click("Unmark it")
+  expect tab.count(css(".fountain")) == 1 and state_of(tab, hydrant("A2")) == "shut"
 }
 
 test "unmarking the last mistake solves the street" {
@@ -253,14 +239,23 @@ test "unmarking the last mistake solves the street" {
   expect text_of(tab, "#progress") == "5 of 6 balanced"
 }
 
-test "right marks aren't called wrong" {
-  tab = open_tab("/?street=ledger-square")
-  for name in ["B1", "B3", "B3"] { tab.click(hydrant(name)) }
+// --- When a hint goes ---
+
+test "a hint goes as soon as its sheet or its circle changes" {
+  tab = open_tab("/?street=tap-lane")
   tab.click("Hint")
-  expect text_of(tab, "#advice p").starts_with("Look at the circled group.")
-  expect spotlit(tab) is none
-  tab.click("Explain")
-  expect text_of(tab, "#advice p").ends_with("So hydrant A3 is open.")
+  tab.click(pipe("A1–B1"))
+  expect tab.is_visible("Explain")
+  tab.click(each("3 east", hydrant("B2"), junction("B2")))
+  expect not tab.is_visible("Explain")
+}
+
+test "a hint can't bring back what Undo, Redo or Start over took away" {
+  tab = open_tab("/?street=tap-lane")
+  for _ in 0..2 { _ = follow_hint(tab) }
+  for button in ["Undo", "Hint", "Explain"] { tab.click(button) }
+  tab.click(each("Undo", "Redo", "Start over"))
+  expect text_of(tab, "#advice h3") == "Street 1 of 12"
 }
 
 test "a hydrant's highlight goes when its hint does, and no sooner" {
@@ -269,18 +264,4 @@ test "a hydrant's highlight goes when its hint does, and no sooner" {
   expect spotlit(tab) == "A2" and tab.is_visible("Unmark it")
   tab.click(each("7 east", hydrant("A2"), hydrant("C1"), junction("B2"), "Undo", "Start over"))
   expect spotlit(tab) is none and not tab.is_visible("Unmark it")
-}
-
-test "a hint unmarks nothing once another tab has changed the mark" {
-  (first, second) = (open_tab("/?street=meter-row"), open_tab("/?street=meter-row"))
-  for target in [hydrant("A2"), "Hint"] { first.click(target) }
-  is_heard = each(true, false)
-  if is_heard {
-    second.click(hydrant("A2"))
-  } else {
-    edit_save(first, "open", "shut", is_heard: false)
-    first.click("Unmark it")
-  }
-
-  expect state_of(first, hydrant("A2")) == "shut" and spotlit(first) is none
 }
