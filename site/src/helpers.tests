@@ -3,6 +3,8 @@ import test_tabs { BrowserTab, css, open_blank_tab }
 import ./rules/sheet { Sheet }
 import ./rules/worksheet { Range }
 
+// --- Opening the page, and naming its pieces ---
+
 // Buttons are larger on a touch screen, which makes that the tighter fit.
 pub fn open_street(slug: Str, size: (Int, Int), has_touch: Bool = true) -> BrowserTab {
   tab = open_blank_tab()
@@ -18,16 +20,7 @@ pub fn junction(name: Str) -> Text { css("[data-junction='{name}']") }
 
 pub fn hydrant(name: Str) -> Text { css("[data-hydrant='{name}']") }
 
-// Presses each key in turn, as in `press_all(tab, "p left 8 9")`.
-pub fn press_all(tab: BrowserTab, keys: Str) {
-  for key in keys.words() { tab.press(key) }
-}
-
-// Writes on a pipe with the pad, as in `write(tab, "A1–B1", "3 east")`.
-pub fn write(tab: BrowserTab, name: Str, choice: Str) {
-  tab.click(pipe(name))
-  tab.click(choice)
-}
+// --- Reading the page ---
 
 // What a piece of the map says of itself last, such as "3 east", "open" or "2 short".
 pub fn state_of(tab: BrowserTab, piece: Str) -> Text {
@@ -35,6 +28,29 @@ pub fn state_of(tab: BrowserTab, piece: Str) -> Text {
 }
 
 pub fn text_of(tab: BrowserTab, selector: Str) -> Text { tab.texts(css(selector)).join(" | ") }
+
+// The hydrant that a hint highlights, if any.
+pub fn spotlit(tab: BrowserTab) -> Text? {
+  if tab.count(css(".spotlight")) == 0 { return none }
+  tab.attribute(css(".spotlight"), "data-spotlight")
+}
+
+// The name of the pipe that's highlighted, if any, as its pad gives it.
+pub fn highlighted(tab: BrowserTab) -> Text? {
+  if tab.count(css("#map .selected")) == 0 { return none }
+  try text_of(tab, "#pad h3").cut(' ').1
+}
+
+pub fn is_circled(tab: BrowserTab, name: Str) -> Bool {
+  tab.attribute(junction(name), "aria-pressed") == "true"
+}
+
+// --- Playing ---
+
+// Presses each key in turn, as in `press_all(tab, "p left 8 9")`.
+pub fn press_all(tab: BrowserTab, keys: Str) {
+  for key in keys.words() { tab.press(key) }
+}
 
 // Presses the pointer at the first of these points on the map, and drags it through the rest. The
 // junctions are at 100, 272, 444 and so on, both across and down.
@@ -44,6 +60,44 @@ pub fn drag_through(tab: BrowserTab, points: [(F64, F64)]) {
     if i == 0 { tab.pointer_down() }
   }
 }
+
+// The wheel turns the notes first, if they scroll, and then the page.
+pub fn scroll_to_end(tab: BrowserTab) {
+  for _ in 0..2 { tab.scroll_by(css(".notes"), 0.0, 5000.0) }
+}
+
+// Writes on a pipe with the pad, as in `write(tab, "A1–B1", "3 east")`.
+pub fn write(tab: BrowserTab, name: Str, choice: Str) {
+  tab.click(pipe(name))
+  tab.click(choice)
+}
+
+// Pencils just a direction with the pad, as in `pencil_way(tab, "A1–B1", "west")`.
+pub fn pencil_way(tab: BrowserTab, name: Str, way: Str) {
+  tab.press_in(pipe(name), "enter")
+  tab.click("Pencil {way}")
+}
+
+// Pencils a range with the pad, as in `pencil(tab, "A1–B1", "2 west", "3 east")`.
+pub fn pencil(tab: BrowserTab, name: Str, one: Str, other: Str) {
+  tab.press_in(pipe(name), "enter")
+  for button in ["Range", one, other] { tab.click(button) }
+}
+
+// Asks for a hint and takes it, and returns its explanation.
+pub fn follow_hint(tab: BrowserTab) -> Text {
+  tab.click("Hint")
+  tab.click("Explain")
+  explanation = tab.texts(css("#advice p")).join(" ")
+  tab.click("Write it in")
+  explanation
+}
+
+pub fn solve_by_hints(tab: BrowserTab) {
+  while tab.is_enabled("Hint") { _ = follow_hint(tab) }
+}
+
+// --- Sheets that several tests begin with ---
 
 // Leaves only the hydrant to mark.
 pub fn write_tap_lane(tab: BrowserTab) {
@@ -63,18 +117,6 @@ pub fn write_meter_row(tab: BrowserTab, last: Str = "1 east") {
   write(tab, "B2–C2", last)
 }
 
-// Pencils just a direction with the pad, as in `pencil_way(tab, "A1–B1", "west")`.
-pub fn pencil_way(tab: BrowserTab, name: Str, way: Str) {
-  tab.press_in(pipe(name), "enter")
-  tab.click("Pencil {way}")
-}
-
-// Pencils a range with the pad, as in `pencil(tab, "A1–B1", "2 west", "3 east")`.
-pub fn pencil(tab: BrowserTab, name: Str, one: Str, other: Str) {
-  tab.press_in(pipe(name), "enter")
-  for button in ["Range", one, other] { tab.click(button) }
-}
-
 // These are "the tower's ranges" on Ledger Square.
 pub fn pencil_tower(tab: BrowserTab) {
   pencil(tab, "A2–B2", "8 west", "9 west")
@@ -82,39 +124,7 @@ pub fn pencil_tower(tab: BrowserTab) {
   pencil(tab, "B2–B3", "7 south", "8 south")
 }
 
-// Asks for a hint and takes it, and returns its explanation.
-pub fn follow_hint(tab: BrowserTab) -> Text {
-  tab.click("Hint")
-  tab.click("Explain")
-  explanation = tab.texts(css("#advice p")).join(" ")
-  tab.click("Write it in")
-  explanation
-}
-
-pub fn solve_by_hints(tab: BrowserTab) {
-  while tab.is_enabled("Hint") { _ = follow_hint(tab) }
-}
-
-// The hydrant that a hint highlights, if any.
-pub fn spotlit(tab: BrowserTab) -> Text? {
-  if tab.count(css(".spotlight")) == 0 { return none }
-  tab.attribute(css(".spotlight"), "data-spotlight")
-}
-
-// The name of the pipe that's highlighted, if any, as its pad gives it.
-pub fn highlighted(tab: BrowserTab) -> Text? {
-  if tab.count(css("#map .selected")) == 0 { return none }
-  try text_of(tab, "#pad h3").cut(' ').1
-}
-
-pub fn is_circled(tab: BrowserTab, name: Str) -> Bool {
-  tab.attribute(junction(name), "aria-pressed") == "true"
-}
-
-// The wheel turns the notes first, if they scroll, and then the page.
-pub fn scroll_to_end(tab: BrowserTab) {
-  for _ in 0..2 { tab.scroll_by(css(".notes"), 0.0, 5000.0) }
-}
+// --- What's saved ---
 
 // This is spelled out apart from the page's own, since a new key would lose what people have saved.
 const storage_key = "where-the-water-went"

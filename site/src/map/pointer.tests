@@ -1,12 +1,14 @@
 import test_tabs { BoundingBox, BrowserTab, css, open_tab, wait }
 import ../helpers {
   drag_through, highlighted, hydrant, is_circled, junction, open_street, pipe, press_all,
-  scroll_to_end, state_of, text_of,
+  scroll_to_end, state_of, text_of, write,
 }
 import ../labels { pipe_name }
 import ../town/places { Place }
 
 with test_tabs
+
+// --- Pulls ---
 
 test "pulling a tag writes a unit for each 16 pixels, in the direction of the pull" {
   tab = open_tab("/?street=tap-lane")
@@ -37,15 +39,38 @@ test "a pull that's interrupted writes nothing" {
   expect tab.texts(pipe("A1–B1")) == ["≤9"] and tab.is_disabled("Undo")
 }
 
-test "a second finger gives up a pull" {
+test "a pull doesn't carry over to another street" {
   tab = open_tab("/?street=tap-lane")
-  tab.finger_down(css("#map"), 186.0, 272.0)
-  tab.finger_move(css("#map"), 60.0, 272.0)
-  tab.finger_down(css("#map"), 320.0, 225.0, finger: 2)
-  tab.finger_up(finger: 2)
-  tab.finger_up()
-  expect state_of(tab, pipe("A2–B2")) == "blank" and state_of(tab, hydrant("B2")) == "unmarked"
+  for target in ["Streets", "Meter Row"] { tab.click(target) }
+  drag_through(tab, [(186.0, 100.0), (260.0, 100.0)])
+  tab.back()
+  tab.pointer_up()
+  expect tab.is_visible("Tap Lane") and state_of(tab, pipe("A1–B1")) == "blank"
 }
+
+// --- Rings ---
+
+test "a ring that starts on a hydrant or a meter leaves them alone" {
+  tab = open_tab("/?street=meter-row")
+  drag_through(tab, [
+    each((494.0, 52.0), (272.0, 186.0)), (380.0, 20.0), (380.0, 170.0), (530.0, 170.0),
+  ])
+  tab.pointer_up()
+  expect tab.is_disabled("Undo")
+}
+
+test "a ring that starts beside a pipe's tag circles, and leaves the pipe as it was" {
+  tab = open_tab("/?street=tap-lane")
+  write(tab, "A1–B1", "8 east")
+  drag_through(tab, [
+    (186.0, 60.0), (100.0, 20.0), (20.0, 100.0), (100.0, 180.0), (186.0, 140.0), (186.0, 62.0),
+  ])
+  tab.pointer_up()
+  expect state_of(tab, pipe("A1–B1")) == "8 east"
+  expect text_of(tab, "#tally h3, #tally output") == "1 circled | Even"
+}
+
+// --- Clicks and taps ---
 
 test "a tap turns a hydrant just once, and so does a screen reader's click" {
   tab = open_tab("/?street=tap-lane")
@@ -54,15 +79,6 @@ test "a tap turns a hydrant just once, and so does a screen reader's click" {
   wait(1s)
   tab.fire_event(hydrant("B2"), "click")
   expect state_of(tab, hydrant("B2")) == "shut"
-}
-
-test "a pull doesn't carry over to another street" {
-  tab = open_tab("/?street=tap-lane")
-  for target in ["Streets", "Meter Row"] { tab.click(target) }
-  drag_through(tab, [(186.0, 100.0), (260.0, 100.0)])
-  tab.back()
-  tab.pointer_up()
-  expect tab.is_visible("Tap Lane") and state_of(tab, pipe("A1–B1")) == "blank"
 }
 
 test "a tap that wobbles picks its pipe, and doesn't write it dry" {
@@ -105,6 +121,8 @@ test "a click on either end of any label picks the piece that it belongs to" {
   }
 }
 
+// --- Clicks and taps on a page that scrolls ---
+
 fn face_of(piece: Str) -> Text { "{piece} :is(.units, .iron, .blank, .amount)" }
 
 // Where the middle of this part of the window is now, in pixels from the page's corner. A step
@@ -135,6 +153,27 @@ fn touch(tab: BrowserTab, piece: Str) {
   tab.finger_up()
 }
 
+type Press = click | click_while_scrolling | tap
+
+fn press_on(tab: BrowserTab, piece: Str, how: Press) {
+  scroll_to_end(tab)
+  match how {
+    :click => click_with_slip(tab, piece)
+    :click_while_scrolling => click_with_slip(tab, piece, scroll: -40.0)
+    :tap => touch(tab, piece)
+  }
+}
+
+test "nothing is picked, and the map stays where it is, until the mouse's button is let go" {
+  tab = open_street("meter-row", (360, 640), has_touch: false)
+  for target in [junction("B2"), pipe("B1–C1")] { tab.click(target) }
+  scroll_to_end(tab)
+  tab.hover(each(pipe("A2–B2"), junction("A2"), hydrant("A2")))
+  map = tab.bounding_box(css("#map"))
+  tab.pointer_down()
+  expect tab.bounding_box(css("#map")) == map and highlighted(tab) == "B1–C1"
+}
+
 test "a click that slips on a page that's scrolled to the end picks its pipe, and doesn't write" {
   (slug, name, written, circled) =
     each(("meter-row", "A2–B2", "2 east", "B2"), ("ledger-square", "C2–C3", "2 south", "C3"))
@@ -160,14 +199,31 @@ test "a click that slips on a scrolled page marks its hydrant, and keeps the cir
   expect state_of(tab, pipe("A2–B2")) == "2 east"
 }
 
-type Press = click | click_while_scrolling | tap
+test "a tap on a page that's scrolled to the end picks no pipe but the one that it touched" {
+  tab = open_street("ledger-square", each((768, 1024), (1024, 768)))
+  for name in ["C3", "A3"] {
+    scroll_to_end(tab)
+    touch(tab, junction(name))
+    expect is_circled(tab, name) and highlighted(tab) is none
+  }
 
-fn press_on(tab: BrowserTab, piece: Str, how: Press) {
   scroll_to_end(tab)
-  match how {
-    :click => click_with_slip(tab, piece)
-    :click_while_scrolling => click_with_slip(tab, piece, scroll: -40.0)
-    :tap => touch(tab, piece)
+  touch(tab, pipe("C2–C3"))
+  expect highlighted(tab) == "C2–C3" and state_of(tab, pipe("C2–C3")) == "blank"
+  expect tab.is_visible("0, dry") and is_circled(tab, "C3") and is_circled(tab, "A3")
+}
+
+// A circle takes the key's room, so the page gets shorter and slides down under the finger.
+test "a tap on the map presses nothing that then slides under the finger, on the map or off it" {
+  set_time_limit(120s)
+  size = each((360, 640), (768, 1024), (1024, 700), (1024, 768))
+  tab = open_street("ledger-square", size)
+  tab.press_in(pipe("A1–B1"), "1")
+  for name in "A1 B1 C1 A2 B2 C2 A3 B3 C3".words() {
+    tab.press("escape")
+    press_on(tab, junction(name), :tap)
+    expect text_of(tab, ".note:not(.idle) h3") == "1 circled" and is_circled(tab, name)
+    expect state_of(tab, pipe("A1–B1")) == "1 east" and tab.is_focused(junction(name))
   }
 }
 
@@ -205,14 +261,16 @@ test "a press on any piece acts on just that piece, in any window and however it
   }
 }
 
-test "nothing is picked, and the map stays where it is, until the mouse's button is let go" {
-  tab = open_street("meter-row", (360, 640), has_touch: false)
-  for target in [junction("B2"), pipe("B1–C1")] { tab.click(target) }
-  scroll_to_end(tab)
-  tab.hover(each(pipe("A2–B2"), junction("A2"), hydrant("A2")))
-  map = tab.bounding_box(css("#map"))
-  tab.pointer_down()
-  expect tab.bounding_box(css("#map")) == map and highlighted(tab) == "B1–C1"
+// --- Two fingers ---
+
+test "a second finger gives up a pull" {
+  tab = open_tab("/?street=tap-lane")
+  tab.finger_down(css("#map"), 186.0, 272.0)
+  tab.finger_move(css("#map"), 60.0, 272.0)
+  tab.finger_down(css("#map"), 320.0, 225.0, finger: 2)
+  tab.finger_up(finger: 2)
+  tab.finger_up()
+  expect state_of(tab, pipe("A2–B2")) == "blank" and state_of(tab, hydrant("B2")) == "unmarked"
 }
 
 // How far down Heatwave Hill's map a point is, if it's this many pixels below B2–B3's tag.
@@ -288,32 +346,4 @@ test "wherever two fingers land, nothing is written, marked, picked or circled u
   expect state_of(tab, pipe("B1–B2")) == "6 south" and is_circled(tab, "C1")
   tab.tap(hydrant("B2"))
   expect state_of(tab, hydrant("B2")) == "open"
-}
-
-test "a tap on a page that's scrolled to the end picks no pipe but the one that it touched" {
-  tab = open_street("ledger-square", each((768, 1024), (1024, 768)))
-  for name in ["C3", "A3"] {
-    scroll_to_end(tab)
-    touch(tab, junction(name))
-    expect is_circled(tab, name) and highlighted(tab) is none
-  }
-
-  scroll_to_end(tab)
-  touch(tab, pipe("C2–C3"))
-  expect highlighted(tab) == "C2–C3" and state_of(tab, pipe("C2–C3")) == "blank"
-  expect tab.is_visible("0, dry") and is_circled(tab, "C3") and is_circled(tab, "A3")
-}
-
-// A circle takes the key's room, so the page gets shorter and slides down under the finger.
-test "a tap on the map presses nothing that then slides under the finger, on the map or off it" {
-  set_time_limit(120s)
-  size = each((360, 640), (768, 1024), (1024, 700), (1024, 768))
-  tab = open_street("ledger-square", size)
-  tab.press_in(pipe("A1–B1"), "1")
-  for name in "A1 B1 C1 A2 B2 C2 A3 B3 C3".words() {
-    tab.press("escape")
-    press_on(tab, junction(name), :tap)
-    expect text_of(tab, ".note:not(.idle) h3") == "1 circled" and is_circled(tab, name)
-    expect state_of(tab, pipe("A1–B1")) == "1 east" and tab.is_focused(junction(name))
-  }
 }

@@ -5,6 +5,8 @@ import ../helpers {
 
 with test_tabs
 
+// --- What crosses a boundary ---
+
 test "a ring totals what crosses it, and keeps up as the sheet is written" {
   tab = open_tab("/?street=meter-row")
   drag_through(tab, [(30.0, 30.0), (530.0, 12.0), (530.0, 170.0), (30.0, 170.0)])
@@ -39,15 +41,6 @@ test "junctions join and leave the circle one at a time, even far apart" {
   expect tab.is_visible("Circle some junctions") and tab.attribute(css(".boundary"), "d") == ""
 }
 
-test "a ring that starts on a hydrant or a meter leaves them alone" {
-  tab = open_tab("/?street=meter-row")
-  drag_through(tab, [
-    each((494.0, 52.0), (272.0, 186.0)), (380.0, 20.0), (380.0, 170.0), (530.0, 170.0),
-  ])
-  tab.pointer_up()
-  expect tab.is_disabled("Undo")
-}
-
 test "the tally leaves out room that would close a loop, and says so" {
   tab = open_tab("/?street=meter-row")
   write(tab, "A1–B1", "7 east")
@@ -59,16 +52,7 @@ test "the tally leaves out room that would close a loop, and says so" {
   ]
 }
 
-test "a ring that starts beside a pipe's tag circles, and leaves the pipe as it was" {
-  tab = open_tab("/?street=tap-lane")
-  write(tab, "A1–B1", "8 east")
-  drag_through(tab, [
-    (186.0, 60.0), (100.0, 20.0), (20.0, 100.0), (100.0, 180.0), (186.0, 140.0), (186.0, 62.0),
-  ])
-  tab.pointer_up()
-  expect state_of(tab, pipe("A1–B1")) == "8 east"
-  expect text_of(tab, "#tally h3, #tally output") == "1 circled | Even"
-}
+// --- Ranges, and boundaries that can't balance ---
 
 const stuck = "This boundary can't balance."
 
@@ -99,6 +83,18 @@ test "the tally adds the least and the most where ranges narrow them" {
     "Your ranges make that 5 to 25 out.",
   ]
   expect remarks_on(tab, "A1") == ["2 short", "2 blank pipes could carry up to 10 in or 10 out."]
+}
+
+test "one-way ranges rule out what would close a loop, but leave the old figures as they were" {
+  room = "1 blank pipe could carry up to 7 in or 7 out."
+  tab = open_tab("/?street=meter-row")
+  tab.press_in(pipe("A1–B1"), "7")
+  pencil_way(tab, "A2–B2", "west")
+  expect remarks_on(tab, "A1") == ["5 over", room, "Your ranges make that 0 to 7 out."]
+  pencil_way(tab, "A1–A2", "north")
+  expect remarks_on(tab, "A1") == ["5 over", room, stuck]
+  pencil(tab, "A2–B2", "0, dry", "5 west")
+  expect remarks_on(tab, "A1") == ["5 over", room, "Your ranges make that 1 to 7 in.", stuck]
 }
 
 test "a boundary can't balance if no possible amount suits its hydrant, open or shut" {
@@ -132,16 +128,4 @@ test "the tally says it can't balance if only a hydrant is left to settle, but n
   tab.press_in(hydrant("C1"), "enter")
   expect remarks_on(tab, "C1")
     == ["1 short", "Nothing is left to settle, so a pipe or a mark is wrong."]
-}
-
-test "one-way ranges rule out what would close a loop, but leave the old figures as they were" {
-  room = "1 blank pipe could carry up to 7 in or 7 out."
-  tab = open_tab("/?street=meter-row")
-  tab.press_in(pipe("A1–B1"), "7")
-  pencil_way(tab, "A2–B2", "west")
-  expect remarks_on(tab, "A1") == ["5 over", room, "Your ranges make that 0 to 7 out."]
-  pencil_way(tab, "A1–A2", "north")
-  expect remarks_on(tab, "A1") == ["5 over", room, stuck]
-  pencil(tab, "A2–B2", "0, dry", "5 west")
-  expect remarks_on(tab, "A1") == ["5 over", room, "Your ranges make that 1 to 7 in.", stuck]
 }
