@@ -57,6 +57,20 @@ fn expect_latest(tab: BrowserTab, size: (Int, Int), note: Str) {
 
 // --- The map ---
 
+test "each layout gives a square map its own width" {
+  (size, has_touch, width) = each(
+    ((1280, 800), false, 612),
+    ((1024, 768), false, 544),
+    ((800, 600), true, 422),
+    ((640, 360), true, 264),
+    ((360, 640), true, 341),
+    ((375, 667), true, 303),
+    ((768, 1024), true, 556),
+  )
+  tab = open_street("ledger-square", size, has_touch: has_touch)
+  expect tab.bounding_box(css("#map")).width.round() == F64(width)
+}
+
 test "an upright phone and a large window give the map all the room that they have" {
   (size, width) = each(
     ((360, 700), 340),
@@ -251,6 +265,15 @@ test "an upright window shows the top of a tally that's too long, and scrolls to
   expect_latest(tab, size, "#tally")
   tab.scroll_by(css(".notes"), 0.0, tab.bounding_box(css("#tally")).height - 200.0)
   expect_in_view(tab, size, "#tally p:last-child")
+}
+
+test "a solved street's tally is above the report just where the notes scroll by themselves" {
+  (size, is_above) =
+    each(((1280, 800), false), ((360, 640), false), ((640, 360), true), ((375, 667), true))
+  tab = open_street("meter-row", size)
+  hand_over(tab, "meter-row", Place.stop(1).load().answer)
+  tab.press_in(junction("B2"), "enter")
+  expect (tab.bounding_box(css("#tally")).y < tab.bounding_box(css("#report")).y) == is_above
 }
 
 // --- One note after another ---

@@ -1,6 +1,6 @@
 import test_tabs { css, open_blank_tab, open_tab }
 import ./helpers {
-  edit_save, hydrant, pencil_way, pipe, saved_text, state_of, store_save, text_of, write,
+  edit_save, hydrant, pencil, pencil_way, pipe, saved_text, state_of, store_save, text_of, write,
 }
 import ./rules/sheet { Mark }
 import ./rules/street { Flow }
@@ -31,6 +31,18 @@ test "a covered range is saved too, and each street keeps its own" {
   tab.visit("/?street=meter-row")
   write(tab, "A1–B1", "Erase")
   expect state_of(tab, pipe("A1–B1")) == "pencilled 1 to 9 west"
+}
+
+test "a save has just the sheets, the ranges, the solved streets and the latest" {
+  tab = open_tab("/?street=meter-row")
+  pencil(tab, "B1–C1", "3 east", "5 east")
+  write(tab, "A1–B1", "7 east")
+  tab.click(hydrant("C1"))
+  expect saved_text(tab)
+    == `{"sheets":{"meter-row":{"flows":[7,null,null,1,null,null],`
+      + `"marks":["shut","shut","open","unmarked","shut","shut"]}},`
+      + `"ranges":{"meter-row":[null,{"least":3,"most":5},null,null,null,null]},`
+      + `"solved":[],"latest":"meter-row"}`
 }
 
 test "the game goes on when storage is full" {

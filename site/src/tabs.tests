@@ -1,8 +1,9 @@
 // Two tabs share what is saved, and neither may lose the other's work.
 import test_tabs { css, open_tab }
 import ./helpers {
-  drag_through, edit_save, follow_hint, hand_over, hydrant, pipe, press_all, saved_text, spotlit,
-  state_of, store_save, text_of, write, write_tap_lane,
+  drag_through, edit_save, follow_hint, hand_over, highlighted, hydrant, is_circled, junction, pipe,
+  press_all, saved_text, spotlit, state_of, store_save, text_of, write, write_meter_row,
+  write_tap_lane,
 }
 import ./rules/sheet { Sheet }
 import ./rules/worksheet { Range }
@@ -25,6 +26,30 @@ test "a tab on another street leaves this one alone" {
   write(first, "A1–B1", "8 east")
   write(second, "A1–B1", "5 west")
   expect state_of(first, pipe("A1–B1")) == "8 east" and first.is_enabled("Undo")
+}
+
+test "a move in another tab keeps the highlight, but clears the circle and Undo" {
+  (first, second) = (open_tab("/?street=meter-row"), open_tab("/?street=meter-row"))
+  for target in [junction("A1"), pipe("B1–C1")] { first.click(target) }
+  first.press("4")
+  expect is_circled(first, "A1") and first.is_enabled("Undo")
+  write(second, "A1–B1", "7 east")
+  expect state_of(first, pipe("A1–B1")) == "7 east" and highlighted(first) == "B1–C1"
+  expect not is_circled(first, "A1") and first.is_disabled("Undo")
+  first.press("5")
+  for tab in [first, second] { expect state_of(tab, pipe("B1–C1")) == "5 east" }
+}
+
+test "once another tab solves the street, the highlight goes and no key writes or pencils" {
+  (first, second) = (open_tab("/?street=meter-row"), open_tab("/?street=meter-row"))
+  first.click(pipe("B1–C1"))
+  press_all(first, "p 3")
+  write_meter_row(second)
+  second.click(hydrant("C1"))
+  expect first.is_visible(css("#report")) and highlighted(first) is none
+  press_all(first, "4 p 1 2 backspace")
+  expect state_of(first, pipe("B1–C1")) == "5 east"
+  expect first.is_visible(css("#report")) and first.is_disabled("Undo")
 }
 
 test "when two tabs show a hint, taking it in one puts it away in the other" {

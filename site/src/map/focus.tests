@@ -44,6 +44,18 @@ test "a pipe that has the focus still takes a digit after a hint" {
   expect state_of(tab, pipe("A1–B1")) == "8 east"
 }
 
+test "a hint gives up a range that's half made, so the next digit writes on the focused pipe" {
+  tab = open_tab("/?street=meter-row")
+  tab.click(pipe("B1–C1"))
+  press_all(tab, "p 3 h")
+  expect text_of(tab, "#advice p")
+    == "Look at C2. How many of the pipes that cross its boundary are still blank?"
+  expect highlighted(tab) is none
+  tab.press("4")
+  expect state_of(tab, pipe("B1–C1")) == "4 east"
+  expect text_of(tab, "#advice h3, #tally h3") == "Street 2 of 12 | 1 circled"
+}
+
 test "the keys follow a press to its pipe, and leave that pipe for a press anywhere else" {
   (path, state) = each(
     ([(186.0, 100.0), (186.0, 100.0)], "2 east"),

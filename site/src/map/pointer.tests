@@ -28,6 +28,18 @@ test "a pull stops at the capacity, even if it leaves the map" {
   expect state_of(tab, pipe("B1–C1")) == "5 east"
 }
 
+test "a pull gives up a range that's half made, and writes" {
+  tab = open_tab("/?street=meter-row")
+  tab.click(pipe("B1–C1"))
+  press_all(tab, "p 3")
+  pixel = 544.0 / tab.bounding_box(css("#map")).width
+  drag_through(tab, [(358.0, 100.0), (358.0 + 80.0 * pixel, 100.0)])
+  tab.pointer_up()
+  expect state_of(tab, pipe("B1–C1")) == "5 east"
+  tab.press("backspace")
+  expect tab.name_of(pipe("B1–C1")) == "Pipe B1–C1, holds 6, blank"
+}
+
 test "a pull that's interrupted writes nothing" {
   tab = open_tab("/?street=tap-lane")
   drag_through(tab, [(186.0, 100.0), (260.0, 100.0)])

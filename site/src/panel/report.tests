@@ -32,6 +32,28 @@ test "only the open hydrants spray" {
     == "The hydrants at B1 and A3 were open, and took 8 of the street's 24 units."
 }
 
+test "hints solve a numbered street, whose report leads on to the next number" {
+  tab = open_tab("/?street=lane-7")
+  expect text_of(tab, ".signpost h2, #draw, #advice h3")
+    == "Larch Lane | An open hydrant draws 3 | Lane no. 7"
+  expect tab.name_of(junction("B2")) == "Tower B2, supplies 21, unfinished"
+  solve_by_hints(tab)
+  expect tab.texts(css("#report :is(p, a)")) == [
+    "The hydrants at A2 and A3 were open, and took 6 of the street's 21 units.",
+    "On to Magnolia Lane",
+  ]
+}
+
+test "the last street of the round leads on to the first boulevard" {
+  set_time_limit(120s)
+  tab = open_tab("/?street=heatwave-hill")
+  solve_by_hints(tab)
+  expect text_of(tab, "#report p")
+    == "The hydrants at A2, B2, D3 and E3 were open, and took 12 of the street's 45 units."
+  tab.click("On to Birch Boulevard")
+  expect tab.address() == "/?street=boulevard-1" and text_of(tab, "#advice h3") == "Boulevard no. 1"
+}
+
 test "the next street starts clean" {
   tab = open_tab("/?street=tap-lane")
   write_tap_lane(tab)
