@@ -16,6 +16,16 @@ import ./town/places { Place }
 // and the sign that an arrow key has chosen for digits.
 pub data Stroke { first: Flow? = none, sign: Flow? = none }
 
+// Something that the player does to the sheet.
+type Move =
+  | write(Size, Flow?)
+  | pencil(Size, Range?)
+  | turn_hydrant(Size)
+  | take_hint(Hint)
+  | start_over
+  | undo
+  | redo
+
 live addressed = Place.from_slug(router.query("street") else "")
 
 pub var place = @addressed else notebook.latest else Place.stop(0)
@@ -118,19 +128,39 @@ fn begin_with(take first: Worksheet) {
   put_away()
 }
 
-// Every change that the player makes to the sheet comes through here.
-fn show(take next: Worksheet) {
-  @written = next
+fn play(move: Move) {
+  catch_up()
+  make(move)
+}
+
+fn make(move: Move) {
+  if not change_and_save(move) { return }
   @hint = none
   @stroke = none
   if @is_solved { put_away() }
-  notebook.keep(@place, @written, @is_solved)
 }
 
-fn change_to(take next: Worksheet) {
-  if next == @written { return }
-  @steps.record(@written)
-  show(next)
+// Every change that the player makes to the sheet comes through here. It returns false, and saves
+// nothing, if the move leaves the sheet as it was.
+fn change_and_save(move: Move) -> Bool {
+  // A solved street takes no more writing, so that a stray tap can't spoil it.
+  if @is_solved and move is not :undo | :redo | :start_over { return false }
+  var next = @written
+  match move {
+    :write(pipe, flow) => next.sheet.write(@street, pipe, flow)
+    :pencil(pipe, range) => next.pencil(@street, pipe, range)
+    :turn_hydrant(junction) => next.sheet.turn_hydrant(@street, junction)
+    :take_hint(taken) => next = taken.taken(next)
+    :start_over => next = Worksheet(Sheet(@street))
+    :undo => @steps.undo(edit next)
+    :redo => @steps.redo(edit next)
+  }
+
+  if next == @written { return false }
+  if move is not :undo | :redo { @steps.record(@written) }
+  @written = next
+  notebook.keep(@place, @written, @is_solved)
+  true
 }
 
 pub fn put_away() { draw_circle([]) }
@@ -159,21 +189,12 @@ pub fn deselect() {
   @stroke = none
 }
 
-// A solved street takes no more writing, so that a stray tap can't spoil it.
-pub fn write(pipe: Size, flow: Flow?) {
-  catch_up()
-  if @is_solved { return }
-  var next = @written
-  next.sheet.write(@street, pipe, flow)
-  change_to(next)
-}
+pub fn write(pipe: Size, flow: Flow?) { play(:write(pipe, flow)) }
 
+// The range that was being made is over, even if this changes nothing.
 pub fn pencil(pipe: Size, range: Range?) {
-  catch_up()
   @stroke = none
-  var next = @written
-  next.pencil(@street, pipe, range)
-  change_to(next)
+  play(:pencil(pipe, range))
 }
 
 // A direction by itself means from 1 up to the capacity.
@@ -201,31 +222,16 @@ pub fn give(pipe: Size, flow: Flow) {
   }
 }
 
-pub fn turn_hydrant(junction: Size) {
-  catch_up()
-  if @is_solved { return }
-  var next = @written
-  next.sheet.turn_hydrant(@street, junction)
-  change_to(next)
-}
+pub fn turn_hydrant(junction: Size) { play(:turn_hydrant(junction)) }
 
 pub fn start_over() {
-  catch_up()
-  change_to(Worksheet(Sheet(@street)))
+  play(:start_over)
   put_away()
 }
 
-pub fn undo() {
-  catch_up()
-  var next = @written
-  if @steps.undo(edit next) { show(next) }
-}
+pub fn undo() { play(:undo) }
 
-pub fn redo() {
-  catch_up()
-  var next = @written
-  if @steps.redo(edit next) { show(next) }
-}
+pub fn redo() { play(:redo) }
 
 // The first call shows where to look, and the second explains it.
 pub fn ask_for_hint() {
@@ -242,9 +248,9 @@ pub fn ask_for_hint() {
   @hint = found
 }
 
+// Catching up may put the hint away, so that's done before it's read.
 pub fn take_hint() {
   catch_up()
-  shown = @hint else return
-  change_to(shown.taken(@written))
+  make(:take_hint(@hint else return))
   put_away()
 }
