@@ -57,8 +57,8 @@ view Gauges() {
     <p id="progress" role="status" class.looping={not game.looping_pipes.is_empty()}>
       if not game.looping_pipes.is_empty() {
         "Water can't flow around a closed loop."
-      } else if not game.sheet.flows.has(none)
-          and game.sheet.marks.has(:unmarked)
+      } else if not game.shown_sheet.flows.has(none)
+          and game.shown_sheet.marks.has(:unmarked)
           and not @is_any_out {
         "Now mark the open hydrants."
       } else {

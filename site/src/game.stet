@@ -31,8 +31,8 @@ live addressed = Place.from_slug(router.query("street") else "")
 pub var place = @addressed else notebook.latest else Place.stop(0)
 var puzzle = @place.load()
 
-// The worksheet as the player left it, which is what's saved and undone. The page draws `work`.
-var written = notebook.work_for(@place, @puzzle.street)
+// The worksheet as the player left it, which is what's saved and undone.
+var own_work = notebook.work_for(@place, @puzzle.street)
 var steps = history.History<Worksheet>.new()
 pub var selected: Size? = none
 pub var stroke: Stroke? = none
@@ -44,33 +44,41 @@ pub var is_hint_explained = false
 pub var notes_called = 0
 
 pub live street = @puzzle.street
-pub live is_solved = @puzzle.is_solved_by(@written.sheet)
-pub live sheet = @puzzle.as_shown(@written.sheet)
-pub live work = Worksheet { ..@written, sheet: @sheet }
-pub live standings = List.filled_by(@street.junctions.size, j => standing_at(@street, @sheet, j))
-pub live looping_pipes = find_loop(@street, @work.currents()) else []
+pub live is_solved = @puzzle.is_solved_by(@own_work.sheet)
+
+// What the page draws. That's the player's own until it's solved, when unmarked hydrants show shut.
+pub live shown_sheet = @puzzle.as_shown(@own_work.sheet)
+pub live shown_work = Worksheet { ..@own_work, sheet: @shown_sheet }
+
+pub live standings =
+  List.filled_by(@street.junctions.size, j => standing_at(@street, @shown_sheet, j))
+
+pub live looping_pipes = find_loop(@street, @shown_work.currents()) else []
 pub live circle = List.filled_by(@street.junctions.size, junction => @circled.has(junction))
-pub live open_hydrants = @street.all_junctions().filter(j => @sheet.marks[j] == :open)
-pub live is_untouched = @work == Worksheet(Sheet(@street))
+pub live open_hydrants = @street.all_junctions().filter(j => @shown_sheet.marks[j] == :open)
+pub live is_untouched = @shown_work == Worksheet(Sheet(@street))
 pub live can_undo = @steps.can_undo()
 pub live can_redo = @steps.can_redo()
-pub live totals = Ledger.of(@street, @sheet, @circle)
-pub live narrowed_inflow = outlook.narrowed_inflow(@street, @work, @circle)
-pub live can_balance = outlook.can_balance(@street, @work, @circle)
+pub live totals = Ledger.of(@street, @shown_sheet, @circle)
+pub live narrowed_inflow = outlook.narrowed_inflow(@street, @shown_work, @circle)
+pub live can_balance = outlook.can_balance(@street, @shown_work, @circle)
 
+// What the browser has for this street. It differs from `own_work` once another tab has moved.
 live saved_work = notebook.work_for(@place, @street)
 
 // The proofs in rules/ only help if the page hands them the right values, so page tests check these
 // after every event.
-tested claim @work.fits(@street)
+tested claim @shown_work.fits(@street)
 tested claim if @stroke is not none { @selected is not none }
-tested claim if @hint is not none { @hint == find_hint(@puzzle, @work) }
+tested claim if @hint is not none { @hint == find_hint(@puzzle, @shown_work) }
 tested claim if @hint is some(:step(step) | :wrongly_shut(_, step)) { @circle == step.group }
 tested claim @totals.drawn == @street.draw * @open_hydrants.count(junction => @circle[junction])
-tested claim @totals.unmarked == @circled.count(junction => @sheet.marks[junction] == :unmarked)
+
+tested claim @totals.unmarked
+  == @circled.count(junction => @shown_sheet.marks[junction] == :unmarked)
 
 tested claim @is_solved
-  == (@sheet.flows == @puzzle.answer.flows
+  == (@shown_sheet.flows == @puzzle.answer.flows
     and @open_hydrants == @street.all_junctions().filter(j => @puzzle.answer.marks[j] == :open))
 
 tested claim @is_solved
@@ -78,8 +86,8 @@ tested claim @is_solved
 
 // Only a mistake can light a loop, or leave a boundary unable to balance.
 tested claim (@can_balance and @looping_pipes.is_empty())
-  or find_hint(@puzzle, @work) is some(:wrong_pipe(_) | :wrong_range(_))
-  or any j, mark in @sheet.marks { mark != :unmarked and mark != @puzzle.answer.marks[j] }
+  or find_hint(@puzzle, @shown_work) is some(:wrong_pipe(_) | :wrong_range(_))
+  or any j, mark in @shown_sheet.marks { mark != :unmarked and mark != @puzzle.answer.marks[j] }
 
 task follow_address {
   restart on @addressed
@@ -90,28 +98,27 @@ task follow_address {
   }
 }
 
-task follow_other_tabs {
+task follow_save {
   restart on @saved_work
 
-  catch_up()
+  read_save()
 }
 
-// Takes in what another tab has saved. The history is dropped, or Undo would erase that work.
-fn catch_up() {
+fn read_save() {
   notebook.read_again()
-  if @saved_work != @written {
-    (pipe, begun) = (@selected, @stroke)
-    begin_with(@saved_work)
+  if @saved_work != @own_work { catch_up() }
+  tick_earlier_save()
+}
 
-    // The highlight is kept, or the keys would go to another pipe. So is a range that's half made,
-    // or its other end would be written on the pipe.
-    if not @is_solved {
-      @selected = pipe
-      @stroke = begun
-    }
-  }
+// Takes in what another tab has saved. The highlight is kept, or the keys would go to another pipe.
+// So is a range that's half made, or its other end would be written on the pipe.
+fn catch_up() {
+  begin_with_saved()
+  if @is_solved { put_away() } else { put_away_all_but_pad() }
+}
 
-  // A sheet that was saved when every hydrant had to be marked can be solved and have no tick.
+// A sheet that was saved when every hydrant had to be marked can be solved and have no tick.
+fn tick_earlier_save() {
   if @is_solved and not notebook.has_solved(@place) { notebook.tick(@place) }
 }
 
@@ -119,17 +126,18 @@ fn catch_up() {
 fn go_to(take next: Place) {
   @place = next
   @puzzle = @place.load()
-  begin_with(@saved_work)
-}
-
-fn begin_with(take first: Worksheet) {
-  @written = first
-  @steps.clear()
+  begin_with_saved()
   put_away()
 }
 
+// The history is dropped, or Undo would erase the work that was saved.
+fn begin_with_saved() {
+  @own_work = @saved_work
+  @steps.clear()
+}
+
 fn play(move: Move) {
-  catch_up()
+  read_save()
   make(move)
 }
 
@@ -145,7 +153,7 @@ fn make(move: Move) {
 fn change_and_save(move: Move) -> Bool {
   // A solved street takes no more writing, so that a stray tap can't spoil it.
   if @is_solved and move is not :undo | :redo | :start_over { return false }
-  var next = @written
+  var next = @own_work
   match move {
     :write(pipe, flow) => next.sheet.write(@street, pipe, flow)
     :pencil(pipe, range) => next.pencil(@street, pipe, range)
@@ -156,20 +164,27 @@ fn change_and_save(move: Move) -> Bool {
     :redo => @steps.redo(edit next)
   }
 
-  if next == @written { return false }
-  if move is not :undo | :redo { @steps.record(@written) }
-  @written = next
-  notebook.keep(@place, @written, @is_solved)
+  if next == @own_work { return false }
+  if move is not :undo | :redo { @steps.record(@own_work) }
+  @own_work = next
+  notebook.keep(@place, @own_work, @is_solved)
   true
 }
 
-pub fn put_away() { draw_circle([]) }
+pub fn put_away() {
+  put_away_all_but_pad()
+  deselect()
+}
+
+fn put_away_all_but_pad() {
+  @circled = []
+  @hint = none
+  @notes_called += 1
+}
 
 pub fn draw_circle(junctions: [Size]) {
+  put_away()
   @circled = junctions
-  @hint = none
-  deselect()
-  @notes_called += 1
 }
 
 pub fn toggle_circled(junction: Size) {
@@ -236,7 +251,7 @@ pub fn redo() { play(:redo) }
 // The first call shows where to look, and the second explains it.
 pub fn ask_for_hint() {
   @is_hint_explained = @hint is not none
-  found = find_hint(@puzzle, @work) else return
+  found = find_hint(@puzzle, @shown_work) else return
   put_away()
   match found {
     :wrong_pipe(pipe) | :wrong_range(pipe) => select(pipe)
@@ -248,9 +263,9 @@ pub fn ask_for_hint() {
   @hint = found
 }
 
-// Catching up may put the hint away, so that's done before it's read.
+// Another tab's move puts the hint away, so the save is read before the hint is.
 pub fn take_hint() {
-  catch_up()
+  read_save()
   make(:take_hint(@hint else return))
   put_away()
 }

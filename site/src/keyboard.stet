@@ -72,7 +72,7 @@ fn write_by_key(pipe: Size, event: KeyEvent) {
 // An arrow sends one more unit its way. A digit keeps the pipe's direction, unless it's the digit
 // that's already there, which turns the flow round.
 fn amount_after(pipe: Size, key: Str) -> Int? {
-  flow: Int = game.sheet.flow(pipe)
+  flow: Int = game.shown_sheet.flow(pipe)
   if sign_of_key(pipe, key) is some(sign) { return flow + sign }
   digit = try key.to_int()
   if digit == flow.abs() { -flow } else if flow < 0 { -digit } else { digit }
@@ -90,7 +90,8 @@ fn pencil_by_key(pipe: Size, stroke: Stroke, event: KeyEvent) {
     if is_repeated { game.pencil_direction(pipe, sign) } else { game.aim_stroke(sign) }
   } else if event.key.to_int() is some(digit) and digit <= game.street.pipes[pipe].capacity {
     event.prevent_default()
-    runs_back = game.work.range_on(pipe) is some(range) and range.least < 0 and range.most <= 0
+    runs_back =
+      game.shown_work.range_on(pipe) is some(range) and range.least < 0 and range.most <= 0
     game.give(pipe, digit * (stroke.sign else if runs_back { -1 } else { 1 }))
   }
 }

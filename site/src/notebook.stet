@@ -15,6 +15,10 @@ data Notebook {
 
 Notebook is Json
 
+fn Notebook.tick(edit self, slug: Str) {
+  if not @solved.has(slug) { @solved.push(slug) }
+}
+
 // A Notebook whose sheets and ranges haven't been read yet.
 data LooseNotebook {
   sheets: Map<Text, json.RawJson> = Map(),
@@ -65,7 +69,7 @@ pub fn read_again() { @saved.read_again() }
 
 pub fn tick(place: Place) {
   slug = place.slug()
-  @saved.change(book => if not book.solved.has(slug) { book.solved.push(slug) })
+  @saved.change(book => book.tick(slug))
 }
 
 pub fn keep(place: Place, work: Worksheet, is_solved: Bool) {
@@ -74,6 +78,6 @@ pub fn keep(place: Place, work: Worksheet, is_solved: Bool) {
     book.sheets[slug] = work.sheet
     book.ranges[slug] = work.ranges
     book.latest = slug
-    if is_solved and not book.solved.has(slug) { book.solved.push(slug) }
+    if is_solved { book.tick(slug) }
   })
 }

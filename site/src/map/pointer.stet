@@ -97,6 +97,6 @@ pub fn shown_flow(pipe: Size) -> Flow? {
   if @motion is some(:pull(pulled, flow)) and pulled == pipe {
     flow
   } else {
-    game.sheet.flows[pipe]
+    game.shown_sheet.flows[pipe]
   }
 }

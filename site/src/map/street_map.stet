@@ -101,7 +101,7 @@ view Corner(junction: Size) {
     </g>
   </Control>
   if street.junctions[junction].has_hydrant {
-    mark = game.sheet.marks[junction]
+    mark = game.shown_sheet.marks[junction]
     <Control
       data-hydrant={name}
       aria-label="Hydrant {name}, {mark.name}"
@@ -112,18 +112,18 @@ view Corner(junction: Size) {
       </g>
     </Control>
   }
-  for pipe, flow in game.sheet.flows key pipe {
+  for pipe, flow in game.shown_sheet.flows key pipe {
     if street.pipes[pipe].from != junction { continue }
     <Control
       data-pipe={pipe_name(street, pipe)}
-      aria-label={pipe_label(street, pipe, flow, game.work.range_on(pipe))}
+      aria-label={pipe_label(street, pipe, flow, game.shown_work.range_on(pipe))}
       piece={:pipe(pipe)}
     >
       <Tag
         street={street}
         pipe={pipe}
         flow={pointer.shown_flow(pipe)}
-        range={game.work.range_on(pipe)}
+        range={game.shown_work.range_on(pipe)}
         is_crossing={crosses(street, game.circle, pipe)}
         is_looping={game.looping_pipes.has(pipe)}
       />

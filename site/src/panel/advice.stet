@@ -19,10 +19,10 @@ pub view Advice() {
         <p>{game.place.advice()}</p>
       }
       some(:wrong_pipe(pipe)) => {
-        written = flow_words(game.street, pipe, game.sheet.flows[pipe])
+        written = flow_words(game.street, pipe, game.shown_sheet.flows[pipe])
         <Correction mistake="{pipe_name(game.street, pipe)} as {written}" remedy="Erase it"/>
       }
-      some(:wrong_range(pipe)) => if game.work.range_on(pipe) is some(range) {
+      some(:wrong_range(pipe)) => if game.shown_work.range_on(pipe) is some(range) {
         pencilled = range_words(game.street, pipe, range)
         <Correction mistake="{pipe_name(game.street, pipe)} as {pencilled}" remedy="Rub it out"/>
       }
@@ -31,7 +31,7 @@ pub view Advice() {
         remedy="Unmark it"
       />
       some(:wrongly_shut(junction, step)) => <Correction
-        reason={argument(game.street, game.sheet, step)}
+        reason={argument(game.street, game.shown_sheet, step)}
         mistake="hydrant {game.street.name_of(junction)} shut"
         remedy="Unmark it"
       />
@@ -52,8 +52,8 @@ view Correction(mistake: Str, remedy: Str, reason: Str = "") {
 view Reasoning(step: Deduction) {
   <h3><Icon name={icons.lightbulb}/>"Hint"</h3>
   if game.is_hint_explained {
-    <p>{argument(game.street, game.sheet, step)}</p>
-    <p><strong>{conclusion(game.street, game.sheet, step)}</strong></p>
+    <p>{argument(game.street, game.shown_sheet, step)}</p>
+    <p><strong>{conclusion(game.street, game.shown_sheet, step)}</strong></p>
   } else {
     <p>{question(game.street, step)}</p>
   }

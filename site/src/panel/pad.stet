@@ -32,7 +32,11 @@ pub view Pad() {
 }
 
 view Choices(pipe: Size) {
-  live chosen = if game.stroke is some(stroke) { stroke.first } else { game.sheet.flows[pipe] }
+  live chosen = if game.stroke is some(stroke) {
+    stroke.first
+  } else {
+    game.shown_sheet.flows[pipe]
+  }
 
   <header>
     <h3>"Pipe {pipe_name(game.street, pipe)}"</h3>
@@ -41,7 +45,7 @@ view Choices(pipe: Size) {
     </button>
     <button
       class="small ghost"
-      disabled={game.sheet.flows[pipe] is none}
+      disabled={game.shown_sheet.flows[pipe] is none}
       on.click={game.write(pipe, none)}
     >
       "Erase"
@@ -70,8 +74,8 @@ view Choices(pipe: Size) {
 }
 
 view Pencils(pipe: Size) {
-  live is_written = game.sheet.flows[pipe] is not none
-  live range = game.work.range_on(pipe)
+  live is_written = game.shown_sheet.flows[pipe] is not none
+  live range = game.shown_work.range_on(pipe)
 
   <footer role="group" aria-label="Pencil">
     <span class="pencil"><Icon name={icons.pencil_line}/></span>

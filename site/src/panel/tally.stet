@@ -34,7 +34,7 @@ pub view Tally() {
         if @is_unsettled and not game.can_balance {
           <p class="stuck">"This boundary can't balance."</p>
         }
-        for sentence in loop_notes(game.street, game.sheet, game.circle) { <p>{sentence}</p> }
+        for sentence in loop_notes(game.street, game.shown_sheet, game.circle) { <p>{sentence}</p> }
       </div>
     }
   </section>
