@@ -4,7 +4,6 @@ import ./board { Board }
 import ./dialogs/help { Help }
 import ./dialogs/overlay { Overlay }
 import ./dialogs/streets { Streets }
-import ./game
 import ./keyboard
 import ./map/legend { Legend }
 import ./notebook
@@ -12,6 +11,9 @@ import ./panel/advice { Advice }
 import ./panel/pad { Pad }
 import ./panel/report { Report }
 import ./panel/tally { Tally }
+import ./state/circle
+import ./state/game
+import ./state/notes
 
 // No control saves a sheet until it has looked for another tab's work.
 claim before notebook.keep(_, _, _) { notebook.read_again called }
@@ -57,7 +59,7 @@ view Masthead() {
 view Notes() {
   // Where the notes scroll by themselves, the latest one is at the top.
   task show_latest {
-    restart on game.notes_called
+    restart on notes.calls
 
     Window.scroll("notes", 0, 0)
   }
@@ -71,7 +73,7 @@ view Notes() {
     }
     <Tally/>
     // The key gives up its room to a tally.
-    if not game.circle.has(true) {
+    if not circle.group.has(true) {
       <section class="note idle" aria-label="Key"><Legend draw={game.street.draw}/></section>
     }
   </div>

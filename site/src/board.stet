@@ -1,8 +1,10 @@
 // The map, with the street's sign and tools above it and its progress below.
 import icons { Icon }
-import ./game
-import ./map/street_map { StreetMap }
 import ./map/geometry { map_height, map_width }
+import ./map/street_map { StreetMap }
+import ./state/game
+import ./state/hints
+import ./state/moves
 
 pub view Board() {
   <div class="board" style.--shape={map_width(game.street) / map_height(game.street)}>
@@ -21,7 +23,7 @@ view Tools() {
     aria-label="Undo"
     data-tip="Undo"
     disabled={not game.can_undo}
-    on.click={game.undo()}
+    on.click={moves.undo()}
   >
     <Icon name={icons.undo_2}/>
   </button>
@@ -30,7 +32,7 @@ view Tools() {
     aria-label="Redo"
     data-tip="Redo"
     disabled={not game.can_redo}
-    on.click={game.redo()}
+    on.click={moves.redo()}
   >
     <Icon name={icons.redo_2}/>
   </button>
@@ -39,11 +41,11 @@ view Tools() {
     aria-label="Start over"
     data-tip="Start over"
     disabled={game.is_untouched}
-    on.click={game.start_over()}
+    on.click={moves.start_over()}
   >
     <Icon name={icons.eraser}/>
   </button>
-  <button class="ask" disabled={game.is_solved} on.click={game.ask_for_hint()}>
+  <button class="ask" disabled={game.is_solved} on.click={hints.ask()}>
     <Icon name={icons.lightbulb}/>"Hint"
   </button>
 }

@@ -1,9 +1,13 @@
 // What the keys do.
 import widgets/shortcuts { Command }
-import ./game { Stroke }
 import ./labels { Heading, heading_of }
 import ./map/pointer
 import ./rules/street { Flow }
+import ./state/game
+import ./state/highlight { Stroke }
+import ./state/hints
+import ./state/moves
+import ./state/notes
 
 pub type Shortcut = pencil | hint | undo | redo | put_away
 
@@ -23,22 +27,22 @@ var is_pencil_key = false
 
 pub fn press(event: KeyEvent) {
   match @listener.press(event, @commands) {
-    some(:pencil) => game.toggle_stroke()
-    some(:hint) => game.ask_for_hint()
-    some(:undo) => game.undo()
-    some(:redo) => game.redo()
+    some(:pencil) => highlight.toggle_stroke()
+    some(:hint) => hints.ask()
+    some(:undo) => moves.undo()
+    some(:redo) => moves.redo()
     some(:put_away) => {
       pointer.cancel()
-      game.put_away()
+      notes.put_away()
     }
-    none => if game.selected is some(pipe) { press_on(pipe, event) }
+    none => if highlight.pipe is some(pipe) { press_on(pipe, event) }
   }
 }
 
 fn press_on(pipe: Size, event: KeyEvent) {
   if event.ctrl or event.meta or event.alt { return }
-  if not event.repeat { @is_pencil_key = game.stroke is not none }
-  if game.stroke is some(stroke) {
+  if not event.repeat { @is_pencil_key = highlight.stroke is not none }
+  if highlight.stroke is some(stroke) {
     if not event.repeat { pencil_by_key(pipe, stroke, event) }
   } else if not @is_pencil_key {
     write_by_key(pipe, event)
@@ -62,10 +66,10 @@ fn sign_of_key(pipe: Size, key: Str) -> Flow? {
 fn write_by_key(pipe: Size, event: KeyEvent) {
   if event.key is "Backspace" | "Delete" {
     event.prevent_default()
-    game.write(pipe, none)
+    moves.write(pipe, none)
   } else if amount_after(pipe, event.key) is some(amount) {
     event.prevent_default()
-    game.write(pipe, Flow.of(amount) else return)
+    moves.write(pipe, Flow.of(amount) else return)
   }
 }
 
@@ -83,15 +87,15 @@ fn amount_after(pipe: Size, key: Str) -> Int? {
 fn pencil_by_key(pipe: Size, stroke: Stroke, event: KeyEvent) {
   if event.key is "Backspace" | "Delete" {
     event.prevent_default()
-    game.pencil(pipe, none)
+    moves.pencil(pipe, none)
   } else if sign_of_key(pipe, event.key) is some(sign) {
     event.prevent_default()
     is_repeated = stroke.sign == sign and stroke.first is none
-    if is_repeated { game.pencil_direction(pipe, sign) } else { game.aim_stroke(sign) }
+    if is_repeated { moves.pencil_direction(pipe, sign) } else { highlight.aim_stroke(sign) }
   } else if event.key.to_int() is some(digit) and digit <= game.street.pipes[pipe].capacity {
     event.prevent_default()
     runs_back =
       game.shown_work.range_on(pipe) is some(range) and range.least < 0 and range.most <= 0
-    game.give(pipe, digit * (stroke.sign else if runs_back { -1 } else { 1 }))
+    moves.give(pipe, digit * (stroke.sign else if runs_back { -1 } else { 1 }))
   }
 }

@@ -1,8 +1,8 @@
 // The rules and the controls.
 import widgets/shortcuts
-import ../game
 import ../keyboard
 import ../map/legend { Legend }
+import ../state/game
 
 pub view Help() {
   <p>

@@ -1,10 +1,10 @@
 // The list of streets to choose from.
 import icons { Icon }
 import router
-import ../game
 import ../map/geometry { junction_point, map_height, map_width, network_path }
 import ../notebook
 import ../rules/street { Street }
+import ../state/game
 import ../town/builder { Scale }
 import ../town/places { Place, last_number }
 import ../town/round { stops }

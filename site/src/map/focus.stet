@@ -1,7 +1,7 @@
 // Digits and arrows go to the selected pipe, so the selection has to keep up with the focus.
 import browser
 import ./gesture { Piece }
-import ../game
+import ../state/highlight
 
 // A piece keeps the focus while the page is left, though it's told that it has lost it, and then
 // that it has got it again. Only a piece that didn't have it is one that the player has moved to.
@@ -27,10 +27,10 @@ pub fn lose(piece: Piece) {
 pub fn forget() { @holder = none }
 
 pub fn aim_keys(piece: Piece) {
-  :pipe(pipe) = piece else return game.deselect()
+  :pipe(pipe) = piece else return highlight.clear()
 
   // Going back to the pipe from its pad mustn't give up a range that's half made.
-  if game.stroke is none or game.selected != pipe { game.select(pipe) }
+  if highlight.stroke is none or highlight.pipe != pipe { highlight.move_to(pipe) }
 }
 
 // Moves the focus as a browser does for a click, with no outline and no scrolling.

@@ -5,8 +5,12 @@ import ./focus
 import ./geometry { Point, map_width }
 import ./gesture { Gesture, Piece, piece_at }
 import ./lasso { junctions_inside }
-import ../game
 import ../rules/street { Flow }
+import ../state/circle
+import ../state/game
+import ../state/highlight
+import ../state/moves
+import ../state/notes
 
 // A click that comes this soon after a release is the same press over again.
 const echo_milliseconds = 500.0
@@ -61,11 +65,11 @@ pub fn release(event: PointerEvent) {
   }
 
   match ended.motion {
-    :tap => if ended.piece is some(piece) { pick(piece) } else { game.put_away() }
-    :ring(points) => game.draw_circle(junctions_inside(game.street, points))
+    :tap => if ended.piece is some(piece) { pick(piece) } else { notes.put_away() }
+    :ring(points) => circle.draw(junctions_inside(game.street, points))
     :pull(pipe, flow) => {
-      game.select(pipe)
-      game.write(pipe, flow)
+      highlight.move_to(pipe)
+      moves.write(pipe, flow)
     }
   }
 }
@@ -86,9 +90,9 @@ pub fn click(event: PointerEvent, piece: Piece) {
 
 pub fn pick(piece: Piece) {
   match piece {
-    :junction(junction) => game.toggle_circled(junction)
-    :hydrant(junction) => game.turn_hydrant(junction)
-    :pipe(pipe) => game.select(pipe)
+    :junction(junction) => circle.toggle(junction)
+    :hydrant(junction) => moves.turn_hydrant(junction)
+    :pipe(pipe) => highlight.move_to(pipe)
   }
 }
 

@@ -9,10 +9,13 @@ import ./lasso { boundary_path }
 import ./pipes { Main, Tag }
 import ./pointer
 import ./spray { Spray }
-import ../game
 import ../labels { flow_words, junction_label, pipe_label, pipe_name }
 import ../rules/ledger { crosses }
 import ../rules/street { Flow }
+import ../state/circle
+import ../state/game
+import ../state/highlight
+import ../state/hints
 
 pub view StreetMap() {
   live width = map_width(game.street)
@@ -40,7 +43,7 @@ pub view StreetMap() {
       on.touchstart.prevent={}
     >
       <Ground street={game.street} standings={game.standings}/>
-      <path class="boundary" d={boundary_path(game.street, game.circle)}/>
+      <path class="boundary" d={boundary_path(game.street, circle.group)}/>
       <Plumbing/>
       for junction in 0..game.street.junctions.size { <Corner junction={junction}/> }
       match pointer.motion {
@@ -59,10 +62,10 @@ pub view StreetMap() {
 }
 
 view Plumbing() {
-  if game.selected is some(pipe) {
+  if highlight.pipe is some(pipe) {
     <path class="halo selected" d={pipe_path(game.street, pipe)}/>
   }
-  if game.hint?.hydrant() is some(junction) {
+  if hints.shown?.hydrant() is some(junction) {
     <circle
       class="spotlight"
       data-spotlight={game.street.name_of(junction)}
@@ -91,7 +94,7 @@ view Corner(junction: Size) {
 
   <Control
     piece={:junction(junction)}
-    aria-pressed={game.circle[junction]}
+    aria-pressed={circle.group[junction]}
     data-junction={name}
     aria-label={junction_label(street, junction, game.standings[junction])}
   >
@@ -124,7 +127,7 @@ view Corner(junction: Size) {
         pipe={pipe}
         flow={pointer.shown_flow(pipe)}
         range={game.shown_work.range_on(pipe)}
-        is_crossing={crosses(street, game.circle, pipe)}
+        is_crossing={crosses(street, circle.group, pipe)}
         is_looping={game.looping_pipes.has(pipe)}
       />
     </Control>
@@ -143,7 +146,7 @@ view Control(piece: Piece, children: view(), ...g) {
     on.click={pointer.click(event, piece)}
     on.focus={focus.gain(piece)}
     on.blur={focus.lose(piece)}
-    on.keydown={if game.selected is none { focus.aim_keys(piece) }}
+    on.keydown={if highlight.pipe is none { focus.aim_keys(piece) }}
     on.keydown.enter.prevent={pointer.pick(piece)}
     on.keydown.space.prevent={pointer.pick(piece)}
     ...

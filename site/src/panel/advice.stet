@@ -1,19 +1,21 @@
 // The street's own advice, which gives way to a hint when one is asked for.
 import icons { Icon }
 import ./reasons { argument, conclusion, question }
-import ../game
 import ../labels { flow_words, pipe_name, range_words }
 import ../rules/deduction { Deduction }
+import ../state/game
+import ../state/hints
+import ../state/moves
 
 pub view Advice() {
   <section
     class="note"
-    class.idle={game.hint is none}
+    class.idle={hints.shown is none}
     id="advice"
     aria-label="Advice"
     aria-live="polite"
   >
-    match game.hint {
+    match hints.shown {
       none => {
         <h3>{game.place.caption()}</h3>
         <p>{game.place.advice()}</p>
@@ -45,13 +47,13 @@ view Correction(mistake: Str, remedy: Str, reason: Str = "") {
   if not reason.is_empty() { <p>{reason}</p> }
   <div class="correction">
     <p>"The street can't be solved with {mistake}."</p>
-    <footer><button class="primary" on.click={game.take_hint()}>{remedy}</button></footer>
+    <footer><button class="primary" on.click={moves.take_hint()}>{remedy}</button></footer>
   </div>
 }
 
 view Reasoning(step: Deduction) {
   <h3><Icon name={icons.lightbulb}/>"Hint"</h3>
-  if game.is_hint_explained {
+  if hints.is_explained {
     <p>{argument(game.street, game.shown_sheet, step)}</p>
     <p><strong>{conclusion(game.street, game.shown_sheet, step)}</strong></p>
   } else {
@@ -62,9 +64,9 @@ view Reasoning(step: Deduction) {
   <footer>
     <button
       class="primary"
-      on.click={if game.is_hint_explained { game.take_hint() } else { game.ask_for_hint() }}
+      on.click={if hints.is_explained { moves.take_hint() } else { hints.ask() }}
     >
-      if game.is_hint_explained { "Write it in" } else { "Explain" }
+      if hints.is_explained { "Write it in" } else { "Explain" }
     </button>
   </footer>
 }

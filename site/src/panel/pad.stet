@@ -1,19 +1,21 @@
 // The buttons that write on the selected pipe, each of which gives a direction and an amount in one
 // press, and those that pencil on it.
 import icons { Icon }
-import ../game
 import ../labels { flow_words, heading_of, pipe_name, range_words }
 import ../rules/street { Flow }
+import ../state/game
+import ../state/highlight
+import ../state/moves
 
 pub view Pad() {
   <section
     class="note"
-    class.idle={game.selected is none}
-    class.pencilling={game.stroke is not none}
+    class.idle={highlight.pipe is none}
+    class.pencilling={highlight.stroke is not none}
     id="pad"
     aria-label="Pipe"
   >
-    if game.selected is some(pipe) {
+    if highlight.pipe is some(pipe) {
       if game.street.pipes[pipe].meter is some(reading) {
         <h3>"Meter {pipe_name(game.street, pipe)}"</h3>
         <p>"It reads {flow_words(game.street, pipe, reading)}, and that can't be changed."</p>
@@ -32,7 +34,7 @@ pub view Pad() {
 }
 
 view Choices(pipe: Size) {
-  live chosen = if game.stroke is some(stroke) {
+  live chosen = if highlight.stroke is some(stroke) {
     stroke.first
   } else {
     game.shown_sheet.flows[pipe]
@@ -40,13 +42,13 @@ view Choices(pipe: Size) {
 
   <header>
     <h3>"Pipe {pipe_name(game.street, pipe)}"</h3>
-    <button class="small choice" aria-pressed={@chosen == 0} on.click={game.give(pipe, 0)}>
+    <button class="small choice" aria-pressed={@chosen == 0} on.click={moves.give(pipe, 0)}>
       "0, dry"
     </button>
     <button
       class="small ghost"
       disabled={game.shown_sheet.flows[pipe] is none}
-      on.click={game.write(pipe, none)}
+      on.click={moves.write(pipe, none)}
     >
       "Erase"
     </button>
@@ -63,7 +65,7 @@ view Choices(pipe: Size) {
           class="choice"
           aria-label={flow_words(game.street, pipe, flow)}
           aria-pressed={@chosen == flow}
-          on.click={game.give(pipe, flow)}
+          on.click={moves.give(pipe, flow)}
         >
           "{amount}"
         </button>
@@ -85,27 +87,27 @@ view Pencils(pipe: Size) {
         class="small"
         aria-label="Pencil {way}"
         disabled={@is_written}
-        on.click={game.pencil_direction(pipe, sign)}
+        on.click={moves.pencil_direction(pipe, sign)}
       >
         {way}
       </button>
     }
     <button
       class="small"
-      aria-pressed={game.stroke is not none}
+      aria-pressed={highlight.stroke is not none}
       disabled={@is_written}
-      on.click={game.toggle_stroke()}
+      on.click={highlight.toggle_stroke()}
     >
       "Range"
     </button>
-    <button class="small ghost" disabled={@range is none} on.click={game.pencil(pipe, none)}>
+    <button class="small ghost" disabled={@range is none} on.click={moves.pencil(pipe, none)}>
       "Rub out"
     </button>
   </footer>
   <p class="prompt" role="status">
     if @is_written {
       "Erase it to use the pencil."
-    } else if game.stroke is some(stroke) {
+    } else if highlight.stroke is some(stroke) {
       if stroke.first is none {
         "Pick one end of the range."
       } else {

@@ -1,7 +1,7 @@
 // The inspector's report on a solved street.
 import icons { Icon }
-import ../game
 import ../labels { listed }
+import ../state/game
 
 pub view Report() {
   live names = listed(game.open_hydrants.map(junction => game.street.name_of(junction)))

@@ -1,12 +1,14 @@
 // The sums for the junctions that are circled.
 import icons { Icon }
 import ./wording { balance_words, loop_notes, loose_ends }
-import ../game
 import ../rules/ledger { Ledger }
+import ../state/circle
+import ../state/game
+import ../state/notes
 
 pub view Tally() {
-  live circled = game.circle.count(is_inside => is_inside)
-  live is_unsettled = game.totals.blanks > 0 or game.totals.unmarked > 0
+  live circled = circle.group.count(is_inside => is_inside)
+  live is_unsettled = circle.totals.blanks > 0 or circle.totals.unmarked > 0
 
   <section class="note" class.idle={@circled == 0} id="tally" aria-label="Boundary">
     if @circled == 0 {
@@ -17,24 +19,22 @@ pub view Tally() {
     } else {
       <header>
         <h3><Icon name={icons.lasso}/>"{@circled} circled"</h3>
-        <output>{balance_words(game.totals)}</output>
-        <button
-          class="ghost icon small"
-          aria-label="Clear the circle"
-          on.click={game.draw_circle([])}
-        >
+        <output>{balance_words(circle.totals)}</output>
+        <button class="ghost icon small" aria-label="Clear the circle" on.click={notes.put_away()}>
           <Icon name={icons.x}/>
         </button>
       </header>
-      <Sums totals={game.totals}/>
+      <Sums totals={circle.totals}/>
       <div class="remarks">
-        for sentence in loose_ends(game.totals, game.street.draw, game.narrowed_inflow) {
+        for sentence in loose_ends(circle.totals, game.street.draw, circle.narrowed_inflow) {
           <p>{sentence}</p>
         }
-        if @is_unsettled and not game.can_balance {
+        if @is_unsettled and not circle.can_balance {
           <p class="stuck">"This boundary can't balance."</p>
         }
-        for sentence in loop_notes(game.street, game.shown_sheet, game.circle) { <p>{sentence}</p> }
+        for sentence in loop_notes(game.street, game.shown_sheet, circle.group) {
+          <p>{sentence}</p>
+        }
       </div>
     }
   </section>
