@@ -1,6 +1,7 @@
-// What the keys do.
+// What the keys do. map/focus.stet says which pipe they do it to.
 import widgets/shortcuts { Command }
 import ./labels { Heading, heading_of }
+import ./map/focus
 import ./map/pointer
 import ./rules/street { Flow }
 import ./state/game
@@ -22,10 +23,12 @@ pub live commands: List<Command<Shortcut>> = [
 
 var listener = shortcuts.Listener()
 
-// The key that ends a range may be held down, and mustn't go on to write.
-var is_pencil_key = false
+// Whether a range was being made when the latest key went down. The key that ends a range may be
+// held, and mustn't go on to write.
+var was_pencilling_at_key_down = false
 
 pub fn press(event: KeyEvent) {
+  target = focus.aim_key()
   match @listener.press(event, @commands) {
     some(:pencil) => highlight.toggle_stroke()
     some(:hint) => hints.ask()
@@ -35,16 +38,16 @@ pub fn press(event: KeyEvent) {
       pointer.cancel()
       notes.put_away()
     }
-    none => if highlight.pipe is some(pipe) { press_on(pipe, event) }
+    none => if target is some(pipe) { press_on(pipe, event) }
   }
 }
 
 fn press_on(pipe: Size, event: KeyEvent) {
   if event.ctrl or event.meta or event.alt { return }
-  if not event.repeat { @is_pencil_key = highlight.stroke is not none }
+  if not event.repeat { @was_pencilling_at_key_down = highlight.stroke is not none }
   if highlight.stroke is some(stroke) {
     if not event.repeat { pencil_by_key(pipe, stroke, event) }
-  } else if not @is_pencil_key {
+  } else if not @was_pencilling_at_key_down {
     write_by_key(pipe, event)
   }
 }

@@ -58,12 +58,7 @@ pub fn release(event: PointerEvent) {
   @released_at = event.time_stamp
   if @held?.pointer != event.id { return }
   ended = @held.take() else return
-  if ended.piece is some(piece) and ended.motion is not :ring(_) {
-    focus.move_to(piece)
-  } else {
-    focus.drop()
-  }
-
+  focus.follow_press(if ended.motion is :ring(_) { none } else { ended.piece })
   match ended.motion {
     :tap => if ended.piece is some(piece) { pick(piece) } else { notes.put_away() }
     :ring(points) => circle.draw(junctions_inside(game.street, points))

@@ -24,7 +24,7 @@ pub view StreetMap() {
   // A press that began on another street means nothing on this one, and nor does its focus.
   task forget_earlier_street {
     pointer.cancel()
-    focus.forget()
+    focus.forget_street()
   }
 
   <div class="frame" class.solved={game.is_solved}>
@@ -134,8 +134,8 @@ view Corner(junction: Size) {
   }
 }
 
-// The map itself follows the pointer. This adds the keys, and a click that has no pointer behind
-// it, as from a screen reader.
+// The map itself follows the pointer. This adds the focus, the keys that pick, and a click that has
+// no pointer behind it, as from a screen reader.
 view Control(piece: Piece, children: view(), ...g) {
   <g
     id={focus.id_of(piece)}
@@ -146,7 +146,6 @@ view Control(piece: Piece, children: view(), ...g) {
     on.click={pointer.click(event, piece)}
     on.focus={focus.gain(piece)}
     on.blur={focus.lose(piece)}
-    on.keydown={if highlight.pipe is none { focus.aim_keys(piece) }}
     on.keydown.enter.prevent={pointer.pick(piece)}
     on.keydown.space.prevent={pointer.pick(piece)}
     ...

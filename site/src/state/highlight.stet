@@ -1,4 +1,5 @@
 // The pipe that's highlighted, whose pad is open, and the range that's half made on it.
+// map/focus.stet says how it keeps up with the focus, and which pipe a key goes to.
 import ./game
 import ./notes
 import ../rules/street { Flow }
