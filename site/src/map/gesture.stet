@@ -14,11 +14,20 @@ pub type Piece = junction(Size) | hydrant(Size) | pipe(Size)
 
 pub type Motion = tap | pull(pipe: Size, flow: Flow) | ring(List<Point>)
 
+// A place in the window, or a distance across it. A Point is in the map's own units.
+pub data Pixels { x: F64, y: F64 }
+
+// Where the pointer is. What it's over is found on the map, but how far it has gone is measured in
+// the window, since the map can move under a pointer that's still.
+pub data Position { on_map: Point, in_window: Pixels }
+
+fn Position.offset_from(self, start: Position) -> Pixels {
+  Pixels { x: @in_window.x - start.in_window.x, y: @in_window.y - start.in_window.y }
+}
+
 pub data Gesture {
   pointer: Int,
-  start: Point,
-  // Where `start` was in the window, in pixels.
-  landed: Point,
+  start: Position,
   piece: Piece?,
   may_pull: Bool,
   motion: Motion = :tap,
@@ -38,22 +47,16 @@ pub fn piece_at(street: Street, point: Point) -> Piece? {
   if center.distance_to(point) <= grab_distance { nearest } else { none }
 }
 
-// `point` is on the map, and `in_window` is the same place in the window. How far the pointer has
-// gone is measured in the window, since the map can move under a pointer that's still.
-pub fn Gesture.move_to(edit self, street: Street, point: Point, in_window: Point) {
-  if @motion == :tap and in_window.distance_to(@landed) < tap_wobble { return }
-  @trail.push(point)
-  path = [@start] + @trail
+pub fn Gesture.move_to(edit self, street: Street, here: Position) {
+  gone = here.offset_from(@start)
+  if @motion == :tap and gone.x.hypot(gone.y) < tap_wobble { return }
+  @trail.push(here.on_map)
+  path = [@start.on_map] + @trail
 
   // A boundary runs through the tags, so a drag from one is a pull only until it rings something.
   if @may_pull and rings_a_building(street, path) { @may_pull = false }
   if @may_pull and @piece is some(:pipe(pipe)) and street.pipes[pipe].meter is none {
-    along = if street.runs_east(street.pipes[pipe]) {
-      in_window.x - @landed.x
-    } else {
-      in_window.y - @landed.y
-    }
-
+    along = if street.runs_east(street.pipes[pipe]) { gone.x } else { gone.y }
     units = (along / pixels_per_unit).round()
     capacity: Int = street.pipes[pipe].capacity
     @motion = :pull(pipe, units.to_int_clamped(-capacity, capacity))

@@ -7,18 +7,19 @@ const pixels = [0.6, 1.2, 2.7]
 
 fn largest_street() -> Street { Place.stop(11).load().street }
 
-fn in_window(point: Point, pixel: F64) -> Point { Point { x: point.x / pixel, y: point.y / pixel } }
+fn position_at(point: Point, pixel: F64) -> Position {
+  Position { on_map: point, in_window: Pixels { x: point.x / pixel, y: point.y / pixel } }
+}
 
 fn motion_along(street: Street, path: [Point], pixel: F64) -> Motion {
   var gesture = Gesture {
     pointer: 1,
-    start: path[0],
-    landed: in_window(path[0], pixel),
+    start: position_at(path[0], pixel),
     piece: piece_at(street, path[0]),
     may_pull: true,
   }
 
-  for point in path[1..] { gesture.move_to(street, point, in_window(point, pixel)) }
+  for point in path[1..] { gesture.move_to(street, position_at(point, pixel)) }
 
   gesture.motion
 }

@@ -3,7 +3,7 @@
 import browser
 import ./focus
 import ./geometry { Point, map_width }
-import ./gesture { Gesture, Piece, piece_at }
+import ./gesture { Gesture, Piece, Pixels, Position, piece_at }
 import ./lasso { junctions_inside }
 import ../rules/street { Flow }
 import ../state/circle
@@ -21,13 +21,13 @@ var released_at = -echo_milliseconds
 
 pub live motion = @held?.motion
 
-fn pixel_size(event: PointerEvent) -> F64 { map_width(game.street) / event.width }
-
-fn point_of(event: PointerEvent) -> Point {
-  Point { x: event.x * pixel_size(event), y: event.y * pixel_size(event) }
+fn position_of(event: PointerEvent) -> Position {
+  pixel = map_width(game.street) / event.width
+  Position {
+    on_map: Point { x: event.x * pixel, y: event.y * pixel },
+    in_window: Pixels { x: event.client_x, y: event.client_y },
+  }
 }
-
-fn window_point_of(event: PointerEvent) -> Point { Point { x: event.client_x, y: event.client_y } }
 
 // A piece hears a press on any part of it just before the map does, which then calls `press`.
 pub fn strike(piece: Piece) { @struck = piece }
@@ -38,19 +38,18 @@ pub fn press(event: PointerEvent) {
 
   // On a Mac, Control makes a click open a menu, and the release is then never heard.
   if event.button != 0 or event.ctrl or is_taken { return }
-  start = point_of(event)
+  start = position_of(event)
   @held = Gesture {
     pointer: event.id,
     start,
-    landed: window_point_of(event),
-    piece: if under is none { piece_at(game.street, start) } else { under },
+    piece: if under is none { piece_at(game.street, start.on_map) } else { under },
     may_pull: not game.is_solved,
   }
 }
 
 pub fn drag(event: PointerEvent) {
   if edit @held is some(current) and current.pointer == event.id {
-    current.move_to(game.street, point_of(event), window_point_of(event))
+    current.move_to(game.street, position_of(event))
   }
 }
 
