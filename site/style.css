@@ -1,4 +1,5 @@
 @import "stet/look";
+@import "./layouts.css";
 
 @palette { color: #1268b3; gray: warm }
 
@@ -47,9 +48,13 @@ body {
 }
 .note p { margin: 0; line-height: 1.4 }
 
-/* On a phone the notes are under the map, so the ones in use come first. */
-@media (width <= 56rem) {
+/* Where room is short, the notes in use come first. */
+@container not style(--layout: wide) {
   .note.idle { order: 1 }
+}
+
+@container style(--fitted: yes) {
+  .note { flex: none; gap: 0.3rem; padding: 0.5rem 0.7rem }
 }
 
 svg text { text-anchor: middle; dominant-baseline: central; font-weight: 700 }

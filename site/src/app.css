@@ -1,3 +1,4 @@
+/* site/layouts.css lists the layouts. A file's plain rules are those for the wide one. */
 .page {
   padding: 0.9rem max(1.75rem, 50% - 44rem) 1rem;
   overflow-x: clip;
@@ -26,45 +27,34 @@ main { display: flex; gap: 2rem; align-items: start; justify-content: center }
   .tagline { display: none }
 }
 
-@media (width <= 56rem) {
+@container style(--layout: narrow) {
   .page { padding: 0.5rem 0.6rem 1.5rem }
   .masthead { margin-bottom: 0.25rem }
   main { flex-direction: column; align-items: center; gap: 0.75rem }
   .notes { width: min(100%, 36rem) }
 }
 
-/* In a short window or an upright one, the board stays in view and only the notes scroll. This
-   restyles the other files' parts too, so that which windows those are is said once. Each sets
-   --map-height to its own height, less all that's above and below the map. */
-@media (orientation: landscape) and (width >= 35rem) and ((width <= 56rem) or (height <= 40rem)),
-  (orientation: portrait) and (height >= 41.5rem) {
-  .page { display: grid; gap: 0 0.6rem; height: 100dvh }
+/* The page is as high as the window, and only the notes scroll. Each layout says what's above and
+   below the board, and board.css fits the map into the rest. */
+@container style(--fitted: yes) {
+  .page {
+    /* A row of buttons on a touch screen, such as the masthead or the signpost. */
+    --bar-height: 2.75rem;
+
+    --top-padding: 0.25rem;
+    --masthead-above: var(--bar-height);
+    --notes-below: 0rem;
+    --spare: 0.1rem;
+    --board-room: calc(
+      100dvh - var(--top-padding) - var(--masthead-above) - var(--notes-below) - var(--spare)
+    );
+
+    display: grid;
+    gap: 0 0.6rem;
+    height: 100dvh;
+  }
   .masthead { grid-area: masthead; margin: 0 }
-  h1 { font-size: 1.5rem }
   main { display: contents }
-
-  main :global(.board) {
-    grid-area: board;
-    justify-self: center;
-    width: min(100%, max(var(--map-height) * var(--shape), 25rem));
-  }
-  main :global(.frame) { max-width: calc(var(--map-height) * var(--shape)); margin-inline: auto }
-  main :global(.signpost) { gap: 0; height: 2.75rem; margin-bottom: 0.5rem }
-  main :global(.signpost h2) {
-    padding-inline: 0.75rem;
-    font-size: 0.9rem;
-    line-height: 1.1;
-    letter-spacing: 0;
-  }
-  main :global(.gauges) {
-    flex-wrap: nowrap;
-    height: 2rem;
-    margin-top: 0.4rem;
-    font-size: 0.85rem;
-    line-height: 1.15;
-  }
-  main :global(#draw) { flex: none }
-
   .notes {
     grid-area: notes;
     gap: 0.4rem;
@@ -73,71 +63,48 @@ main { display: flex; gap: 2rem; align-items: start; justify-content: center }
     overflow-y: auto;
     font-size: 0.875rem;
   }
-  .notes :global(.note) { flex: none; gap: 0.3rem; min-height: 0; padding: 0.5rem 0.7rem }
-  .notes :global(#report) { gap: 0.4rem; padding: 0.7rem; font-size: inherit }
-  .notes :global(#report h3) { font-size: 1.3rem }
+}
 
-  /* A hint puts the pad away, a circle puts away both, and solving the street puts away all three.
-     So this order has the latest first. */
-  .notes :global(:is(#pad, #report + #tally):not(.idle)) { order: -1 }
-  .notes :global(.note.idle) { order: 1 }
+@container style(--layout: short) {
+  .page {
+    --spare: 0.6rem;
 
-  /* A hint that highlights a pipe has to fit under that pipe's pad. */
-  .notes :global(.correction) { display: flex; gap: 0.5rem; justify-content: space-between }
-  .notes :global(.correction footer) { flex: none }
-  .notes:has(:global(.correction)) :global(#pad:not(.pencilling) .prompt) { display: none }
-
-  /* A tally can have a dozen sentences, so they run on. */
-  .notes :global(.sums dl > div) { line-height: 1.25 }
-  .notes :global(.remarks) { display: block; font-size: 0.8125rem; line-height: 1.3 }
-  .notes :global(.remarks p) { display: inline; line-height: inherit }
-  .notes :global(.remarks p)::after { content: " " }
-
-  /* A short window has the notes beside the board. */
-  @media (orientation: landscape) {
-    .page {
-      --map-height: calc(100dvh - 9.25rem);
-
-      grid-template:
-        "masthead masthead" auto
-        "board notes" minmax(0, 1fr) / minmax(0, 1fr) min(45%, 26rem);
-      padding: 0.25rem max(0.25rem, 50% - 34rem) 0 max(0.75rem, 50% - 34rem);
-    }
+    grid-template:
+      "masthead masthead" auto
+      "board notes" minmax(0, 1fr) / minmax(0, 1fr) min(45%, 26rem);
+    padding: var(--top-padding) max(0.25rem, 50% - 34rem) 0 max(0.75rem, 50% - 34rem);
   }
+  h1 { font-size: 1.5rem }
+}
 
-  /* On a phone, the masthead moves over the notes to leave the map the whole height. */
-  @media (height <= 28rem) {
-    .page {
-      --map-height: calc(100dvh - 6rem);
+/* The masthead moves over the notes, to leave the map the whole height. */
+@container style(--phone: sideways) {
+  .page {
+    --masthead-above: 0rem;
+    --spare: 0.1rem;
 
-      grid-template-areas: "board masthead" "board notes";
-      grid-template-columns: minmax(0, 1fr) clamp(45%, 100% - 24.5rem, 50%);
-    }
-    .masthead { margin-left: 0.4rem }
-    h1 { font-size: clamp(1rem, 2.5vw, 1.25rem) }
-    .wide-only { display: none }
+    grid-template-areas: "board masthead" "board notes";
+    grid-template-columns: minmax(0, 1fr) clamp(45%, 100% - 24.5rem, 50%);
   }
+  .masthead { margin-left: 0.4rem }
+  h1 { font-size: clamp(1rem, 2.5vw, 1.25rem) }
+  .wide-only { display: none }
+}
 
-  /* An upright window has the notes under the board, with room for a pad and its pipe's hint. */
-  @media (orientation: portrait) {
-    .page {
-      --map-height: calc(100dvh - 8.75rem - max(18.5rem, 32dvh));
+/* The notes have room for a pad and its pipe's hint. */
+@container style(--layout: upright) {
+  .page {
+    --notes-below: max(18.5rem, 32dvh);
 
-      grid-template: "masthead" auto "board" auto "notes" minmax(0, 1fr) / minmax(0, 1fr);
-      padding: 0.25rem 0.6rem 0;
-    }
-    h1 { font-size: clamp(1.25rem, 4.5vw, 1.5rem) }
-    .notes { justify-self: center; width: min(100% + 0.8rem, 36.8rem); margin-inline: -0.4rem }
+    grid-template: "masthead" auto "board" auto "notes" minmax(0, 1fr) / minmax(0, 1fr);
+    padding: var(--top-padding) 0.6rem 0;
   }
+  h1 { font-size: clamp(1.25rem, 4.5vw, 1.5rem) }
+  .notes { justify-self: center; width: min(100% + 0.8rem, 36.8rem); margin-inline: -0.4rem }
+}
 
-  /* On a small phone, that room comes out of the buttons, so that the map keeps its width. */
-  @media (orientation: portrait) and (height <= 48rem) {
-    .page { --map-height: calc(100dvh - 22.75rem); padding-top: 0 }
-    .masthead > button,
-    main :global(:is(.signpost, .signpost button, .amounts button, .correction button)) {
-      height: 2.25rem;
-      min-height: 0;
-    }
-    .notes:has(:global(#pad:not(.idle))) :global(#advice:has(.correction) h3) { display: none }
-  }
+/* That room comes out of the buttons, so that the map keeps its width. */
+@container style(--phone: upright) {
+  .page { --bar-height: 2.25rem; --top-padding: 0rem; --notes-below: 15.25rem }
+  .masthead > button { height: var(--bar-height); min-height: 0 }
 }

@@ -47,7 +47,43 @@ h2 {
 #draw { font-weight: 700 }
 .looping { color: var(--trouble); font-weight: 700 }
 
-@media (width <= 56rem) {
-  .signpost { gap: 0; margin-bottom: 0.75rem }
+@container not style(--layout: wide) {
+  .signpost { gap: 0 }
   h2 { padding-inline: 0.75rem; font-size: 0.9rem; letter-spacing: 0 }
+}
+
+@container style(--layout: narrow) {
+  .signpost { margin-bottom: 0.75rem }
+}
+
+/* app.css says how much room the board has. The map gets what the signpost and the gauges leave. */
+@container style(--fitted: yes) {
+  .board {
+    --signpost-gap: 0.5rem;
+    --gauges-gap: 0.4rem;
+    --gauges-height: 2rem;
+    --map-height: calc(
+      var(--board-room) - var(--bar-height) - var(--signpost-gap) - var(--gauges-gap)
+        - var(--gauges-height)
+    );
+    --map-width: calc(var(--map-height) * var(--shape));
+
+    grid-area: board;
+    justify-self: center;
+    width: min(100%, max(var(--map-width), 25rem));
+  }
+  .signpost { height: var(--bar-height); margin-bottom: var(--signpost-gap) }
+  h2 { line-height: 1.1 }
+  .gauges {
+    flex-wrap: nowrap;
+    height: var(--gauges-height);
+    margin-top: var(--gauges-gap);
+    font-size: 0.85rem;
+    line-height: 1.15;
+  }
+  #draw { flex: none }
+}
+
+@container style(--phone: upright) {
+  .signpost button { height: var(--bar-height); min-height: 0 }
 }

@@ -1,5 +1,10 @@
 .frame { position: relative }
 
+/* The board may be wider than the map, to hold its tools. board.css works out the map's width. */
+@container style(--fitted: yes) {
+  .frame { max-width: var(--map-width); margin-inline: auto }
+}
+
 /* The working-out is cleared away to make room for the spray. */
 .solved :global(:is(.capacity, .stamp, .bubble, .dribble)) { opacity: 0; transition: opacity 1s }
 

@@ -33,6 +33,18 @@ footer button:not(.ghost), .pencilling .choice {
 }
 
 /* The pad keeps its height, so that what's below it doesn't jump when a pipe is picked. */
-@media (width > 56rem) {
+@container style(--layout: wide) {
   .note { min-height: 13rem }
+}
+
+@container style(--fitted: yes) {
+  /* A hint or a circle puts the pad away, so an open pad is the latest note, and comes first. */
+  #pad:not(.idle) { order: -1 }
+
+  /* A hint that highlights a pipe has to fit under that pipe's pad. */
+  :global(#advice:has(.correction)) + #pad:not(.pencilling) .prompt { display: none }
+}
+
+@container style(--phone: upright) {
+  .amounts button { height: var(--bar-height); min-height: 0 }
 }

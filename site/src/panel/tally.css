@@ -25,3 +25,14 @@ dl > div:first-child {
 
 .remarks { display: contents }
 .stuck { color: var(--trouble); font-weight: 700 }
+
+@container style(--fitted: yes) {
+  /* Solving a street puts its circle away, so a tally is later than the report, and comes first. */
+  :global(#report) + #tally:not(.idle) { order: -1 }
+
+  /* A tally can have a dozen sentences, so they run on. */
+  dl > div { line-height: 1.25 }
+  .remarks { display: block; font-size: 0.8125rem; line-height: 1.3 }
+  .remarks p { display: inline; line-height: inherit }
+  .remarks p::after { content: " " }
+}
