@@ -1,5 +1,5 @@
 // The first rule: at every junction, the units arriving equal those leaving or used.
-import ./loops { has_no_loop, runs_downhill }
+import ./loops { find_loop, has_no_loop }
 import ./sheet { Sheet }
 import ./street { Flow, Pipe, Street }
 
@@ -40,14 +40,14 @@ pub spec fn is_solution(street: Street, sheet: Sheet) -> Bool {
 }
 
 pub fn is_solved(street: Street, sheet: Sheet) -> Bool {
-  claim if result { is_solution(street, sheet) }
+  claim result == is_solution(street, sheet)
 
   if not sheet.fits(street) or not sheet.is_complete() { return false }
   for junction in 0..street.junctions.size {
     if surplus_at(street, sheet, junction) != 0 { return false }
   }
 
-  runs_downhill(street, sheet)
+  find_loop(street, sheet) is none
 }
 
 pub type Standing = unfinished | balanced | over(Int) | short(Int)

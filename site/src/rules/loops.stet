@@ -141,64 +141,3 @@ pub fn find_loop(street: Street, sheet: Sheet) -> List<Size>? {
 
   none
 }
-
-// Whether the junctions can be given depths so that all the water runs downhill.
-pub fn runs_downhill(street: Street, sheet: Sheet) -> Bool {
-  claim if result { has_no_loop(street, sheet) }
-
-  depths = settle_depths(street, sheet)
-  for pipe in 0..street.pipes.size {
-    if not descends(street, sheet, depths, pipe) { return false }
-  }
-
-  prove every tour: Tour { not is_loop(street, sheet, tour) } by {
-    routes_descend(street, sheet, depths, tour.pipes, tour.start, tour.start)
-  }
-
-  true
-}
-
-fn descends(street: Street, sheet: Sheet, depths: [Int], pipe: Int) -> Bool {
-  sheet.flow(pipe) == 0
-    or depths[upstream(street, sheet, pipe)] < depths[downstream(street, sheet, pipe)]
-}
-
-// Sinks each junction below those that feed it. A loop would sink for ever, so this stops after as
-// many rounds as the longest route could need.
-fn settle_depths(street: Street, sheet: Sheet) -> List<Int> {
-  var depths = List.filled(street.junctions.size, 0)
-  for _ in street.junctions {
-    for pipe in 0..street.pipes.size {
-      if not descends(street, sheet, depths, pipe) {
-        depths[downstream(street, sheet, pipe)] = depths[upstream(street, sheet, pipe)] + 1
-      }
-    }
-  }
-
-  depths
-}
-
-proof fn routes_descend(
-  street: Street,
-  sheet: Sheet,
-  depths: [Int],
-  pipes: [Size],
-  start: Size,
-  end: Size,
-) {
-  require depths.size == street.junctions.size
-  require every pipe in 0..street.pipes.size { descends(street, sheet, depths, pipe) }
-  claim if leads(street, sheet, pipes, start, end) { depths[start] < depths[end] }
-
-  if pipes.size > 1 and leads(street, sheet, pipes, start, end) {
-    last = pipes.size - 1
-    routes_descend(
-      street,
-      sheet,
-      depths,
-      pipes[..last],
-      start,
-      upstream(street, sheet, pipes[last]),
-    )
-  }
-}

@@ -30,7 +30,6 @@ test "every way to fill two blocks has a loop just when one of its rings circles
     var sheet = Sheet(two_blocks)
     for pipe, flow in flows { sheet.write(two_blocks, pipe, flow) }
     expect (find_loop(two_blocks, sheet) is not none) == circles
-    expect runs_downhill(two_blocks, sheet) == not circles
   }
 }
 
@@ -67,9 +66,8 @@ test "a loop round any rectangle of a boulevard is found, whichever way it turns
       }
 
       expect find_loop(boulevard, sheet)?.sorted() == ring
-      expect not runs_downhill(boulevard, sheet)
       sheet.write(boulevard, ring[0], -sheet.flow(ring[0]))
-      expect find_loop(boulevard, sheet) is none and runs_downhill(boulevard, sheet)
+      expect find_loop(boulevard, sheet) is none
     }
   }
 }
