@@ -15,93 +15,13 @@ pub type Hint =
   | wrongly_shut(Size, Deduction)
   | step(Deduction)
 
-spec fn is_wrong_pipe(puzzle: Puzzle, sheet: Sheet, pipe: Int) -> Bool {
-  sheet.flows[pipe] is not none and sheet.flows[pipe] != puzzle.answer.flows[pipe]
-}
-
-// A range is wrong if it's showing, and excludes its pipe's true amount.
-spec fn is_wrong_range(puzzle: Puzzle, work: Worksheet, pipe: Int) -> Bool {
-  work.sheet.flows[pipe] is none
-    and work.ranges[pipe] is some(range)
-    and puzzle.answer.flows[pipe] is some(amount)
-    and (amount < range.least or amount > range.most)
-}
-
-spec fn is_wrong_mark(puzzle: Puzzle, sheet: Sheet, junction: Int) -> Bool {
-  sheet.marks[junction] != :unmarked and sheet.marks[junction] != puzzle.answer.marks[junction]
-}
-
-// Whether a mark is wrong, and a hint could say so without breaking rule 4.
-spec fn can_point_out(puzzle: Puzzle, sheet: Sheet, junction: Size) -> Bool {
-  trusted = without_wrong_marks(puzzle, sheet)
-  is_wrong_mark(puzzle, sheet, junction)
-    and (sheet.marks[junction] == :open
-      or step_that_opens(puzzle.street, trusted, puzzle.answer, junction) is not none)
-}
-
 // A wrong pipe is pointed out first, so that no reasoning rests on it, then a wrong range, and then
 // a wrong mark. A hydrant that's wrongly shut is passed over until some boundary needs it open.
 pub fn find_hint(puzzle: Puzzle, work: Worksheet) -> Hint? {
   require work.is_sized_for(puzzle.street)
-
-  // A step is argued from the sheet alone, and so never rests on a range.
-  claim if result is some(:step(step) | :wrongly_shut(_, step)) {
-    step.is_sound(puzzle.street, without_wrong_marks(puzzle, work.sheet))
-  }
-
-  // Whatever the player has written, a hint never misleads them.
-  claim if result is some(:step(step)) { puzzle.answer.extends(step.after) }
-  claim if result is some(:wrong_pipe(pipe)) {
-    pipe < work.sheet.flows.size and is_wrong_pipe(puzzle, work.sheet, pipe)
-  }
-
-  claim if result is some(:wrong_range(pipe)) {
-    pipe < work.ranges.size and is_wrong_range(puzzle, work, pipe)
-  }
-
-  claim if result is some(:wrongly_open(j)) {
-    j < work.sheet.marks.size and work.sheet.marks[j] == :open and puzzle.answer.marks[j] == :shut
-  }
-
-  claim if result is some(:wrongly_shut(j, step)) {
-    j < work.sheet.marks.size
-      and work.sheet.marks[j] == :shut
-      and puzzle.answer.marks[j] == :open
-      and step.verdict == :hydrants_open
-      and step.group[j]
-  }
-
-  claim every pipe in 0..work.sheet.flows.size {
-    if is_wrong_pipe(puzzle, work.sheet, pipe) { result is some(:wrong_pipe(_)) }
-  }
-
-  claim every pipe in 0..work.ranges.size {
-    if is_wrong_range(puzzle, work, pipe) { result is some(:wrong_pipe(_) | :wrong_range(_)) }
-  }
-
-  // Junctions are listed row by row, so the first mark is the one with the least index.
-  claim every j in 0..work.sheet.marks.size {
-    if can_point_out(puzzle, work.sheet, j) {
-      result is some(:wrong_pipe(_) | :wrong_range(_))
-        or (result?.hydrant() is some(named) and named <= j)
-    }
-  }
-
-  // Which wrong pipe it is, or which boundary, depends on the sheet alone.
-  claim match result {
-    some(:wrong_pipe(pipe)) => every earlier in 0..pipe {
-      not is_wrong_pipe(puzzle, work.sheet, earlier)
-    }
-    some(:wrong_range(_) | :wrongly_open(_)) => true
-    some(:wrongly_shut(j, step)) => step_that_opens(
-      puzzle.street,
-      without_wrong_marks(puzzle, work.sheet),
-      puzzle.answer,
-      j,
-    ) == step
-    some(:step(step)) => next_step(puzzle.street, without_wrong_marks(puzzle, work.sheet)) == step
-    none => next_step(puzzle.street, without_wrong_marks(puzzle, work.sheet)) is none
-  }
+  claim if result is some(hint) { hint.is_true(puzzle, work) }
+  claim keeps_the_order(puzzle, work, result)
+  claim is_argued_from_sheet(puzzle, work.sheet, result)
 
   for pipe, flow in work.sheet.flows {
     if flow is not none and flow != puzzle.answer.flows[pipe] { return :wrong_pipe(pipe) }
@@ -123,49 +43,6 @@ pub fn find_hint(puzzle: Puzzle, work: Worksheet) -> Hint? {
 
   prove completes(puzzle.street, trusted, puzzle.answer)
   :step(try next_step(puzzle.street, trusted))
-}
-
-// Unless a hint calls a range wrong, it's the one that the sheet would get with no ranges.
-pub proof fn ranges_change_no_other_hint(
-  puzzle: Puzzle,
-  work: Worksheet,
-  bare: Worksheet,
-  hint: Hint?,
-  bare_hint: Hint?,
-) {
-  require work.is_sized_for(puzzle.street), bare == Worksheet(work.sheet)
-  require find_hint(puzzle, work) == hint, find_hint(puzzle, bare) == bare_hint
-  claim hint is some(:wrong_range(_)) or hint == bare_hint
-}
-
-// With no wrong mark, a hint corrects a pipe or a range, or else is the sheet's own next step.
-pub proof fn right_marks_are_left_alone(puzzle: Puzzle, work: Worksheet, hint: Hint?) {
-  require work.is_sized_for(puzzle.street), find_hint(puzzle, work) == hint
-  require every j in 0..work.sheet.marks.size { not is_wrong_mark(puzzle, work.sheet, j) }
-  claim match hint {
-    some(:wrong_pipe(_) | :wrong_range(_)) => true
-    some(:wrongly_open(_) | :wrongly_shut(_, _)) => false
-    some(:step(step)) => next_step(puzzle.street, work.sheet) == step
-    none => next_step(puzzle.street, work.sheet) is none
-  }
-}
-
-// This is rule 4, for a hint that says that a hydrant can't be shut.
-pub proof fn a_shut_mark_needs_a_boundary(
-  puzzle: Puzzle,
-  work: Worksheet,
-  hint: Hint,
-  junction: Size,
-) {
-  require work.is_sized_for(puzzle.street), find_hint(puzzle, work) == hint
-  require hint.hydrant() == junction, work.sheet.marks[junction] != :open
-  claim hint is :wrongly_shut(_, step)
-    and step.group[junction]
-    and needs_hydrant(puzzle.street, without_wrong_marks(puzzle, work.sheet), step.group, junction)
-
-  if hint is :wrongly_shut(_, step) {
-    step_settles(step, puzzle.street, without_wrong_marks(puzzle, work.sheet))
-  }
 }
 
 // A hint argues from this sheet, so nothing may get onto it from the answer.
@@ -226,6 +103,115 @@ pub fn Hint.taken(self, work: Worksheet) -> Worksheet {
   }
 
   next
+}
+
+// --- What `find_hint` claims ---
+
+// Whatever the player has written, a hint never misleads them.
+spec fn Hint.is_true(self, puzzle: Puzzle, work: Worksheet) -> Bool {
+  sheet = work.sheet
+  match self {
+    :wrong_pipe(pipe) => pipe < sheet.flows.size and is_wrong_pipe(puzzle, sheet, pipe)
+    :wrong_range(pipe) => pipe < work.ranges.size and is_wrong_range(puzzle, work, pipe)
+    :wrongly_open(j) =>
+      j < sheet.marks.size and sheet.marks[j] == :open and puzzle.answer.marks[j] == :shut
+    :wrongly_shut(j, step) => j < sheet.marks.size
+      and sheet.marks[j] == :shut
+      and puzzle.answer.marks[j] == :open
+      and step.is_sound(puzzle.street, without_wrong_marks(puzzle, sheet))
+      and step.verdict == :hydrants_open
+      and step.group[j]
+    :step(step) => step.is_sound(puzzle.street, without_wrong_marks(puzzle, sheet))
+      and puzzle.answer.extends(step.after)
+  }
+}
+
+// The first wrong pipe comes before a wrong range, and that before the first mark that can be
+// pointed out. Junctions are listed row by row, so that's the one with the least index.
+spec fn keeps_the_order(puzzle: Puzzle, work: Worksheet, hint: Hint?) -> Bool {
+  every pipe in 0..work.sheet.flows.size {
+    if is_wrong_pipe(puzzle, work.sheet, pipe) {
+      hint is some(:wrong_pipe(named)) and named <= pipe
+    }
+  }
+    and every pipe in 0..work.ranges.size {
+      if is_wrong_range(puzzle, work, pipe) { hint is some(:wrong_pipe(_) | :wrong_range(_)) }
+    }
+    and every j in 0..work.sheet.marks.size {
+      if can_point_out(puzzle, work.sheet, j) {
+        hint is some(:wrong_pipe(_) | :wrong_range(_))
+          or (hint?.hydrant() is some(named) and named <= j)
+      }
+    }
+}
+
+// Which boundary a hint circles, if any, depends on the sheet alone, and so never on a range.
+spec fn is_argued_from_sheet(puzzle: Puzzle, sheet: Sheet, hint: Hint?) -> Bool {
+  trusted = without_wrong_marks(puzzle, sheet)
+  match hint {
+    some(:wrong_pipe(_) | :wrong_range(_) | :wrongly_open(_)) => true
+    some(:wrongly_shut(j, step)) =>
+      step_that_opens(puzzle.street, trusted, puzzle.answer, j) == step
+    some(:step(step)) => next_step(puzzle.street, trusted) == step
+    none => next_step(puzzle.street, trusted) is none
+  }
+}
+
+spec fn is_wrong_pipe(puzzle: Puzzle, sheet: Sheet, pipe: Int) -> Bool {
+  sheet.flows[pipe] is not none and sheet.flows[pipe] != puzzle.answer.flows[pipe]
+}
+
+// A range is wrong if it's showing, and excludes its pipe's true amount.
+spec fn is_wrong_range(puzzle: Puzzle, work: Worksheet, pipe: Int) -> Bool {
+  work.sheet.flows[pipe] is none
+    and work.ranges[pipe] is some(range)
+    and puzzle.answer.flows[pipe] is some(amount)
+    and (amount < range.least or amount > range.most)
+}
+
+spec fn is_wrong_mark(puzzle: Puzzle, sheet: Sheet, junction: Int) -> Bool {
+  sheet.marks[junction] != :unmarked and sheet.marks[junction] != puzzle.answer.marks[junction]
+}
+
+// Whether a mark is wrong, and a hint could say so without breaking rule 4.
+spec fn can_point_out(puzzle: Puzzle, sheet: Sheet, junction: Size) -> Bool {
+  trusted = without_wrong_marks(puzzle, sheet)
+  is_wrong_mark(puzzle, sheet, junction)
+    and (sheet.marks[junction] == :open
+      or step_that_opens(puzzle.street, trusted, puzzle.answer, junction) is not none)
+}
+
+// --- The promises that follow from that, which README.md cites ---
+
+// Unless a hint calls a range wrong, it's the one that the sheet would get with no ranges.
+pub proof fn ranges_change_no_other_hint(
+  puzzle: Puzzle,
+  work: Worksheet,
+  bare: Worksheet,
+  hint: Hint?,
+  bare_hint: Hint?,
+) {
+  require work.is_sized_for(puzzle.street), bare == Worksheet(work.sheet)
+  require find_hint(puzzle, work) == hint, find_hint(puzzle, bare) == bare_hint
+  claim hint is some(:wrong_range(_)) or hint == bare_hint
+}
+
+// This is rule 4, for a hint that says that a hydrant can't be shut.
+pub proof fn a_shut_mark_needs_a_boundary(
+  puzzle: Puzzle,
+  work: Worksheet,
+  hint: Hint,
+  junction: Size,
+) {
+  require work.is_sized_for(puzzle.street), find_hint(puzzle, work) == hint
+  require hint.hydrant() == junction, work.sheet.marks[junction] != :open
+  claim hint is :wrongly_shut(_, step)
+    and step.group[junction]
+    and needs_hydrant(puzzle.street, without_wrong_marks(puzzle, work.sheet), step.group, junction)
+
+  if hint is :wrongly_shut(_, step) {
+    step_settles(step, puzzle.street, without_wrong_marks(puzzle, work.sheet))
+  }
 }
 
 // What asking for a hint and taking it does to the player's own worksheet, mistakes and all.
