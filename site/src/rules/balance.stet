@@ -102,6 +102,8 @@ pub fn standing_at(street: Street, sheet: Sheet, junction: Size) -> Standing {
   if surplus > 0 { :over(surplus) } else if surplus < 0 { :short(-surplus) } else { :balanced }
 }
 
+// --- A promise that README.md cites ---
+
 // This holds `delivery` and `need`, and so `is_solution`, to the brief.
 pub proof fn balance_is_as_briefed(street: Street, sheet: Sheet, junction: Size) {
   require sheet.is_sized_for(street), junction < street.junctions.size

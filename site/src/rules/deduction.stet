@@ -1,10 +1,15 @@
 // One step of reasoning: a boundary, its ledger, and what that forces.
-import ./ledger { Ledger, balances, loose_ends_exist, solution_balances, tally }
-import ./leeway { Leeway, are_exact, completes, fills }
+import ./balance { need }
+import ./ledger {
+  Ledger, balances, inward, is_blank_crossing, is_unmarked_inside, lines_net_out, loose_ends_exist,
+  most_in, most_out, solution_balances, tally,
+}
+import ./leeway { Leeway, are_exact, completes, fills, leeway_is_safe, stays_within }
 import ./sheet { Sheet }
-import ./soundness { Outcome, verdict_holds }
 import ./street { Street }
 import ./verdict { Verdict, judge, needs_every_hydrant }
+
+part proofs/deduction
 
 // `after` is the sheet with the verdict written on it.
 pub data Deduction { group: List<Bool>, ledger: Ledger, verdict: Verdict, after: Sheet }
@@ -69,29 +74,4 @@ pub fn deduce(street: Street, sheet: Sheet, leeways: [Leeway], group: [Bool]) ->
 
   proof solutions_are_forced(street, sheet, group, after)
   Deduction { group, ledger, verdict, after }
-}
-
-proof fn solutions_are_forced(street: Street, sheet: Sheet, group: [Bool], after: Sheet) {
-  require group.size == street.junctions.size, boundary_forces(street, sheet, group, after)
-  claim forces(street, sheet, after)
-
-  prove every answer: Sheet {
-    if completes(street, sheet, answer) { answer.extends(after) }
-  } by {
-    solution_balances(street, answer, group)
-  }
-}
-
-// A sound step writes something, leaves no hydrant unmarked inside its boundary, and opens only
-// those that the boundary needs.
-pub proof fn step_settles(step: Deduction, street: Street, sheet: Sheet) {
-  require sheet.is_sized_for(street), step.is_sound(street, sheet)
-  claim step.after.flows != sheet.flows
-    or any j, is_inside in step.group { is_inside and sheet.marks[j] == :unmarked }
-  claim every j, is_inside in step.group { not is_inside or step.after.marks[j] != :unmarked }
-  claim every j, mark in step.after.marks {
-    if mark == :open { needs_hydrant(street, sheet, step.group, j) }
-  }
-
-  loose_ends_exist(step.ledger, street, sheet, step.group)
 }

@@ -156,6 +156,8 @@ pub fn can_balance(street: Street, work: Worksheet, group: [Bool]) -> Bool {
   false
 }
 
+// --- A promise that README.md cites ---
+
 // Whether all that's written, marked and pencilled agrees with a solution. A covered range needn't.
 pub spec fn is_right(street: Street, work: Worksheet, answer: Sheet) -> Bool {
   completes(street, work.sheet, answer) and every pipe, range in work.ranges {

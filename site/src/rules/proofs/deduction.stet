@@ -4,17 +4,10 @@
 // Where the group balances, the ledger's surplus, plus what the blank pipes turn out to bring in,
 // is what the unmarked hydrants turn out to draw. Each verdict is a case where only one choice can
 // meet that sum.
-import ./balance { need }
-import ./ledger {
-  Ledger, balances, inward, is_blank_crossing, is_unmarked_inside, lines_net_out, most_in, most_out,
-}
-import ./leeway { Leeway, are_exact, fills, leeway_is_safe, stays_within }
-import ./sheet { Sheet }
-import ./street { Street }
-import ./verdict { Verdict, judge }
+part of deduction
 
 // A group on a sheet, and one way of filling the sheet in.
-pub spec data Outcome {
+spec data Outcome {
   street: Street,
   sheet: Sheet,
   leeways: List<Leeway>,
@@ -40,7 +33,7 @@ spec fn Outcome.opens(self, junction: Int) -> Bool {
   is_unmarked_inside(@sheet, @group, junction) and @filled.marks[junction] == :open
 }
 
-pub proof fn verdict_holds(o: Outcome, ledger: Ledger, verdict: Verdict) {
+proof fn verdict_holds(o: Outcome, ledger: Ledger, verdict: Verdict) {
   require o.sheet.is_sized_for(o.street), o.group.size == o.street.junctions.size
   require are_exact(o.street, o.sheet, o.leeways)
   require fills(o.street, o.sheet, o.filled), balances(o.street, o.filled, o.group)
@@ -113,4 +106,30 @@ proof fn hydrants_add_up(o: Outcome, count: Int) {
   }
 
   if count > 0 { hydrants_add_up(o, count - 1) }
+}
+
+// A solution balances every boundary, so it has whatever one of them forces.
+proof fn solutions_are_forced(street: Street, sheet: Sheet, group: [Bool], after: Sheet) {
+  require group.size == street.junctions.size, boundary_forces(street, sheet, group, after)
+  claim forces(street, sheet, after)
+
+  prove every answer: Sheet {
+    if completes(street, sheet, answer) { answer.extends(after) }
+  } by {
+    solution_balances(street, answer, group)
+  }
+}
+
+// A sound step writes something, leaves no hydrant unmarked inside its boundary, and opens only
+// those that the boundary needs.
+pub proof fn step_settles(step: Deduction, street: Street, sheet: Sheet) {
+  require sheet.is_sized_for(street), step.is_sound(street, sheet)
+  claim step.after.flows != sheet.flows
+    or any j, is_inside in step.group { is_inside and sheet.marks[j] == :unmarked }
+  claim every j, is_inside in step.group { not is_inside or step.after.marks[j] != :unmarked }
+  claim every j, mark in step.after.marks {
+    if mark == :open { needs_hydrant(street, sheet, step.group, j) }
+  }
+
+  loose_ends_exist(step.ledger, street, sheet, step.group)
 }
