@@ -122,6 +122,15 @@ the page does this:
   Undo, is saved like any other move, and can solve the street.
 - The tally and the junctions' ticks count the marks as they stand, right or wrong.
 
+## Known limits
+
+- A drag straight across a tag writes 0.
+- P on a written pipe swallows the next Backspace, or the next two amounts.
+- A held H or digit counts again.
+- A narrow phone can't drag every amount, though the pad can write it.
+- A save that's cut short opens every street fresh.
+- A half-done numbered street isn't in Streets, so keep its address.
+
 ## What's proved
 
 These hold for streets of any size, whatever mistakes are on the sheet. `is_solution` in
