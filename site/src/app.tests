@@ -1,5 +1,5 @@
 import test_tabs { css, open_tab, role }
-import ./helpers { hydrant, junction, pipe, press_all, state_of }
+import ./helpers { hydrant, junction, pipe, press_all, state_of, text_of, write_tap_lane }
 
 with test_tabs
 
@@ -14,6 +14,17 @@ test "the map shows each clue of the street in the address" {
   expect tab.name_of(pipe("B1–B2")) == "Meter B1–B2, holds 3, 1 south"
   expect tab.attribute(css("#map .arrow"), "transform") == "rotate(90)"
   expect tab.attribute(css("#map .current"), "d") == "M272 100L272 272"
+}
+
+test "Tap Lane is solved by the moves in README.md" {
+  tab = open_tab("/?street=tap-lane")
+  write_tap_lane(tab)
+  expect text_of(tab, "#progress") == "Now mark the open hydrants."
+  tab.click(junction("B2"))
+  expect text_of(tab, "#tally output, #tally dl > :first-child") == "3 over | Arrives 6 | Goes 3"
+  tab.click(hydrant("B2"))
+  expect text_of(tab, "#report p")
+    == "The hydrant at B2 was open, and took 3 of the street's 8 units."
 }
 
 test "an address that names no street opens the first" {

@@ -99,7 +99,7 @@ pub fn solve_by_hints(tab: BrowserTab) {
 
 // --- Sheets that several tests begin with ---
 
-// Leaves only the hydrant to mark.
+// These are README.md's first five moves, which leave only the hydrant to mark.
 pub fn write_tap_lane(tab: BrowserTab) {
   write(tab, "A1–B1", "8 east")
   write(tab, "B1–C1", "1 east")
