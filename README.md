@@ -62,19 +62,19 @@ finding that a boundary can't balance. Work with no mistakes never gets that fin
 
 **Hints.** It's proved that a hint calls a pipe, a range or a mark wrong only if it is, and takes
 mistakes in the order given below. It passes over only a wrongly shut hydrant for which it finds no
-boundary. A hint that writes or marks anything quotes a boundary's true totals, and that boundary
-can't balance any other way, given what the player has right. So hints keep rule 4, even in saying
-that a hydrant can't be shut (`a_shut_mark_needs_a_boundary`). Taking a hint always changes the
-sheet, and only removes the mistake that it named or writes its conclusion, which agrees with the
-solution (`taking_a_hint_helps`). Unless it calls a range wrong, no hint depends on the ranges
+boundary. A hint that writes or marks anything argues from a boundary's true totals, given what the
+player has right, and that boundary can't balance any other way. So hints keep rule 4, even in
+saying that a hydrant can't be shut (`a_shut_mark_needs_a_boundary`). Taking a hint always changes
+the sheet, and only removes the mistake that it named or writes its conclusion, which agrees with
+the solution (`taking_a_hint_helps`). Unless it calls a range wrong, no hint depends on the ranges
 (`ranges_change_no_other_hint`).
 
 **Saving.** The one proof about the page itself is that every control asks for the latest save
 before it saves a sheet. That another tab's work is then kept is only tested.
 
-Apart from the search for loops, the proofs don't rule out a panic or a hang. That a sheet or a
-group is the right size for its street, and that a meter is within its capacity, are checked at run
-time.
+The proofs don't cover what the page passes to those functions, or how it words their answers. Apart
+from the search for loops, they don't rule out a panic or a hang. That a sheet or a group is the
+right size for its street, and that a meter is within its capacity, are checked at run time.
 
 **Everything else is only tested.** In the puzzle, that means that the twelve streets can be played,
 that a number always yields a street, and that there's always a hint until a street is solved. A
@@ -191,9 +191,10 @@ ranges without asking, since Undo brings them back. But Undo is gone after a rel
 another street, or a change to this street in another tab.
 
 Every move is saved in the browser's ordinary storage, and two tabs on one street share its sheet
-and ranges. A tab that was asleep catches up at its next move. A move in another tab keeps this
-one's highlight and half-made range, unless it solves the street. A browser that's killed can lose a
-minute of moves, and of two tabs that save within a few milliseconds, one can lose its move.
+and ranges. A tab that was asleep catches up at its next move. A move in another tab puts away this
+one's circle and hint, but keeps its highlight and half-made range unless it solves the street. A
+browser that's killed can lose a minute of moves, and of two tabs that save within a few
+milliseconds, one can lose its move.
 
 A damaged sheet is passed over, and the other streets keep theirs. If only its ranges are damaged,
 it opens without them. A saved sheet that's solved but has no tick gets one when it's opened.
