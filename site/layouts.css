@@ -16,7 +16,8 @@
    upright   upright and up to 768 high
 
    Every other file styles its own parts, and asks for a layout by name, as in
-   `@container style(--layout: narrow)`. */
+   `@container style(--layout: narrow)`. A few details, such as the tagline and the size of the
+   map's figures, go by the window's width in any layout. */
 :root {
   --layout: wide;
   --fitted: no;

@@ -1,4 +1,5 @@
-/* The map is as large as fits the window, whatever the street's shape. */
+/* The map is as large as fits the window, whatever the street's shape. The 11.75rem is for the
+   masthead, the signpost and the gauges, and needn't be exact, since here the page can scroll. */
 .board { width: min(100%, max(100dvh - 11.75rem, 22rem) * var(--shape)); min-width: 0 }
 
 .signpost {
