@@ -5,6 +5,8 @@ import ../helpers {
 
 with test_tabs
 
+// --- Pencilling a direction ---
+
 test "one press pencils a direction, which the map shows with the capacity" {
   (name, way, turn, figures) = each(
     ("A2–B2", "west", "rotate(180)", "1–5 | ≤5"),
@@ -30,35 +32,13 @@ test "a pencilled pipe is still blank, so its junctions aren't judged" {
   expect state_of(tab, junction("A1")) == "unfinished" and tab.is_disabled("Erase")
 }
 
-test "writing any amount covers a range, and Erase uncovers it" {
-  tab = open_tab("/?street=meter-row")
-  pencil_way(tab, "B1–C1", "east")
-  tab.click("5 west")
-  expect tab.name_of(pipe("B1–C1")) == "Pipe B1–C1, holds 6, 5 west"
-  expect tab.count(css("#map .range")) == 0 and tab.count(css("#pad footer button:enabled")) == 0
-  tab.click("Erase")
-  expect state_of(tab, pipe("B1–C1")) == "pencilled 1 to 6 east"
-  expect tab.count(css("#map .range")) == 1
+test "a meter's pad has no pencil" {
+  tab = open_tab("/?street=ledger-square")
+  tab.focus(pipe("A3–B3"))
+  expect text_of(tab, "#pad h3") == "Meter A3–B3" and tab.count(css("#pad button")) == 0
 }
 
-test "each change to a range is one step of Undo" {
-  tab = open_tab("/?street=meter-row")
-  pencil_way(tab, "B1–C1", "east")
-  for button in ["Pencil east", "Pencil west", "Rub out"] { tab.click(button) }
-  for state in ["blank", "pencilled 1 to 6 west", "pencilled 1 to 6 east"] {
-    expect state_of(tab, pipe("B1–C1")) == state
-    tab.click("Undo")
-  }
-
-  expect state_of(tab, pipe("B1–C1")) == "blank" and tab.is_disabled("Undo")
-}
-
-test "Start over clears a covered range too" {
-  tab = open_tab("/?street=meter-row")
-  pencil_way(tab, "B1–C1", "east")
-  for button in ["5 east", "Start over"] { tab.click(button) }
-  expect state_of(tab, pipe("B1–C1")) == "blank" and tab.is_disabled("Start over")
-}
+// --- Pencilling a range by its ends ---
 
 test "after Range, two amounts are its ends, and one Undo takes it back" {
   (one, other, words, figures, arrows) = each(
@@ -113,6 +93,19 @@ test "a range that's half made is given up, and writing then takes no more press
   expect not tab.name_of(pipe("B1–C1")).contains("pencilled")
 }
 
+// --- Writing over a range, and taking it back ---
+
+test "writing any amount covers a range, and Erase uncovers it" {
+  tab = open_tab("/?street=meter-row")
+  pencil_way(tab, "B1–C1", "east")
+  tab.click("5 west")
+  expect tab.name_of(pipe("B1–C1")) == "Pipe B1–C1, holds 6, 5 west"
+  expect tab.count(css("#map .range")) == 0 and tab.count(css("#pad footer button:enabled")) == 0
+  tab.click("Erase")
+  expect state_of(tab, pipe("B1–C1")) == "pencilled 1 to 6 east"
+  expect tab.count(css("#map .range")) == 1
+}
+
 test "a range of just the true amount doesn't solve a street" {
   tab = open_tab("/?street=meter-row")
   pencil(tab, "B1–C1", "3 east", "4 east")
@@ -127,8 +120,21 @@ test "a range of just the true amount doesn't solve a street" {
   expect tab.count(css(".fountain")) == 1 and tab.count(css("#map .range")) == 0
 }
 
-test "a meter's pad has no pencil" {
-  tab = open_tab("/?street=ledger-square")
-  tab.focus(pipe("A3–B3"))
-  expect text_of(tab, "#pad h3") == "Meter A3–B3" and tab.count(css("#pad button")) == 0
+test "each change to a range is one step of Undo" {
+  tab = open_tab("/?street=meter-row")
+  pencil_way(tab, "B1–C1", "east")
+  for button in ["Pencil east", "Pencil west", "Rub out"] { tab.click(button) }
+  for state in ["blank", "pencilled 1 to 6 west", "pencilled 1 to 6 east"] {
+    expect state_of(tab, pipe("B1–C1")) == state
+    tab.click("Undo")
+  }
+
+  expect state_of(tab, pipe("B1–C1")) == "blank" and tab.is_disabled("Undo")
+}
+
+test "Start over clears a covered range too" {
+  tab = open_tab("/?street=meter-row")
+  pencil_way(tab, "B1–C1", "east")
+  for button in ["5 east", "Start over"] { tab.click(button) }
+  expect state_of(tab, pipe("B1–C1")) == "blank" and tab.is_disabled("Start over")
 }

@@ -85,7 +85,7 @@ test "the tally adds the least and the most where ranges narrow them" {
   expect remarks_on(tab, "A1") == ["2 short", "2 blank pipes could carry up to 10 in or 10 out."]
 }
 
-test "one-way ranges rule out what would close a loop, but leave the old figures as they were" {
+test "one-way ranges rule out what would close a loop, but leave the blank pipes' room alone" {
   room = "1 blank pipe could carry up to 7 in or 7 out."
   tab = open_tab("/?street=meter-row")
   tab.press_in(pipe("A1–B1"), "7")
