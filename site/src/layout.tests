@@ -71,6 +71,28 @@ test "each layout gives a square map its own width" {
   expect tab.bounding_box(css("#map")).width.round() == F64(width)
 }
 
+test "an upright window has the notes under the map, and only the smallest scrolls the page" {
+  (size, width, scrolls) = each(
+    ((375, 667), 303, false),
+    ((390, 844), 371, false),
+    ((768, 1024), 556, false),
+    ((360, 640), 341, true),
+  )
+  tab = open_street("ledger-square", size)
+  (map, column) = (tab.bounding_box(css("#map")), tab.bounding_box(css(".notes")))
+  expect map.width.round() == F64(width) and map.y + map.height <= column.y
+  scroll_to_end(tab)
+  expect (tab.bounding_box(css("#map")).y < map.y) == scrolls
+}
+
+test "a short window has the whole map in view, with the notes beside it" {
+  (size, width) = each(((640, 360), 264), ((844, 390), 294), ((800, 600), 422))
+  tab = open_street("ledger-square", size)
+  (map, column) = (tab.bounding_box(css("#map")), tab.bounding_box(css(".notes")))
+  expect map.width.round() == F64(width) and map.x + map.width <= column.x
+  expect_board_in_view(tab, size)
+}
+
 test "an upright phone and a large window give the map all the room that they have" {
   (size, width) = each(
     ((360, 700), 340),
@@ -117,6 +139,14 @@ test "with every pipe pencilled, each range can be read and covers nothing else"
 }
 
 // --- The pad ---
+
+test "in a wide window, the pad is about as high as the note that it replaces" {
+  tab = open_street("ledger-square", (1280, 800), has_touch: false)
+  expect text_of(tab, "#pad h3") == "Write on the map"
+  expect tab.bounding_box(css("#pad")).height.round() == 208.0
+  tab.click(pipe("A1–B1"))
+  expect tab.bounding_box(css("#pad")).height.round() == 210.0
+}
 
 test "a short window shows the whole map and the widest pad" {
   size = each(short_windows)
@@ -277,6 +307,28 @@ test "a solved street's tally is above the report just where the notes scroll by
 }
 
 // --- One note after another ---
+
+test "an upright phone shows the map and each note while Tap Lane is solved by taps" {
+  size = (375, 667)
+  tab = open_street("tap-lane", size)
+  expect tab.bounding_box(css("#map")).width.round() == 356.0
+  for (name, amount) in [
+    ("A1–B1", "8 east"), ("B1–C1", "1 east"), ("B1–B2", "6 south"), ("A2–B2", "1 west"),
+    ("B2–C2", "1 east"),
+  ] {
+    tab.tap(pipe(name))
+    expect_in_view(tab, size, "#pad")
+    tab.tap(amount)
+  }
+
+  tab.tap(junction("B2"))
+  expect text_of(tab, "#tally output") == "3 over"
+  expect_in_view(tab, size, "#tally")
+  tab.tap(hydrant("B2"))
+  expect text_of(tab, "#report p")
+    == "The hydrant at B2 was open, and took 3 of the street's 8 units."
+  expect_in_view(tab, size, "#report")
+}
 
 table Call | note: Str {
   pad      | "#pad"
