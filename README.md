@@ -231,8 +231,8 @@ leave the notes their room.
 | keyboard.stet, map/focus.stet | What a key does, and which pipe it goes to |
 | app.stet, board.stet, map/, panel/, dialogs/ | The views, with their styles, gestures and wording |
 
-site/layouts.css lists the layouts and which windows get each. The other style sheets ask for them
-by name, so a browser needs CSS style queries to get any but the wide one.
+site/layouts.css lists the layouts and which windows get each. Each part's style sheet copies the
+media queries that it needs from there.
 
 The page uses Stet's look, icons, dialog, tooltips, shortcuts and extra/undo. It leaves out
 extra/zoomable, because dragging on the map already draws a ring or pulls a pipe, and

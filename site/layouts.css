@@ -1,41 +1,40 @@
-/* The page has four layouts, and this file alone says which windows get each. The last that fits
-   wins. Sizes are in pixels here, at the usual 16 to a rem.
+/* This lists the page's layouts, and the windows that get each. A rem is usually 16 pixels.
 
-   --layout  Windows                                    The notes are    What scrolls
-   wide      over 896 wide                              beside the map   the page
-   narrow    up to 896 wide                             under the map    the page
-   short     landscape and at least 560 wide, if        beside the map   the notes
-             they're up to 896 wide or up to 640 high
-   upright   portrait and at least 664 high             under the map    the notes
+   Older browsers have no way to share a query by name, so the page doesn't load this file. Each
+   style sheet copies the queries that it needs, with their names in comments. */
 
-   The last two are also --fitted, since they keep the whole board in the window. Each of them has
-   a tighter form for a phone:
+/* --- The layouts, of which a window gets exactly one --- */
 
-   --phone   Windows
-   sideways  short and up to 448 high
-   upright   upright and up to 768 high
+/* The notes are beside the map, and the page scrolls. */
+@custom-media --wide (orientation: landscape) and (width > 56rem) and (height > 40rem);
 
-   Every other file styles its own parts, and asks for a layout by name, as in
-   `@container style(--layout: narrow)`. A few details, such as the tagline and the size of the
-   map's figures, go by the window's width in any layout. */
-:root {
-  --layout: wide;
-  --fitted: no;
-  --phone: none;
+/* The notes are under the map, and the page scrolls. */
+@custom-media --narrow
+  (orientation: landscape) and (width < 35rem), (orientation: portrait) and (height < 41.5rem);
 
-  @media (width <= 56rem) { --layout: narrow }
+/* The notes are beside the map, and scroll by themselves. */
+@custom-media --short
+  (orientation: landscape) and (width >= 35rem) and ((width <= 56rem) or (height <= 40rem));
 
-  @media (orientation: landscape) and (width >= 35rem) and ((width <= 56rem) or (height <= 40rem)) {
-    --layout: short;
-    --fitted: yes;
+/* The notes are under the map, and scroll by themselves. */
+@custom-media --upright (orientation: portrait) and (height >= 41.5rem);
 
-    @media (height <= 28rem) { --phone: sideways }
-  }
+/* --- The tighter forms of short and upright, for a phone --- */
 
-  @media (orientation: portrait) and (height >= 41.5rem) {
-    --layout: upright;
-    --fitted: yes;
+@custom-media --sideways-phone (orientation: landscape) and (width >= 35rem) and (height <= 28rem);
+@custom-media --upright-phone (orientation: portrait) and (height >= 41.5rem) and (height <= 48rem);
 
-    @media (height <= 48rem) { --phone: upright }
-  }
-}
+/* --- Several layouts at once --- */
+
+/* Short and upright, which keep the whole board in the window. */
+@custom-media --fitted
+  (orientation: landscape) and (width >= 35rem) and ((width <= 56rem) or (height <= 40rem)),
+  (orientation: portrait) and (height >= 41.5rem);
+
+@custom-media --not-wide (orientation: portrait) or (width <= 56rem) or (height <= 40rem);
+
+/* --- Details that go by the window, in any layout --- */
+
+@custom-media --no-tagline (width <= 68rem);
+@custom-media --large-figures (width <= 36rem);
+@custom-media --no-pencil-icon (orientation: landscape) and (width <= 40rem);

@@ -1,5 +1,4 @@
 @import "stet/look";
-@import "./layouts.css";
 
 @palette { color: #1268b3; gray: warm }
 
@@ -49,11 +48,13 @@ body {
 .note p { margin: 0; line-height: 1.4 }
 
 /* Where room is short, the notes in use come first. */
-@container not style(--layout: wide) {
+@media /* not-wide */ (orientation: portrait) or (width <= 56rem) or (height <= 40rem) {
   .note.idle { order: 1 }
 }
 
-@container style(--fitted: yes) {
+@media /* fitted */
+  (orientation: landscape) and (width >= 35rem) and ((width <= 56rem) or (height <= 40rem)),
+  (orientation: portrait) and (height >= 41.5rem) {
   .note { flex: none; gap: 0.3rem; padding: 0.5rem 0.7rem }
 }
 

@@ -23,11 +23,12 @@ main { display: flex; gap: 2rem; align-items: start; justify-content: center }
   outline: none;
 }
 
-@media (width <= 68rem) {
+@media /* no-tagline */ (width <= 68rem) {
   .tagline { display: none }
 }
 
-@container style(--layout: narrow) {
+@media /* narrow */
+  (orientation: landscape) and (width < 35rem), (orientation: portrait) and (height < 41.5rem) {
   .page { padding: 0.5rem 0.6rem 1.5rem }
   .masthead { margin-bottom: 0.25rem }
   main { flex-direction: column; align-items: center; gap: 0.75rem }
@@ -36,7 +37,9 @@ main { display: flex; gap: 2rem; align-items: start; justify-content: center }
 
 /* The page is as high as the window, and only the notes scroll. Each layout says what's above and
    below the board, and board.css fits the map into the rest. */
-@container style(--fitted: yes) {
+@media /* fitted */
+  (orientation: landscape) and (width >= 35rem) and ((width <= 56rem) or (height <= 40rem)),
+  (orientation: portrait) and (height >= 41.5rem) {
   .page {
     /* A row of buttons on a touch screen, such as the masthead or the signpost. */
     --bar-height: 2.75rem;
@@ -65,7 +68,8 @@ main { display: flex; gap: 2rem; align-items: start; justify-content: center }
   }
 }
 
-@container style(--layout: short) {
+@media /* short */
+  (orientation: landscape) and (width >= 35rem) and ((width <= 56rem) or (height <= 40rem)) {
   .page {
     --spare: 0.6rem;
 
@@ -78,7 +82,7 @@ main { display: flex; gap: 2rem; align-items: start; justify-content: center }
 }
 
 /* The masthead moves over the notes, to leave the map the whole height. */
-@container style(--phone: sideways) {
+@media /* sideways-phone */ (orientation: landscape) and (width >= 35rem) and (height <= 28rem) {
   .page {
     --masthead-above: 0rem;
     --spare: 0.1rem;
@@ -92,7 +96,7 @@ main { display: flex; gap: 2rem; align-items: start; justify-content: center }
 }
 
 /* The notes have room for a pad and its pipe's hint. */
-@container style(--layout: upright) {
+@media /* upright */ (orientation: portrait) and (height >= 41.5rem) {
   .page {
     --notes-below: max(18.5rem, 32dvh);
 
@@ -104,7 +108,7 @@ main { display: flex; gap: 2rem; align-items: start; justify-content: center }
 }
 
 /* That room comes out of the buttons, so that the map keeps its width. */
-@container style(--phone: upright) {
+@media /* upright-phone */ (orientation: portrait) and (height >= 41.5rem) and (height <= 48rem) {
   .page { --bar-height: 2.25rem; --top-padding: 0rem; --notes-below: 15.25rem }
   .masthead > button { height: var(--bar-height); min-height: 0 }
 }

@@ -48,17 +48,20 @@ h2 {
 #draw { font-weight: 700 }
 .looping { color: var(--trouble); font-weight: 700 }
 
-@container not style(--layout: wide) {
+@media /* not-wide */ (orientation: portrait) or (width <= 56rem) or (height <= 40rem) {
   .signpost { gap: 0 }
   h2 { padding-inline: 0.75rem; font-size: 0.9rem; letter-spacing: 0 }
 }
 
-@container style(--layout: narrow) {
+@media /* narrow */
+  (orientation: landscape) and (width < 35rem), (orientation: portrait) and (height < 41.5rem) {
   .signpost { margin-bottom: 0.75rem }
 }
 
 /* app.css says how much room the board has. The map gets what the signpost and the gauges leave. */
-@container style(--fitted: yes) {
+@media /* fitted */
+  (orientation: landscape) and (width >= 35rem) and ((width <= 56rem) or (height <= 40rem)),
+  (orientation: portrait) and (height >= 41.5rem) {
   .board {
     --signpost-gap: 0.5rem;
     --gauges-gap: 0.4rem;
@@ -85,6 +88,6 @@ h2 {
   #draw { flex: none }
 }
 
-@container style(--phone: upright) {
+@media /* upright-phone */ (orientation: portrait) and (height >= 41.5rem) and (height <= 48rem) {
   .signpost button { height: var(--bar-height); min-height: 0 }
 }

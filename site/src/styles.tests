@@ -3,12 +3,10 @@ import html/css_syntax
 
 const sources: [(Str, Str)] = embed "../src/"
 const shared_sheet: Str = embed "../style.css"
-const layouts_sheet: Str = embed "../layouts.css"
 
 // Every style sheet of ours that ships, by name.
 fn sheets() -> List<(Str, Str)> {
-  [("style.css", shared_sheet), ("layouts.css", layouts_sheet)]
-    + sources.filter(((name, _)) => name.ends_with(".css"))
+  [("style.css", shared_sheet)] + sources.filter(((name, _)) => name.ends_with(".css"))
 }
 
 // --- What a browser has to know ---
@@ -107,4 +105,8 @@ test "the style sheets ask nothing new of a browser" {
   }
 
   expect unknown == Set<Text>()
+}
+
+test "style.css imports no sheet of ours, which these tests would miss" {
+  expect shared_sheet.lines().filter(line => line.contains("@import")) == [`@import "stet/look";`]
 }

@@ -14,6 +14,6 @@
 
 text { fill: #6b5a2c; font-size: 15px }
 
-@media (width <= 36rem) {
+@media /* large-figures */ (width <= 36rem) {
   text { font-size: 22px }
 }

@@ -39,7 +39,7 @@
 .metered .amount { fill: #442c03 }
 
 /* A phone shrinks the whole map, so its smallest figures start out larger. */
-@media (width <= 36rem) {
+@media /* large-figures */ (width <= 36rem) {
   .room { fill: #414c58; font-size: 27px }
   .amount { font-size: 28px }
   .capacity { font-size: 21px }

@@ -1,7 +1,9 @@
 .frame { position: relative }
 
 /* The board may be wider than the map, to hold its tools. board.css works out the map's width. */
-@container style(--fitted: yes) {
+@media /* fitted */
+  (orientation: landscape) and (width >= 35rem) and ((width <= 56rem) or (height <= 40rem)),
+  (orientation: portrait) and (height >= 41.5rem) {
   .frame { max-width: var(--map-width); margin-inline: auto }
 }
 

@@ -28,23 +28,25 @@ footer button:not(.ghost), .pencilling .choice {
 .pencil { display: grid; margin-right: 3px; color: var(--graphite); font-size: 1.35rem }
 .prompt { color: var(--graphite); font-size: 0.875rem; font-style: italic }
 
-@media (orientation: landscape) and (width <= 40rem) {
+@media /* no-pencil-icon */ (orientation: landscape) and (width <= 40rem) {
   .pencil { display: none }
 }
 
 /* The pad keeps its height, so that what's below it doesn't jump when a pipe is picked. */
-@container style(--layout: wide) {
+@media /* wide */ (orientation: landscape) and (width > 56rem) and (height > 40rem) {
   .note { min-height: 13rem }
 }
 
-@container style(--fitted: yes) {
+@media /* fitted */
+  (orientation: landscape) and (width >= 35rem) and ((width <= 56rem) or (height <= 40rem)),
+  (orientation: portrait) and (height >= 41.5rem) {
   /* A hint or a circle puts the pad away, so an open pad is the latest note, and comes first. */
   #pad:not(.idle) { order: -1 }
 
   /* A hint that highlights a pipe has to fit under that pipe's pad. */
-  :global(#advice:has(.correction)) + #pad:not(.pencilling) .prompt { display: none }
+  :global(.notes:has(.correction)) #pad:not(.pencilling) .prompt { display: none }
 }
 
-@container style(--phone: upright) {
+@media /* upright-phone */ (orientation: portrait) and (height >= 41.5rem) and (height <= 48rem) {
   .amounts button { height: var(--bar-height); min-height: 0 }
 }

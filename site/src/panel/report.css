@@ -12,7 +12,9 @@
 #report h3 { color: inherit; font: italic 700 1.6rem var(--font-heading) }
 a { background: #ffd23f; color: var(--ink); font-weight: 700 }
 
-@container style(--fitted: yes) {
+@media /* fitted */
+  (orientation: landscape) and (width >= 35rem) and ((width <= 56rem) or (height <= 40rem)),
+  (orientation: portrait) and (height >= 41.5rem) {
   #report { gap: 0.4rem; padding: 0.7rem; font-size: inherit }
   #report h3 { font-size: 1.3rem }
 }

@@ -26,7 +26,9 @@ dl > div:first-child {
 .remarks { display: contents }
 .stuck { color: var(--trouble); font-weight: 700 }
 
-@container style(--fitted: yes) {
+@media /* fitted */
+  (orientation: landscape) and (width >= 35rem) and ((width <= 56rem) or (height <= 40rem)),
+  (orientation: portrait) and (height >= 41.5rem) {
   /* Solving a street puts its circle away, so a tally is later than the report, and comes first. */
   :global(#report) + #tally:not(.idle) { order: -1 }
 
