@@ -89,7 +89,9 @@ and the ticks agree. The layout is measured on the twelve streets and three numb
 600, 844 by 390, 640 by 360 and 375 by 667, and on a few streets in other windows. Touch and a
 switch of tabs are imitated, and the spray was only seen in still pictures.
 
-Stet's pages are experimental, and this one has only been tried in Chromium.
+Stet's pages are experimental, and this one has only been tried in Chromium. For the sake of older
+browsers, site/src/styles.tests holds the style sheets to a list of the CSS that they may use, and
+test/older_browser.mjs checks in eight windows that nothing moves without style queries.
 
 ## The rules
 
@@ -232,7 +234,7 @@ leave the notes their room.
 | app.stet, board.stet, map/, panel/, dialogs/ | The views, with their styles, gestures and wording |
 
 site/layouts.css lists the layouts and which windows get each. Each part's style sheet copies the
-media queries that it needs from there.
+media queries that it needs from there, and site/src/styles.tests fails if a copy differs.
 
 The page uses Stet's look, icons, dialog, tooltips, shortcuts and extra/undo. It leaves out
 extra/zoomable, because dragging on the map already draws a ring or pulls a pipe, and

@@ -1,7 +1,8 @@
 /* This lists the page's layouts, and the windows that get each. A rem is usually 16 pixels.
 
    Older browsers have no way to share a query by name, so the page doesn't load this file. Each
-   style sheet copies the queries that it needs, with their names in comments. */
+   style sheet copies the queries that it needs, with their names in comments.
+   src/styles.tests names any copy that differs, and checks that the entries here agree. */
 
 /* --- The layouts, of which a window gets exactly one --- */
 

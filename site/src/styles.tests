@@ -1,12 +1,18 @@
-// What the style sheets ask of a browser. The other tests run in a recent one, and so can't tell.
+// What the style sheets ask of a browser, which the page tests can't tell in a recent one, and that
+// they keep to the list in layouts.css.
 import html/css_syntax
 
 const sources: [(Str, Str)] = embed "../src/"
 const shared_sheet: Str = embed "../style.css"
+const layouts: Str = embed "../layouts.css"
 
 // Every style sheet of ours that ships, by name.
 fn sheets() -> List<(Str, Str)> {
   [("style.css", shared_sheet)] + sources.filter(((name, _)) => name.ends_with(".css"))
+}
+
+test "style.css imports no sheet of ours, which these tests would miss" {
+  expect shared_sheet.lines().filter(line => line.contains("@import")) == [`@import "stet/look";`]
 }
 
 // --- What a browser has to know ---
@@ -95,7 +101,7 @@ test unknown_features {
   `a { @media (width <= 9rem) { gap: 0 } }`                            => ["nesting"]
   `a { gap: 0; b { gap: 0 } }`                                         => ["nesting"]
   `a:popover-open { zoom: 2 }`                                         => [":popover-open", "zoom"]
-  `a { width: round(2cqw); text-wrap: pretty }`                        => ["round(", "cqw", "pretty"]
+  `a { width: mod(2cqw); text-wrap: pretty }`                          => ["mod(", "cqw", "pretty"]
 }
 
 test "the style sheets ask nothing new of a browser" {
@@ -107,6 +113,107 @@ test "the style sheets ask nothing new of a browser" {
   expect unknown == Set<Text>()
 }
 
-test "style.css imports no sheet of ours, which these tests would miss" {
-  expect shared_sheet.lines().filter(line => line.contains("@import")) == [`@import "stet/look";`]
+// --- The list of layouts ---
+
+fn on_one_line(text: Str) -> Text {
+  text.split_in(ascii_set(" \n")).filter(word => not word.is_empty()).join(" ")
+}
+
+// Each query in layouts.css, by name.
+fn listed_queries() -> Map<Text, Text> {
+  var queries = Map<Text, Text>()
+  for entry in css_syntax.strip_comments(layouts).split(';') {
+    if entry.is_blank() { continue }
+    line = on_one_line(entry)
+    (name, query) = (line.strip_prefix("@custom-media --") else panic("not an entry")).cut(' ')
+    expect not queries.has(name)
+    queries[name] = query else panic("an entry has no query")
+  }
+
+  queries
+}
+
+test "every media query is a copy of the one that it names in layouts.css" {
+  listed = listed_queries().map((name, query) => "/* {name} */ {query}")
+  var copied = Set<Text>(), strays = List<Text>()
+  for (file, sheet) in sheets() {
+    for i, rule in sheet.split_text("@media") {
+      query = on_one_line(rule.cut('{').0)
+      if i == 0 or query == "(prefers-reduced-motion: reduce)" { continue }
+      copied.add(query)
+      if not listed.has(query) { strays.push("{file}: {query}") }
+    }
+  }
+
+  expect strays == []
+  expect listed.filter(query => not copied.has(query)) == []
+}
+
+// Whether a window of this size meets a query of the kind that layouts.css has.
+fn meets(size: (Int, Int), query: Str) -> Bool {
+  choices = css_syntax.split_outside(query, ",")
+  if choices.size > 1 { return choices.any(choice => meets(size, choice)) }
+  terms = css_syntax.split_at_spaces(query)
+  if terms.has("or") { return terms.any(term => term != "or" and meets(size, term)) }
+  if terms.has("and") { return terms.all(term => term == "and" or meets(size, term)) }
+  if query.starts_with("(") { return meets(size, query[1..query.size - 1]) }
+  match terms {
+    ["orientation:", "landscape"] => size.0 > size.1
+    ["orientation:", "portrait"] => size.0 <= size.1
+    ["width", sign, limit] => compares(F64(size.0), sign, pixels_in(limit))
+    ["height", sign, limit] => compares(F64(size.1), sign, pixels_in(limit))
+    else => panic("an unknown kind of query")
+  }
+}
+
+fn pixels_in(length: Str) -> F64 {
+  16.0 * (length.strip_suffix("rem")?.to_float() else panic("a size isn't in rems"))
+}
+
+table compares(side: F64, sign: Str, limit: F64) -> Bool {
+  _ | "<"  | _ => side < limit
+  _ | "<=" | _ => side <= limit
+  _ | ">"  | _ => side > limit
+  _ | ">=" | _ => side >= limit
+  else         => panic("an unknown comparison")
+}
+
+// Every size that layouts.css gives, with the pixel on each side of it.
+fn edges() -> List<Int> {
+  var sides = Set<Int>()
+  for word in css_syntax.strip_comments(layouts).split_in(separators) {
+    if not word.ends_with("rem") { continue }
+    edge = pixels_in(word).to_int() else panic("a size is too large")
+    for side in edge - 1..=edge + 1 { sides.add(side) }
+  }
+
+  sides.keys()
+}
+
+// The layout that a window should get, and then the other entries of layouts.css that follow from
+// it.
+fn layout_names(width: Int, height: Int) -> List<Text> {
+  if width <= height and height >= 664 {
+    if height <= 768 { return ["upright", "upright-phone", "fitted", "not-wide"] }
+    return ["upright", "fitted", "not-wide"]
+  }
+
+  if width > height and width >= 560 and (width <= 896 or height <= 640) {
+    if height <= 448 { return ["short", "sideways-phone", "fitted", "not-wide"] }
+    return ["short", "fitted", "not-wide"]
+  }
+
+  if width <= 896 { ["narrow", "not-wide"] } else { ["wide"] }
+}
+
+test "every window gets its one layout, and the other entries of layouts.css agree with that" {
+  (queries, sides) = (listed_queries(), edges())
+  names = "wide narrow short upright sideways-phone upright-phone fitted not-wide".words().list()
+  for width in sides {
+    for height in sides {
+      met = names.filter(name => meets((width, height), queries.get(name) else panic("unlisted")))
+      expect "{width} by {height}: {met.join(" ")}"
+        == "{width} by {height}: {layout_names(width, height).join(" ")}"
+    }
+  }
 }
