@@ -47,7 +47,9 @@ export async function withTab(use) {
     const { sessionId } = await send("Target.attachToTarget", { targetId, flatten: true });
     return await use(new Tab((method, params) => send(method, params, sessionId)));
   } finally {
-    await Promise.all([once(chromium, "exit"), send("Browser.close")]);
+    // Chromium may be gone before it has replied to this.
+    send("Browser.close");
+    await once(chromium, "exit");
     rmSync(profile, { recursive: true, maxRetries: 5 });
   }
 }
